@@ -1,0 +1,22 @@
+// Parts with round numbers, for tests to vary one thing at a time.
+import ./parts { Tire, Wheel }
+
+pub const plain_wheel = Wheel {
+  name: "Plain",
+  diameter: 16,
+  width: 6.5,
+  offset: 45,
+  bolts: :five_114,
+  bore: 64.1,
+  max_load: 650,
+}
+
+pub const plain_tire = Tire {
+  name: "Round",
+  width: 205,
+  aspect: 55,
+  rim_diameter: 16,
+  load_index: 91,
+  narrowest_rim: 5.5,
+  widest_rim: 7.5,
+}

@@ -1,0 +1,20 @@
+import ./helpers { plain_tire, plain_wheel }
+
+fn load_at(load_index: LoadIndex) -> Int { Tire { ..plain_tire, load_index }.max_load() }
+
+test "load indexes give the standard loads" {
+  expect [load_at(60), load_at(75), load_at(91), load_at(100), load_at(119)]
+    == [250, 387, 615, 800, 1360]
+}
+
+test "each load index carries 2 to 4 percent more than the one below" {
+  for index in 61..=119 {
+    expect load_at(index - 1) * 102 <= load_at(index) * 100 <= load_at(index - 1) * 104
+  }
+}
+
+test "sizes are written as they're marked" {
+  expect plain_wheel.marking() == "16×6.5J +45"
+  expect Wheel { ..plain_wheel, width: 8.0, offset: -5 }.marking() == "16×8.0J −5"
+  expect plain_tire.marking() == "205/55R16 91"
+}
