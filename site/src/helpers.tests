@@ -1,5 +1,6 @@
 // Parts with round numbers, for tests to vary one thing at a time.
 import ./parts { Tire, Wheel }
+import ./stock { Count, Stock }
 
 pub const plain_wheel = Wheel {
   name: "Plain",
@@ -19,4 +20,11 @@ pub const plain_tire = Tire {
   load_index: 91,
   narrowest_rim: 5.5,
   widest_rim: 7.5,
+}
+
+pub fn stock_of(wheels: [Wheel], tires: [Tire], count: Count = 4) -> Stock {
+  var shelves = Stock { wheels: stock.empty_shelf(), tires: stock.empty_shelf() }
+  for wheel in wheels { shelves.wheels.add(wheel, count, 20_000) }
+  for tire in tires { shelves.tires.add(tire, count, 10_000) }
+  shelves
 }

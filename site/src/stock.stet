@@ -1,0 +1,78 @@
+// The wheels and tires on the garage's shelves.
+import ./parts { Tire, Wheel }
+
+pub const set_size = 4
+pub const max_count = 999
+
+pub type Count = Int where 0 <= it <= max_count, "A count is from 0 to 999."
+pub type Price = Int where 0 <= it <= 999_999, "A price is from ¥0 to ¥999,999."
+
+// Some identical parts, and the price of one in yen, including tax.
+pub data Line<Part> { id: Int, part: Part, count: Count, price: Price }
+
+pub type Refusal = already_listed | not_listed | too_few
+
+pub type Shelf<Part> { pub readonly lines: List<Line<Part>> = [], next_id: Int = 1 }
+  claim every line in @lines { line.id < @next_id }
+  // A part is on one line only, so four of a kind can't go unnoticed as two lines of two.
+  claim every later in 0..@lines.size {
+    every earlier in 0..later {
+      @lines[earlier].id != @lines[later].id and @lines[earlier].part != @lines[later].part
+    }
+  }
+
+pub fn empty_shelf<Part: Equal + Copy + Owned>() -> Shelf<Part> { Shelf {} }
+
+pub fn Shelf.add<Part: Equal + Copy + Owned>(edit self, part: Part, count: Count, price: Price) {
+  claim fails == (any line in old @lines { line.part == part })
+  claim if fails { identical(self, old self) }
+  claim if succeeds {
+    @lines == old @lines + [Line { id: old @next_id, part, count, price }]
+  }
+
+  if @lines.any(line => line.part == part) { fail Refusal.already_listed }
+  @lines.push(Line { id: @next_id, part, count, price })
+  @next_id += 1
+}
+
+fn Shelf.position_of<Part>(self, id: Int) -> Size {
+  @lines.find_where(line => line.id == id) else fail Refusal.not_listed
+}
+
+pub fn Shelf.remove<Part>(edit self, id: Int) { _ = @lines.remove(@position_of(id)) }
+
+pub fn Shelf.set_count<Part>(edit self, id: Int, count: Count) {
+  @lines[@position_of(id)].count = count
+}
+
+pub fn Shelf.set_price<Part>(edit self, id: Int, price: Price) {
+  @lines[@position_of(id)].price = price
+}
+
+pub data Stock { wheels: Shelf<Wheel>, tires: Shelf<Tire> }
+
+spec fn has_set<Part>(lines: [Line<Part>], id: Int) -> Bool {
+  any line in lines { line.id == id and line.count >= 4 }
+}
+
+spec fn is_four_fewer<Part: Equal>(after: [Line<Part>], before: [Line<Part>], id: Int) -> Bool {
+  after.size == before.size and every i, line in before {
+    after[i].id == line.id
+      and after[i].part == line.part
+      and after[i].price == line.price
+      and after[i].count == (if line.id == id { line.count - 4 } else { line.count })
+  }
+}
+
+// Takes four wheels and four tires off the shelves, or else takes nothing.
+pub fn Stock.take_set(edit self, wheel_id: Int, tire_id: Int) {
+  claim succeeds == (has_set(old @wheels.lines, wheel_id) and has_set(old @tires.lines, tire_id))
+  claim if fails { identical(self, old self) }
+  claim if succeeds { is_four_fewer(@wheels.lines, old @wheels.lines, wheel_id) }
+  claim if succeeds { is_four_fewer(@tires.lines, old @tires.lines, tire_id) }
+
+  (wheel, tire) = (@wheels.position_of(wheel_id), @tires.position_of(tire_id))
+  if min(@wheels.lines[wheel].count, @tires.lines[tire].count) < set_size { fail Refusal.too_few }
+  @wheels.lines[wheel].count -= set_size
+  @tires.lines[tire].count -= set_size
+}

@@ -1,0 +1,32 @@
+import ./helpers { plain_tire, plain_wheel, stock_of }
+
+const wider_wheel = Wheel { ..plain_wheel, width: 7.0 }
+
+fn counts(stock: Stock) -> (List<Int>, List<Int>) {
+  (stock.wheels.lines.map(line => Int(line.count)), stock.tires.lines.map(line => Int(line.count)))
+}
+
+test "a set takes four from its own two lines" {
+  var stock = stock_of([plain_wheel, wider_wheel], [plain_tire], count: 7)
+  stock.take_set(2, 1)
+  expect counts(stock) == ([7, 3], [3])
+}
+
+test "no wheels are taken when the tires have run short" {
+  var stock = stock_of([plain_wheel], [plain_tire])
+  stock.tires.set_count(1, 3)
+  expect stock.take_set(1, 1) fails Refusal.too_few
+  expect counts(stock) == ([4], [3])
+}
+
+test "a part can't be listed twice" {
+  var stock = stock_of([plain_wheel], [])
+  expect stock.wheels.add(plain_wheel, 2, 500) fails Refusal.already_listed
+}
+
+test "a removed line's id isn't given to another part" {
+  var stock = stock_of([plain_wheel], [plain_tire])
+  stock.wheels.remove(1)
+  stock.wheels.add(wider_wheel, 4, 500)
+  expect stock.take_set(1, 1) fails Refusal.not_listed
+}
