@@ -1,0 +1,83 @@
+import ./cars { car_of }
+import ./helpers { plain_tire, plain_wheel }
+
+// The Nagare's fender and arch are tighter at the rear, and its strut and load at the front. On
+// these parts it has 13.5 mm to the fender, 18.5 mm to the strut and 20.05 mm to the arch.
+const plain = Trial {
+  car: car_of(:nagare),
+  limits: Limits {},
+  wheel: Line { id: 1, part: plain_wheel, count: 4, price: 20_000 },
+  tire: Line { id: 1, part: plain_tire, count: 4, price: 10_000 },
+}
+
+fn with_wheel(part: Wheel) -> Trial { Trial { ..plain, wheel: Line { ..plain.wheel, part } } }
+fn with_tire(part: Tire) -> Trial { Trial { ..plain, tire: Line { ..plain.tire, part } } }
+fn with_limits(limits: Limits) -> Trial { Trial { ..plain, limits } }
+
+test "each measurement comes from the axle where it's worse" {
+  expect plain.fits()
+  expect plain.room() == Room { projection: -13_50, inner_clearance: 18_50, arch_clearance: 20_05 }
+}
+
+test "a pattern or a diameter that's nearly right is refused" {
+  expect with_wheel(Wheel { ..plain_wheel, bolts: :five_115 }).failures() == [:bolt_pattern]
+  expect with_wheel(Wheel { ..plain_wheel, bolts: :four_114 }).failures() == [:bolt_pattern]
+  expect with_wheel(Wheel { ..plain_wheel, diameter: 17 }).failures() == [:rim_diameter]
+}
+
+test "a wheel has to go over the hub and the brakes" {
+  expect with_wheel(Wheel { ..plain_wheel, bore: 60.1 }).fits()
+  expect with_wheel(Wheel { ..plain_wheel, bore: 60.0 }).failures() == [:hub_and_brakes]
+  expect with_wheel(Wheel { ..plain_wheel, diameter: 15 }).failures().has(:hub_and_brakes)
+}
+
+test "a rim has to be in the tire's range of widths" {
+  expect with_wheel(Wheel { ..plain_wheel, width: 5.5 }).fits()
+  expect with_wheel(Wheel { ..plain_wheel, width: 7.5 }).fits()
+  expect with_wheel(Wheel { ..plain_wheel, width: 5.0 }).failures() == [:rim_width]
+  expect with_wheel(Wheel { ..plain_wheel, width: 8.0 }).failures() == [:rim_width]
+}
+
+test "three wheels or three tires aren't a set" {
+  expect Trial { ..plain, wheel: Line { ..plain.wheel, count: 3 } }.failures() == [:in_stock]
+  expect Trial { ..plain, tire: Line { ..plain.tire, count: 3 } }.failures() == [:in_stock]
+}
+
+test "the wheel and the tire both have to carry 540 kg plus 5%" {
+  expect with_wheel(Wheel { ..plain_wheel, max_load: 567 }).fits()
+  expect with_wheel(Wheel { ..plain_wheel, max_load: 566 }).failures() == [:load]
+  expect with_tire(Tire { ..plain_tire, load_index: 89 }).fits()
+  expect with_tire(Tire { ..plain_tire, load_index: 88 }).failures() == [:load]
+}
+
+test "the required load comes from the rear axle when that's heavier, and is rounded up" {
+  expect required_load(car_of(:kujira), Limits {}) == 725
+}
+
+test "a wheel that clears at one axle only is refused" {
+  // An offset of 31 is 2.5 mm inside at the front, and 0.5 mm outside at the rear.
+  expect with_wheel(Wheel { ..plain_wheel, offset: 32 }).fits()
+  expect with_wheel(Wheel { ..plain_wheel, offset: 31 }).failures() == [:projection]
+
+  // An offset of 59 leaves 4.5 mm at the front strut, and 10.5 mm at the rear.
+  expect with_wheel(Wheel { ..plain_wheel, offset: 58 }).fits()
+  expect with_wheel(Wheel { ..plain_wheel, offset: 59 }).failures() == [:inner_clearance]
+
+  expect with_limits(Limits { min_arch_clearance: 20 }).fits()
+  expect with_limits(Limits { min_arch_clearance: 21 }).failures() == [:arch_clearance]
+}
+
+test "the speedometer may change only so far, either way" {
+  // These are 20.5 mm larger and smaller than the original 631.9 mm, which is 3.24%.
+  (taller, lower) =
+    (with_tire(Tire { ..plain_tire, aspect: 60 }), with_tire(Tire { ..plain_tire, aspect: 50 }))
+  expect (taller.speed_change(), plain.speed_change(), lower.speed_change()) == (33, 0, -33)
+  expect not taller.passes(:speedometer)
+  expect Trial { ..lower, limits: Limits { max_speed_change: 3.2 } }.failures() == [:speedometer]
+  expect Trial { ..lower, limits: Limits { max_speed_change: 3.3 } }.fits()
+}
+
+test "the budget is for all four wheels and tires" {
+  expect with_limits(Limits { budget: 120_000 }).fits()
+  expect with_limits(Limits { budget: 119_999 }).failures() == [:budget]
+}
