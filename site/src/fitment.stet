@@ -3,6 +3,7 @@ import ./cars { Car }
 import ./geometry { Assembly, Room, mm, rolling_diameter }
 import ./limits { Limits }
 import ./parts { Tire, Wheel }
+import ./promises
 import ./stock { Line, set_size }
 
 // These are in the order that a mechanic would try them, with the garage's limits last.
@@ -80,6 +81,14 @@ pub fn Trial.passes(self, check: Check) -> Bool {
   }
 }
 
-pub fn Trial.fits(self) -> Bool { Check.all.all(check => @passes(check)) }
+pub fn Trial.fits(self) -> Bool {
+  claim result == promises.is_acceptable(self)
+
+  prove @passes(:speedometer) == promises.keeps_the_speedometer(self)
+  prove @passes(:load) == (promises.carries(self, @car.front) and promises.carries(self, @car.rear))
+  prove (@passes(:projection) and @passes(:inner_clearance) and @passes(:arch_clearance))
+    == (promises.clears(self, @car.front) and promises.clears(self, @car.rear))
+  Check.all.all(check => @passes(check))
+}
 
 pub fn Trial.failures(self) -> List<Check> { Check.all.filter(check => not @passes(check)) }

@@ -1,0 +1,71 @@
+// What the page promises about a set, written out from the catalog figures for the prover. None of
+// this runs. It repeats the arithmetic of geometry.stet and fitment.stet on purpose, so that a slip
+// there breaks a proof. Lengths are in hundredths of a millimeter.
+import ./fitment { Trial }
+import ./geometry { Axle }
+import ./parts { Tire, Wheel }
+
+pub spec fn is_acceptable(trial: Trial) -> Bool {
+  bolts_on(trial)
+    and is_whole_set(trial)
+    and carries(trial, trial.car.front)
+    and carries(trial, trial.car.rear)
+    and clears(trial, trial.car.front)
+    and clears(trial, trial.car.rear)
+    and keeps_the_speedometer(trial)
+    and is_affordable(trial)
+}
+
+spec fn bolts_on(trial: Trial) -> Bool {
+  (wheel, tire) = (trial.wheel.part, trial.tire.part)
+  wheel.bolts == trial.car.bolts
+    and wheel.diameter == tire.rim_diameter
+    and wheel.bore.units >= trial.car.hub_diameter.units
+    and wheel.diameter >= trial.car.smallest_rim
+    and tire.narrowest_rim.units <= wheel.width.units <= tire.widest_rim.units
+}
+
+spec fn is_whole_set(trial: Trial) -> Bool { trial.wheel.count >= 4 and trial.tire.count >= 4 }
+
+pub spec fn carries(trial: Trial, axle: Axle) -> Bool {
+  percent_needed = 100 + trial.limits.load_reserve
+  2 * trial.wheel.part.max_load * 100 >= axle.load * percent_needed
+    and 2 * trial.tire.part.max_load() * 100 >= axle.load * percent_needed
+}
+
+pub spec fn clears(trial: Trial, axle: Axle) -> Bool {
+  (wheel, tire) = (trial.wheel.part, trial.tire.part)
+  fits_across(trial, axle, across_flanges(wheel))
+    and fits_across(trial, axle, across_sidewalls(wheel, tire))
+    and diameter(tire) + 200 * trial.limits.min_arch_clearance <= 200 * axle.to_arch
+}
+
+// Whether something this wide, centered on the rim, stays between the strut and the fender.
+spec fn fits_across(trial: Trial, axle: Axle, width: Int) -> Bool {
+  offset = trial.wheel.part.offset
+  width <= 200 * (axle.to_fender + trial.limits.max_projection + offset)
+    and width <= 200 * (axle.to_strut - trial.limits.min_inner_clearance - offset)
+}
+
+pub spec fn keeps_the_speedometer(trial: Trial) -> Bool {
+  (before, after) = (diameter(trial.car.original.tire), diameter(trial.tire.part))
+  allowed = before * trial.limits.max_speed_change.units
+  -allowed <= (after - before) * 1000 <= allowed
+}
+
+spec fn is_affordable(trial: Trial) -> Bool {
+  if trial.limits.budget is some(budget) {
+    4 * trial.wheel.price + 4 * trial.tire.price <= budget
+  } else {
+    true
+  }
+}
+
+spec fn diameter(tire: Tire) -> Int { 2540 * tire.rim_diameter + 2 * tire.width * tire.aspect }
+
+spec fn across_flanges(wheel: Wheel) -> Int { 254 * wheel.width.units + 2540 }
+
+spec fn across_sidewalls(wheel: Wheel, tire: Tire) -> Int {
+  middle = (tire.narrowest_rim.units + tire.widest_rim.units) / 2
+  100 * (tire.width + wheel.width.units - (middle - middle % 5))
+}

@@ -1,0 +1,65 @@
+// Searching the stock for the sets that suit a car.
+import ./cars { Car, Position }
+import ./fitment { Check, Trial }
+import ./geometry { mm }
+import ./limits { Limits }
+import ./promises { is_acceptable }
+import ./stock { Stock }
+
+// A trial that has passed. The page lists, draws and sells only these.
+pub type Offer { pub readonly trial: Trial }
+  claim is_acceptable(@trial)
+
+pub data OfferId { wheel: Int, tire: Int }
+
+pub fn Offer.id(self) -> OfferId { OfferId { wheel: @trial.wheel.id, tire: @trial.tire.id } }
+
+fn offer_for(trial: Trial) -> Offer? {
+  if trial.fits() { Offer { trial } } else { none }
+}
+
+// Every wheel with every tire of the same rim size.
+pub fn pair_up(car: Car, limits: Limits, stock: Stock) -> List<Trial> {
+  claim every wheel in stock.wheels.lines {
+    every tire in stock.tires.lines {
+      if wheel.part.diameter == tire.part.rim_diameter {
+        result.has(Trial { car, limits, wheel, tire })
+      }
+    }
+  }
+
+  stock.wheels.lines.flat_map(wheel => {
+    tires = stock.tires.lines.filter(tire => tire.part.rim_diameter == wheel.part.diameter)
+    tires.map(tire => Trial { car, limits, wheel, tire })
+  })
+}
+
+pub fn find_offers(car: Car, limits: Limits, stock: Stock) -> List<Offer> {
+  // Each offer is for this car and these limits, and is made of lines that are in stock.
+  claim every offer in result {
+    offer.trial.car == car
+      and offer.trial.limits == limits
+      and stock.wheels.lines.has(offer.trial.wheel)
+      and stock.tires.lines.has(offer.trial.tire)
+  }
+
+  // No acceptable set is missed.
+  claim every wheel in stock.wheels.lines {
+    every tire in stock.tires.lines {
+      if is_acceptable(Trial { car, limits, wheel, tire }) {
+        any offer in result { offer.trial == Trial { car, limits, wheel, tire } }
+      }
+    }
+  }
+
+  pair_up(car, limits, stock).filter_map(offer_for)
+}
+
+// Whatever limits are entered, the customer never leaves on a set that rubs, that's overloaded, or
+// that sticks out by more than 10 mm.
+pub proof fn does_no_harm(offer: Offer, position: Position) {
+  spec axle = offer.trial.car.axle(position)
+  spec room = offer.trial.assembly().room_at(axle)
+  claim room.inner_clearance >= 0 and room.arch_clearance >= 0 and room.projection <= 10 * mm
+  claim 2 * offer.trial.rated_load() >= axle.load
+}
