@@ -31,9 +31,16 @@ body { background: light-dark(#f3f5f9, var(--background)) }
 
 main { padding-block: 1rem 3rem }
 main, main section { display: grid; grid-template-columns: minmax(0, 1fr); gap: 0.75rem }
-main section { margin-top: 0.5rem }
 h2 { margin: 0; font-size: 1.15rem }
 hgroup p { margin: 0.1rem 0 0; color: var(--muted-foreground); font-size: 0.875rem }
+
+.panel {
+  --background: var(--card);
+  padding: 1rem;
+  border: 1px solid var(--border);
+  border-radius: var(--radius);
+  background: var(--card);
+}
 
 /* A part's size, with its brand underneath. */
 .part { display: inline-grid; line-height: 1.3 }

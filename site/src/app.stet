@@ -1,5 +1,6 @@
 // A wheel and tire finder for an inspection garage.
 import ./car_picker { CarPicker }
+import ./limits_form { LimitsForm }
 import ./offer_table { OfferTable }
 
 view Page() {
@@ -14,6 +15,7 @@ view Page() {
   </header>
   <main>
     <CarPicker/>
+    <LimitsForm/>
     <OfferTable/>
   </main>
 }

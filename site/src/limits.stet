@@ -1,4 +1,5 @@
 // What the garage is willing to fit.
+import json { Json }
 import ./parts { Tenths }
 
 pub type Projection = Int where -20 <= it <= 10, "The projection is from -20 to 10 mm."
@@ -18,3 +19,5 @@ pub data Limits {
   load_reserve: LoadReserve = 5,
   budget: Budget? = none,
 }
+
+pub Limits is Json

@@ -66,7 +66,7 @@ pub view OfferTable() {
   live table =
     data_table.table(@rows, row => "{row.id.wheel}-{row.id.tire}", columns(), default_sort: "price")
 
-  <section class="offers" aria-label="Sets that fit">
+  <section class="panel offers" aria-label="Sets that fit">
     <hgroup>
       <h2>"{@rows.size.with_noun("set fits", "sets fit")} the {garage.model.title}"</h2>
       <p>"Each clearance is the tighter of the front and rear axles."</p>

@@ -1,0 +1,15 @@
+.limits { grid-template-columns: auto repeat(6, minmax(0, 1fr)); align-items: center; gap: 0.75rem; padding-block: 0.7rem }
+.limits header { display: grid; justify-items: start; margin-inline-end: 0.75rem; font-size: 0.8rem }
+.limits h2 { font-size: 1rem }
+.limits label { gap: 0.2rem; font-size: 0.8rem }
+.limits input { min-width: 0; font-weight: 600; font-variant-numeric: tabular-nums }
+.input:has(:invalid) { outline: 2px solid var(--destructive) }
+
+@media (max-width: 70rem) {
+  .limits { grid-template-columns: repeat(3, minmax(0, 1fr)) }
+  .limits header { grid-column: 1 / -1; display: flex; justify-content: space-between; margin: 0 }
+}
+
+@media (max-width: 42rem) {
+  .limits { grid-template-columns: repeat(2, minmax(0, 1fr)) }
+}

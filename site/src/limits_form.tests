@@ -1,0 +1,51 @@
+import test_tabs { css, open_tab }
+import ./steps { enter, listed_prices }
+
+with test_tabs
+
+fn prices_with(field: Str, text: Str) -> List<Text> {
+  tab = open_tab("/")
+  tab.click("Nagare")
+  enter(tab, field, text)
+  prices = listed_prices(tab)
+  tab.click("Reset limits")
+  expect listed_prices(tab).size == 12
+  prices
+}
+
+test "each limit narrows the list by its own measurement" {
+  expect prices_with("Past the fender", "-9") == ["¥128,000", "¥169,600"]
+  expect prices_with("Gap to the strut", "21") == ["¥86,400", "¥143,200", "¥165,200"]
+  expect prices_with("Gap to the arch", "21") == ["¥211,200", "¥277,200", "¥303,600"]
+  expect prices_with("Speedometer change", "0.4") == ["¥86,400", "¥128,000", "¥143,200", "¥180,800"]
+  expect prices_with("Load reserve", "21") == ["¥180,800"]
+  expect prices_with("Budget for the set", "128000") == ["¥86,400", "¥128,000"]
+}
+
+test "clearing the budget removes it" {
+  tab = open_tab("/")
+  enter(tab, "Budget for the set", "100000")
+  expect listed_prices(tab) == ["¥86,400"]
+  enter(tab, "Budget for the set", "")
+  expect listed_prices(tab).size == 12
+}
+
+test "a limit that can't be used is turned down, and the field shows the one in force" {
+  text = each("-1", "41", "2.5", "")
+  tab = open_tab("/")
+  enter(tab, "Gap to the strut", "21")
+  enter(tab, "Gap to the strut", text)
+  tab.focus("Search")
+  expect tab.value("Gap to the strut") == "21"
+  expect listed_prices(tab).size == 3
+}
+
+test "the limits are shared by every tab, and each tab keeps its own car" {
+  (first, second) = (open_tab("/"), open_tab("/"))
+  first.click("Mame 660")
+  enter(first, "Budget for the set", "90000")
+  enter(second, "Gap to the strut", "17")
+  first.reload()
+  expect listed_prices(first) == ["¥45,600", "¥70,800"]
+  expect listed_prices(second) == ["¥86,400"]
+}
