@@ -11,6 +11,8 @@
   --blueprint: #10233f;
   --chalk: #e6eefb;
   --brass: #ffc24b;
+  --ghost: #5fd0ff;
+  --fails: #ff8478;
 }
 
 body { background: light-dark(#f3f5f9, var(--background)) }

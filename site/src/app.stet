@@ -1,4 +1,5 @@
 // A wheel and tire finder for an inspection garage.
+import ./bench { Bench }
 import ./car_picker { CarPicker }
 import ./limits_form { LimitsForm }
 import ./offer_table { OfferTable }
@@ -16,6 +17,7 @@ view Page() {
   <main>
     <CarPicker/>
     <LimitsForm/>
+    <Bench/>
     <OfferTable/>
   </main>
 }

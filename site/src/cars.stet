@@ -16,7 +16,10 @@ pub data Car {
   arrived_on: Assembly,
 }
 
-pub type Position = front | rear
+pub table Position | label: Str {
+  front            | "Front"
+  rear             | "Rear"
+}
 
 pub fn Car.axle(self, position: Position) -> Axle {
   match position {

@@ -1,0 +1,47 @@
+.bench > header { display: flex; flex-wrap: wrap; align-items: center; gap: 0.4rem 1.25rem; margin-top: 0.25rem }
+.segmented { margin-inline-start: auto }
+
+.legend { display: flex; flex-wrap: wrap; gap: 0.2rem 1.25rem; margin: 0; color: var(--muted-foreground); font-size: 0.8rem }
+.legend span::before { content: ""; display: inline-block; width: 1.4rem; margin-inline-end: 0.4rem; vertical-align: middle }
+.legend .original::before { border-top: 2px dashed light-dark(#0b8fc0, var(--ghost)) }
+.legend .plumb::before { border-top: 2px dotted }
+
+.cards { display: grid; grid-template-columns: repeat(4, minmax(0, 1fr)); gap: 0.75rem }
+
+article {
+  display: flex;
+  flex-direction: column;
+  overflow: hidden;
+  border: 1px solid var(--border);
+  border-radius: var(--radius);
+  background: var(--card);
+}
+
+h3 { margin: 0; padding: 0.5rem 0.8rem; background: #0b1a30; color: var(--brass); font-size: 0.85rem }
+.arrival h3 { color: var(--fails) }
+
+.details { display: flex; flex: 1; flex-direction: column; gap: 0.6rem; padding: 0.75rem 0.8rem }
+.parts { display: grid; grid-template-columns: 1fr 1fr; gap: 0.5rem }
+
+.verdict { display: flex; flex: 1; align-items: center; gap: 0.8rem; margin: 0; font-size: 0.9rem }
+
+.stamp {
+  display: grid;
+  flex: none;
+  place-items: center;
+  width: 3.6rem;
+  aspect-ratio: 1;
+  border: 4px double;
+  border-radius: 50%;
+  color: light-dark(#c8281e, var(--fails));
+  font-weight: 800;
+  rotate: -12deg;
+}
+
+@media (max-width: 66rem) {
+  .cards { grid-template-columns: repeat(2, minmax(0, 1fr)) }
+}
+
+@media (max-width: 36rem) {
+  .cards { grid-template-columns: minmax(0, 1fr) }
+}
