@@ -4,6 +4,7 @@
 
 :root {
   --radius: 8px;
+  --background: var(--card);
   --page-width: 84rem;
   --gutter: clamp(0.75rem, 2vw, 1.5rem);
 
@@ -15,7 +16,7 @@
   --fails: #ff8478;
 }
 
-body { background: light-dark(#f3f5f9, var(--background)) }
+body { background: light-dark(#f3f5f9, #0a0f18) }
 
 .masthead { background: var(--blueprint); color: var(--chalk) }
 
@@ -37,7 +38,6 @@ h2 { margin: 0; font-size: 1.15rem }
 hgroup p { margin: 0.1rem 0 0; color: var(--muted-foreground); font-size: 0.875rem }
 
 .panel {
-  --background: var(--card);
   padding: 1rem;
   border: 1px solid var(--border);
   border-radius: var(--radius);
@@ -48,3 +48,6 @@ hgroup p { margin: 0.1rem 0 0; color: var(--muted-foreground); font-size: 0.875r
 .part { display: inline-grid; line-height: 1.3 }
 .part b { font-weight: 600; font-variant-numeric: tabular-nums }
 .part small { color: var(--muted-foreground) }
+
+.pin[aria-pressed="true"] { background: var(--brass); color: var(--blueprint) }
+.offers tr:has(.finalist) { --row-background: color-mix(in srgb, var(--brass) 14%, var(--card)) }

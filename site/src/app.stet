@@ -1,4 +1,5 @@
 // A wheel and tire finder for an inspection garage.
+import widgets/tooltips
 import ./bench { Bench }
 import ./car_picker { CarPicker }
 import ./limits_form { LimitsForm }
@@ -20,4 +21,5 @@ view Page() {
     <Bench/>
     <OfferTable/>
   </main>
+  <tooltips.Tooltips/>
 }

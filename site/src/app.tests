@@ -5,7 +5,7 @@ with test_tabs
 test "the page opens on the Nagare's sets, cheapest first" {
   tab = open_tab("/")
   expect tab.texts(css(".offers h2")) == ["12 sets fit the Nagare"]
-  expect tab.texts(css(".offers tbody tr:nth-child(7) td")) == [
+  expect tab.texts(css(".offers tbody tr:nth-child(7) td:not(:last-child)")) == [
     "17×7.5J +38 Iwa Trail", "205/50R17 93 Shizuka Tour", "636.8 mm", "+0.8%", "1.0 mm inside",
     "20.0 mm", "17.6 mm", "650 kg", "¥189,200",
   ]
@@ -16,7 +16,7 @@ test "choosing another car lists its own sets" {
   tab.click("Mame 660")
   expect tab.texts(css(".offers h2")) == ["11 sets fit the Mame 660"]
   expect tab.attribute("Mame 660", "aria-pressed") == "true"
-  expect tab.texts(css(".offers tbody tr:nth-child(2) td")) == [
+  expect tab.texts(css(".offers tbody tr:nth-child(2) td:not(:last-child)")) == [
     "14×4.5J +45 Hagane Steel", "165/60R14 75 Shizuka Tour", "553.6 mm", "−0.7%", "7.0 mm inside",
     "12.0 mm", "21.2 mm", "387 kg", "¥54,800",
   ]

@@ -3,7 +3,7 @@
 
 .legend { display: flex; flex-wrap: wrap; gap: 0.2rem 1.25rem; margin: 0; color: var(--muted-foreground); font-size: 0.8rem }
 .legend span::before { content: ""; display: inline-block; width: 1.4rem; margin-inline-end: 0.4rem; vertical-align: middle }
-.legend .original::before { border-top: 2px dashed light-dark(#0b8fc0, var(--ghost)) }
+.legend .original::before { border-top: 2px dashed #1a9fd4 }
 .legend .plumb::before { border-top: 2px dotted }
 
 .cards { display: grid; grid-template-columns: repeat(4, minmax(0, 1fr)); gap: 0.75rem }
@@ -17,11 +17,29 @@ article {
   background: var(--card);
 }
 
-h3 { margin: 0; padding: 0.5rem 0.8rem; background: #0b1a30; color: var(--brass); font-size: 0.85rem }
+article > header {
+  display: flex;
+  align-items: center;
+  justify-content: space-between;
+  height: 2.25rem;
+  padding-inline: 0.8rem 0.3rem;
+  background: #0b1a30;
+}
+
+h3 { margin: 0; color: var(--brass); font-size: 0.85rem }
 .arrival h3 { color: var(--fails) }
 
 .details { display: flex; flex: 1; flex-direction: column; gap: 0.6rem; padding: 0.75rem 0.8rem }
 .parts { display: grid; grid-template-columns: 1fr 1fr; gap: 0.5rem }
+
+dl { display: flex; justify-content: space-between; gap: 0.5rem; margin: 0; line-height: 1.3 }
+dt { color: var(--muted-foreground); font-size: 0.75rem; font-weight: 400 }
+dd { margin: 0; font-size: 0.875rem; font-variant-numeric: tabular-nums }
+
+footer { display: flex; align-items: center; justify-content: space-between; margin-top: auto; padding-top: 0.6rem; border-top: 1px solid var(--border) }
+.price { margin: 0 }
+.price b { font-size: 1.3rem }
+.price small { color: var(--muted-foreground) }
 
 .verdict { display: flex; flex: 1; align-items: center; gap: 0.8rem; margin: 0; font-size: 0.9rem }
 
@@ -33,7 +51,7 @@ h3 { margin: 0; padding: 0.5rem 0.8rem; background: #0b1a30; color: var(--brass)
   aspect-ratio: 1;
   border: 4px double;
   border-radius: 50%;
-  color: light-dark(#c8281e, var(--fails));
+  color: var(--destructive);
   font-weight: 800;
   rotate: -12deg;
 }

@@ -2,9 +2,12 @@
 import ./cars { Position }
 import ./cross_section { CrossSection }
 import ./figures
+import ./finalists
 import ./fitment { tightest_room }
 import ./garage
-import ./geometry { Assembly }
+import ./geometry { Assembly, rolling_diameter }
+import ./pin_button { PinButton }
+import ./search { Offer }
 
 var position = Position.front
 
@@ -26,6 +29,7 @@ pub view Bench() {
     </header>
     <div class="cards">
       <ArrivalCard/>
+      for offer in garage.shortlist key offer.id() { <FinalistCard offer={offer}/> }
     </div>
   </section>
 }
@@ -37,7 +41,7 @@ view ArrivalCard() {
   projection = tightest_room(garage.car, arrived_on).projection
 
   <article class="arrival" aria-label="As it arrived">
-    <h3>"As it arrived"</h3>
+    <header><h3>"As it arrived"</h3></header>
     <CrossSection
       car={garage.car}
       position={@position}
@@ -59,4 +63,42 @@ view ArrivalCard() {
       </p>
     </div>
   </article>
+}
+
+view FinalistCard(offer: Offer) {
+  trial = offer.trial
+  (wheel, tire) = (trial.wheel.part, trial.tire.part)
+
+  <article class="finalist-card" aria-label={offer.title()}>
+    <header class="dark">
+      <h3>{heading_for(offer)}</h3>
+      <PinButton id={offer.id()} title="finalist {offer.title()}"/>
+    </header>
+    <CrossSection
+      car={trial.car}
+      position={@position}
+      assembly={trial.assembly()}
+      limits={trial.limits}
+    />
+    <div class="details">
+      <div class="parts">
+        <span class="part"><b>{wheel.marking()}</b>" "<small>{wheel.name}</small></span>
+        <span class="part"><b>{tire.marking()}</b>" "<small>{tire.name}</small></span>
+      </div>
+      <dl>
+        <div><dt>"Diameter"</dt><dd>{figures.diameter(rolling_diameter(tire))}</dd></div>
+        <div><dt>"Speed change"</dt><dd>{figures.percent_change(trial.speed_change())}</dd></div>
+        <div><dt>"Load rating"</dt><dd>{figures.kilograms(trial.rated_load())}</dd></div>
+      </dl>
+      <footer>
+        <p class="price"><b>{figures.yen(trial.set_price())}</b>" "<small>"set of four"</small></p>
+      </footer>
+    </div>
+  </article>
+}
+
+fn heading_for(offer: Offer) -> Text {
+  if garage.pins.has(offer.id()) { return "Your pick" }
+  merit = finalists.merits_of(offer, garage.offers).first() else return "Also fits"
+  merit.label
 }

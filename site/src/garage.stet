@@ -2,12 +2,13 @@
 import json { Json }
 import storage
 import ./cars { Model, car_of }
+import ./finalists
 import ./limits { Limits }
 import ./sample { sample_stock }
-import ./search { find_offers }
+import ./search { OfferId, find_offers }
 
 // The car that's being worked on. Each tab has its own, so a garage can keep one open for each bay.
-data Job { model: Model = :nagare }
+data Job { model: Model = :nagare, pins: List<OfferId> = [] }
 Job is Json
 
 live job = storage.slot("job", Job {}, area: :session)
@@ -16,10 +17,18 @@ live saved_limits = storage.slot("limits", Limits {})
 pub var stock = sample_stock()
 
 pub live model = @job.value.model
+pub live pins = @job.value.pins
 pub live limits = @saved_limits.value
 pub live car = car_of(@model)
 pub live offers = find_offers(@car, @limits, @stock)
+pub live shortlist = finalists.choose(@offers, @pins)
 
-pub fn choose_model(model: Model) { @job.set(Job { model }) }
+pub fn choose_model(model: Model) {
+  if model != @model { @job.set(Job { model }) }
+}
+
+pub fn toggle_pin(id: OfferId) {
+  @job.set(Job { model: @model, pins: finalists.toggle_pin(@pins, id, @offers) })
+}
 
 pub fn set_limits(limits: Limits) { @saved_limits.set(limits) }

@@ -4,10 +4,12 @@ import extra/data_table { DataTable, column }
 import ./figures
 import ./garage
 import ./geometry { Length, rolling_diameter }
+import ./pin_button { PinButton }
 import ./search { Offer, OfferId }
 
 data Row {
   id: OfferId,
+  title: Text,
   wheel: Text,
   wheel_name: Text,
   tire: Text,
@@ -30,6 +32,7 @@ fn row_for(offer: Offer) -> Row {
 
   Row {
     id: offer.id(),
+    title: offer.title(),
     wheel: wheel.marking(),
     wheel_name: wheel.name,
     tire: tire.marking(),
@@ -58,6 +61,7 @@ fn columns() -> List<data_table.Column> {
     column("arch_clearance", "To arch", searchable: false),
     column("load", "Load rating", searchable: false),
     column("price", "Set of four", searchable: false),
+    data_table.actions_column("Actions"),
   ]
 }
 
@@ -69,13 +73,17 @@ pub view OfferTable() {
   <section class="panel offers" aria-label="Sets that fit">
     <hgroup>
       <h2>"{@rows.size.with_noun("set fits", "sets fit")} the {garage.model.title}"</h2>
-      <p>"Each clearance is the tighter of the front and rear axles."</p>
+      <p>
+        "Each clearance is the tighter of the front and rear axles. Pin up to three sets to draw them above."
+      </p>
     </hgroup>
     <DataTable table={@table} label="Sets that fit" empty="No set in stock meets these limits.">
       view cell(row, field) { <Cell row={row} field={field}/> }
     </DataTable>
   </section>
 }
+
+fn is_finalist(id: OfferId) -> Bool { garage.shortlist.any(offer => offer.id() == id) }
 
 view Cell(row: Row, field: Str) {
   match field {
@@ -88,6 +96,7 @@ view Cell(row: Row, field: Str) {
     "inner_clearance" => "{figures.clearance(row.inner_clearance)}"
     "arch_clearance" => "{figures.clearance(row.arch_clearance)}"
     "load" => "{figures.kilograms(row.load)}"
-    else => <b>{figures.yen(row.price)}</b>
+    "price" => <b class.finalist={is_finalist(row.id)}>{figures.yen(row.price)}</b>
+    else => <PinButton id={row.id} title={row.title}/>
   }
 }

@@ -14,6 +14,11 @@ pub data OfferId { wheel: Int, tire: Int }
 
 pub fn Offer.id(self) -> OfferId { OfferId { wheel: @trial.wheel.id, tire: @trial.tire.id } }
 
+pub fn Offer.title(self) -> Text {
+  (wheel, tire) = (@trial.wheel.part, @trial.tire.part)
+  "{wheel.name} {wheel.marking()} with {tire.name} {tire.marking()}"
+}
+
 fn offer_for(trial: Trial) -> Offer? {
   if trial.fits() { Offer { trial } } else { none }
 }

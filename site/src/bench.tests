@@ -1,0 +1,66 @@
+import test_tabs { BrowserTab, css, open_tab }
+import ./steps { enter, extent_of }
+
+with test_tabs
+
+const raijin = "Pin Raijin RS 18×8.0J +45 with Shizuka Tour 225/40R18 92"
+
+fn prices(tab: BrowserTab) -> List<Text> { tab.texts(css(".price b")) }
+
+test "the page opens on the wheels that failed, and three that would pass" {
+  tab = open_tab("/")
+  expect tab.texts(css("article h3"))
+    == ["As it arrived", "Lowest price", "Closest to flush", "Largest rim"]
+  expect tab.has_text(css(".verdict"), "31.0 mm outside the bodywork")
+  expect tab.is_visible("Original wheel: 16×6.5J +45, 205/55R16 91")
+  expect prices(tab) == ["¥86,400", "¥143,200", "¥211,200"]
+  expect tab.texts(css(".offers .finalist")) == prices(tab)
+}
+
+test "a finalist's figures and drawing are its own" {
+  tab = open_tab("/")
+  card = "article:nth-of-type(4)"
+  expect tab.texts(css("{card} .part")) == ["18×7.0J +42 Kaze Five", "215/40R18 89 Kamisori Sport"]
+  expect tab.texts(css("{card} dd")) == ["629.2 mm", "−0.5%", "580 kg"]
+  expect tab.texts(css("{card} .gap")) == ["11.0 mm inside", "19.0 mm", "23.4 mm"]
+  expect extent_of(tab, "{card} .fitted .tire") == (-147.0, 63.0, 314.6)
+  expect extent_of(tab, "{card} .original.over") == (-147.5, 57.5, 315.95)
+
+  tab.click("Rear axle")
+  expect tab.texts(css("{card} .gap")) == ["8.0 mm inside", "25.0 mm", "21.4 mm"]
+  expect tab.count(css(".finalist-card .fails, .finalist-card .overhang")) == 0
+}
+
+test "a pinned set is a finalist until it's unpinned, even after a reload" {
+  tab = open_tab("/")
+  tab.click(raijin)
+  tab.click("Nagare")
+  tab.reload()
+  expect prices(tab) == ["¥86,400", "¥143,200", "¥294,800"]
+  expect tab.texts(css("article h3")).last() == "Your pick"
+  tab.click(raijin)
+  expect prices(tab) == ["¥86,400", "¥143,200", "¥211,200"]
+}
+
+test "a fourth pin replaces the first" {
+  tab = open_tab("/")
+  for row in [12, 2, 5, 4] { tab.click(css(".offers tbody tr:nth-child({row}) .pin")) }
+  expect prices(tab) == ["¥128,000", "¥165,200", "¥169,600"]
+}
+
+test "a pinned set isn't drawn while it breaks a limit" {
+  tab = open_tab("/")
+  tab.click(raijin)
+  enter(tab, "Gap to the strut", "7")
+  expect prices(tab) == ["¥86,400", "¥143,200", "¥211,200"]
+  tab.click("Reset limits")
+  expect prices(tab).last() == "¥294,800"
+}
+
+test "the next car starts with no pins" {
+  tab = open_tab("/")
+  tab.click(raijin)
+  tab.click("Kujira")
+  tab.click("Nagare")
+  expect tab.attribute(raijin, "aria-pressed") == "false"
+}
