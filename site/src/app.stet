@@ -2,8 +2,10 @@
 import widgets/tooltips
 import ./bench { Bench }
 import ./car_picker { CarPicker }
+import ./garage
 import ./limits_form { LimitsForm }
 import ./offer_table { OfferTable }
+import ./ruled_out { RuledOut }
 
 view Page() {
   <header class="masthead">
@@ -19,7 +21,8 @@ view Page() {
     <CarPicker/>
     <LimitsForm/>
     <Bench/>
-    <OfferTable/>
+    if not garage.offers.is_empty() { <OfferTable/> }
+    <RuledOut/>
   </main>
   <tooltips.Tooltips/>
 }

@@ -7,6 +7,7 @@ import ./fitment { tightest_room }
 import ./garage
 import ./geometry { Assembly, rolling_diameter }
 import ./pin_button { PinButton }
+import ./ruled_out { NothingFits }
 import ./search { Offer }
 
 var position = Position.front
@@ -29,6 +30,7 @@ pub view Bench() {
     </header>
     <div class="cards">
       <ArrivalCard/>
+      if garage.offers.is_empty() { <NothingFits/> }
       for offer in garage.shortlist key offer.id() { <FinalistCard offer={offer}/> }
     </div>
   </section>

@@ -5,7 +5,7 @@ import ./cars { Model, car_of }
 import ./finalists
 import ./limits { Limits }
 import ./sample { sample_stock }
-import ./search { OfferId, find_offers }
+import ./search { OfferId, find_offers, pair_up }
 
 // The car that's being worked on. Each tab has its own, so a garage can keep one open for each bay.
 data Job { model: Model = :nagare, pins: List<OfferId> = [] }
@@ -20,6 +20,7 @@ pub live model = @job.value.model
 pub live pins = @job.value.pins
 pub live limits = @saved_limits.value
 pub live car = car_of(@model)
+pub live trials = pair_up(@car, @limits, @stock)
 pub live offers = find_offers(@car, @limits, @stock)
 pub live shortlist = finalists.choose(@offers, @pins)
 

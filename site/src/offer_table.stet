@@ -77,7 +77,7 @@ pub view OfferTable() {
         "Each clearance is the tighter of the front and rear axles. Pin up to three sets to draw them above."
       </p>
     </hgroup>
-    <DataTable table={@table} label="Sets that fit" empty="No set in stock meets these limits.">
+    <DataTable table={@table} label="Sets that fit">
       view cell(row, field) { <Cell row={row} field={field}/> }
     </DataTable>
   </section>

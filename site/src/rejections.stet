@@ -1,0 +1,40 @@
+// Why pairings were ruled out.
+import ./fitment { Check, Trial }
+
+pub table reason(check: Check) -> Str {
+  :rim_diameter    => "Different rim size"
+  :bolt_pattern    => "Wrong bolt pattern"
+  :hub_and_brakes  => "Fouls the hub or brakes"
+  :rim_width       => "Rim width doesn't suit the tire"
+  :in_stock        => "Fewer than four in stock"
+  :load            => "Load rating too low"
+  :speedometer     => "Speedometer too far off"
+  :projection      => "Too far out at the fender"
+  :inner_clearance => "Too close to the strut"
+  :arch_clearance  => "Too close to the arch"
+  :budget          => "Over budget"
+}
+
+pub data Tally {
+  key check: Check,
+  // The trials that fail this check first. A trial is counted once, however many it fails.
+  ruled_out: Int,
+  // Those of them that fail nothing else.
+  near_misses: Int,
+}
+
+pub fn tally(trials: [Trial]) -> List<Tally> {
+  failures = trials.map(trial => trial.failures())
+  tallies = Check.all.map(check => Tally {
+    check,
+    ruled_out: failures.count(failed => failed.first() == check),
+    near_misses: failures.count(failed => failed == [check]),
+  })
+
+  tallies.filter(it => it.ruled_out > 0)
+}
+
+// The garage can restock or change a limit, but it can't make a wheel bolt on.
+pub fn is_up_to_the_garage(check: Check) -> Bool {
+  check is not :rim_diameter | :bolt_pattern | :hub_and_brakes | :rim_width
+}

@@ -1,0 +1,33 @@
+import test_tabs { css, open_tab }
+import ./steps { enter, listed_prices }
+
+with test_tabs
+
+test "every pairing that isn't listed is counted once, by its first failure" {
+  tab = open_tab("/")
+  expect tab.texts(css(".ruled-out h2")) == ["184 of 196 pairings ruled out"]
+  expect tab.texts(css(".ruled-out li")) == [
+    "Wrong bolt pattern 129", "Rim width doesn't suit the tire 7", "Fewer than four in stock 10",
+    "Load rating too low 8", "Speedometer too far off 27", "Too far out at the fender 2",
+    "Too close to the strut 1",
+  ]
+}
+
+test "when nothing fits, the page says which one change would help" {
+  tab = open_tab("/")
+  enter(tab, "Budget for the set", "100000")
+  enter(tab, "Gap to the strut", "25")
+  expect tab.count(css(".finalist-card")) == 0 and listed_prices(tab) == []
+  expect tab.texts(css(".nothing-fits li")) == ["Too close to the strut 1", "Over budget 1"]
+
+  enter(tab, "Budget for the set", "")
+  expect listed_prices(tab) == ["¥143,200"]
+  expect tab.count(css(".nothing-fits")) == 0
+}
+
+test "it says so when no one change would help" {
+  tab = open_tab("/")
+  enter(tab, "Budget for the set", "1")
+  enter(tab, "Gap to the strut", "40")
+  expect tab.has_text(css(".nothing-fits"), "Changing any one limit wouldn't help.")
+}
