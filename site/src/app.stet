@@ -3,6 +3,7 @@ import widgets/tooltips
 import ./bench { Bench }
 import ./car_picker { CarPicker }
 import ./garage
+import ./job_sheet { JobSheet }
 import ./limits_form { LimitsForm }
 import ./offer_table { OfferTable }
 import ./ruled_out { RuledOut }
@@ -24,5 +25,6 @@ view Page() {
     if not garage.offers.is_empty() { <OfferTable/> }
     <RuledOut/>
   </main>
+  <JobSheet/>
   <tooltips.Tooltips/>
 }

@@ -6,6 +6,7 @@ import ./finalists
 import ./fitment { tightest_room }
 import ./garage
 import ./geometry { Assembly, rolling_diameter }
+import ./job_sheet
 import ./pin_button { PinButton }
 import ./ruled_out { NothingFits }
 import ./search { Offer }
@@ -94,6 +95,12 @@ view FinalistCard(offer: Offer) {
       </dl>
       <footer>
         <p class="price"><b>{figures.yen(trial.set_price())}</b>" "<small>"set of four"</small></p>
+        <button
+          aria-label="Job sheet for finalist {offer.title()}"
+          on.click={job_sheet.open(offer.id())}
+        >
+          "Job sheet"
+        </button>
       </footer>
     </div>
   </article>

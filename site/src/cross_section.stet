@@ -56,7 +56,9 @@ pub view CrossSection(car: Car, position: Position, assembly: Assembly, limits: 
       <line x1={shape.middle} y1={-shape.tire_radius} x2={shape.middle} y2={arch}/>
       <text x={shape.middle} y={arch - 12.0} text-anchor="middle">{to_arch}</text>
     </g>
-    <text class="caption" x={size * 0.48} y="-10" text-anchor="end">{position.label}</text>
+    <text class="caption" x={size * 0.48} y={22.0 - size * 0.93} text-anchor="end">
+      {position.label}
+    </text>
   </svg>
 }
 

@@ -1,9 +1,11 @@
 // The list of every set that fits.
 import fields
+import icons { Icon }
 import extra/data_table { DataTable, column }
 import ./figures
 import ./garage
 import ./geometry { Length, rolling_diameter }
+import ./job_sheet
 import ./pin_button { PinButton }
 import ./search { Offer, OfferId }
 
@@ -61,7 +63,7 @@ fn columns() -> List<data_table.Column> {
     column("arch_clearance", "To arch", searchable: false),
     column("load", "Load rating", searchable: false),
     column("price", "Set of four", searchable: false),
-    data_table.actions_column("Actions"),
+    data_table.actions_column("Actions", width: 88),
   ]
 }
 
@@ -97,6 +99,18 @@ view Cell(row: Row, field: Str) {
     "arch_clearance" => "{figures.clearance(row.arch_clearance)}"
     "load" => "{figures.kilograms(row.load)}"
     "price" => <b class.finalist={is_finalist(row.id)}>{figures.yen(row.price)}</b>
-    else => <PinButton id={row.id} title={row.title}/>
+    else => <Actions row={row}/>
   }
+}
+
+view Actions(row: Row) {
+  <PinButton id={row.id} title={row.title}/>
+  <button
+    class="ghost icon small"
+    aria-label="Job sheet for {row.title}"
+    data-tip="Job sheet"
+    on.click={job_sheet.open(row.id)}
+  >
+    <Icon name={icons.file_text}/>
+  </button>
 }

@@ -1,0 +1,151 @@
+// One set in full: both axles, every figure beside its limit, and the price. It can be printed.
+import fields
+import icons { Icon }
+import extra/data_table { column }
+import extra/zoomable { Zoomable }
+import widgets/dialog
+import ./cars { Position }
+import ./cross_section { CrossSection }
+import ./figures { clearance, kilograms, yen }
+import ./fitment { Trial, required_load }
+import ./garage
+import ./geometry { mm, rolling_diameter }
+import ./search { Offer, OfferId }
+import ./stock { set_size }
+
+// Only the id is kept, so that the sheet follows any change that another tab makes.
+var opened: OfferId? = none
+
+pub fn open(id: OfferId) { @opened = id }
+
+fn close() { @opened = none }
+
+pub view JobSheet() {
+  id = @opened else return
+
+  <dialog.Dialog class="job-sheet" aria-label="Job sheet" on.close={close()}>
+    <header>
+      <h2>"Job sheet: {garage.model.title}"</h2>
+      <button class="ghost icon" aria-label="Close" on.click={close()}>
+        <Icon name={icons.x}/>
+      </button>
+    </header>
+    if garage.offers.first_where(offer => offer.id() == id) is some(offer) {
+      <Contents offer={offer}/>
+    } else {
+      <p role="alert">
+        "This set is no longer on offer, because the stock or the limits have changed."
+      </p>
+    }
+  </dialog.Dialog>
+}
+
+view Contents(offer: Offer) {
+  trial = offer.trial
+
+  <div class="halves drawings">
+    for position in Position.all {
+      <Zoomable label="{position.label} axle drawing">
+        <CrossSection
+          car={trial.car}
+          position={position}
+          assembly={trial.assembly()}
+          limits={trial.limits}
+        />
+      </Zoomable>
+    }
+  </div>
+  <div class="halves">
+    <AxleTable trial={trial}/>
+    <Facts trial={trial}/>
+  </div>
+  <Bill trial={trial}/>
+  <footer>
+    <small>"Drawn to scale. The original wheel is in blue, and the fender line is dotted."</small>
+    <button on.click={Window.print()}><Icon name={icons.printer}/>"Print"</button>
+  </footer>
+}
+
+data AxleRow { measure: Text, front: Text, rear: Text, limit: Text }
+AxleRow is fields.Fields
+
+fn axle_rows(trial: Trial) -> List<AxleRow> {
+  (car, limits) = (trial.car, trial.limits)
+  (front, rear) = (trial.assembly().room_at(car.front), trial.assembly().room_at(car.rear))
+
+  [
+    AxleRow {
+      measure: "Projection",
+      front: figures.projection(front.projection),
+      rear: figures.projection(rear.projection),
+      limit: figures.projection(limits.max_projection * mm),
+    },
+    AxleRow {
+      measure: "To strut",
+      front: clearance(front.inner_clearance),
+      rear: clearance(rear.inner_clearance),
+      limit: clearance(limits.min_inner_clearance * mm),
+    },
+    AxleRow {
+      measure: "To arch",
+      front: clearance(front.arch_clearance),
+      rear: clearance(rear.arch_clearance),
+      limit: clearance(limits.min_arch_clearance * mm),
+    },
+  ]
+}
+
+view AxleTable(trial: Trial) {
+  live columns = [
+    column("measure", "Clearance", sortable: false),
+    column("front", "Front", sortable: false, numeric: true),
+    column("rear", "Rear", sortable: false, numeric: true),
+    column("limit", "Limit", sortable: false, numeric: true),
+  ]
+  live table = data_table.table(axle_rows(trial), row => row.measure, @columns)
+
+  <data_table.Table table={@table} label="Clearances" cards={false}/>
+}
+
+view Facts(trial: Trial) {
+  (car, wheel, tire) = (trial.car, trial.wheel.part, trial.tire.part)
+  (before, after) = (rolling_diameter(car.original.tire), rolling_diameter(tire))
+  true_speed = 40.0 * F64(after) / F64(before)
+
+  <dl>
+    <dt>"Bolt pattern"</dt>
+    <dd>{wheel.bolts.label}</dd>
+    <dt>"Center bore"</dt>
+    <dd>
+      "{wheel.bore} mm"
+      if wheel.bore > car.hub_diameter { ", with rings for the {car.hub_diameter} mm hub" }
+    </dd>
+    <dt>"Load rating"</dt>
+    <dd>
+      "{kilograms(trial.rated_load())}, and {kilograms(required_load(car, trial.limits))} is required"
+    </dd>
+    <dt>"Diameter"</dt>
+    <dd>"{figures.diameter(after)}, and the original is {figures.diameter(before)}"</dd>
+    <dt>"Speed change"</dt>
+    <dd>
+      "{figures.percent_change(trial.speed_change())}, so 40 km/h on the dial is {true_speed.to_fixed(1)} km/h"
+    </dd>
+  </dl>
+}
+
+view Bill(trial: Trial) {
+  (wheel, tire) = (trial.wheel, trial.tire)
+
+  <ul class="bill">
+    <BillLine item="{wheel.part.name} {wheel.part.marking()}" price={wheel.price}/>
+    <BillLine item="{tire.part.name} {tire.part.marking()}" price={tire.price}/>
+    <li class="total"><span>"Full set, including tax"</span>" "<b>{yen(trial.set_price())}</b></li>
+  </ul>
+}
+
+view BillLine(item: Str, price: Int) {
+  <li>
+    <span>"{item} "<small>"{set_size} × {yen(price)}"</small></span>" "
+    <b>{yen(set_size * price)}</b>
+  </li>
+}

@@ -1,0 +1,50 @@
+import test_tabs { css, open_tab }
+import ./steps { enter }
+
+with test_tabs
+
+const kaze_sheet = "Job sheet for Kaze Five 17×7.0J +40 with Shizuka Tour 205/50R17 93"
+
+test "the sheet has both axles, each figure beside its limit, and the bill" {
+  tab = open_tab("/")
+  enter(tab, "Past the fender", "-2")
+  tab.click(kaze_sheet)
+  expect tab.texts(css(".job-sheet .gap"))
+    == ["9.0 mm inside", "21.0 mm", "19.6 mm", "6.0 mm inside", "27.0 mm", "17.6 mm"]
+  expect tab.texts(css(".job-sheet tbody td")) == [
+    "Projection", "9.0 mm inside", "6.0 mm inside", "2.0 mm inside",
+    "To strut", "21.0 mm", "27.0 mm", "5.0 mm",
+    "To arch", "19.6 mm", "17.6 mm", "10.0 mm",
+  ]
+  expect tab.texts(css(".job-sheet dd")) == [
+    "5×114.3",
+    "73.1 mm, with rings for the 60.1 mm hub",
+    "650 kg, and 567 kg is required",
+    "636.8 mm, and the original is 631.9 mm",
+    "+0.8%, so 40 km/h on the dial is 40.3 km/h",
+  ]
+  expect tab.texts(css(".bill li")) == [
+    "Kaze Five 17×7.0J +40 4 × ¥21,500 ¥86,000",
+    "Shizuka Tour 205/50R17 93 4 × ¥19,800 ¥79,200",
+    "Full set, including tax ¥165,200",
+  ]
+
+  tab.press("escape")
+  expect tab.count(css(".job-sheet")) == 0
+}
+
+test "a finalist opens its own sheet, and a bore that matches the hub needs no rings" {
+  tab = open_tab("/")
+  tab.click("Kujira")
+  tab.click(css("article:nth-of-type(2) footer button"))
+  expect tab.texts(css(".job-sheet .total")) == ["Full set, including tax ¥95,200"]
+  expect tab.texts(css(".job-sheet dd"))[1] == "64.1 mm"
+}
+
+test "an open sheet is withdrawn when another tab's limits rule its set out" {
+  (tab, other) = (open_tab("/"), open_tab("/"))
+  tab.click(kaze_sheet)
+  enter(other, "Gap to the arch", "18")
+  expect tab.has_text(css(".job-sheet"), "no longer on offer")
+  expect tab.count(css(".bill")) == 0
+}
