@@ -1,4 +1,5 @@
 // A wheel and tire finder for an inspection garage.
+import widgets/toasts
 import widgets/tooltips
 import ./bench { Bench }
 import ./car_picker { CarPicker }
@@ -26,5 +27,6 @@ view Page() {
     <RuledOut/>
   </main>
   <JobSheet/>
+  <toasts.ToastList/>
   <tooltips.Tooltips/>
 }

@@ -1,11 +1,11 @@
-// What the page knows. Other files can change it only by calling the functions here.
+// The car and the limits, and the sets that they lead to.
 import json { Json }
 import storage
 import ./cars { Model, car_of }
 import ./finalists
 import ./limits { Limits }
-import ./sample { sample_stock }
 import ./search { OfferId, find_offers, pair_up }
+import ./shelves
 
 // The car that's being worked on. Each tab has its own, so a garage can keep one open for each bay.
 data Job { model: Model = :nagare, pins: List<OfferId> = [] }
@@ -14,14 +14,12 @@ Job is Json
 live job = storage.slot("job", Job {}, area: :session)
 live saved_limits = storage.slot("limits", Limits {})
 
-pub var stock = sample_stock()
-
 pub live model = @job.value.model
 pub live pins = @job.value.pins
 pub live limits = @saved_limits.value
 pub live car = car_of(@model)
-pub live trials = pair_up(@car, @limits, @stock)
-pub live offers = find_offers(@car, @limits, @stock)
+pub live trials = pair_up(@car, @limits, shelves.stock)
+pub live offers = find_offers(@car, @limits, shelves.stock)
 pub live shortlist = finalists.choose(@offers, @pins)
 
 pub fn choose_model(model: Model) {

@@ -11,6 +11,7 @@ import ./fitment { Trial, required_load }
 import ./garage
 import ./geometry { mm, rolling_diameter }
 import ./search { Offer, OfferId }
+import ./shelves
 import ./stock { set_size }
 
 // Only the id is kept, so that the sheet follows any change that another tab makes.
@@ -19,6 +20,11 @@ var opened: OfferId? = none
 pub fn open(id: OfferId) { @opened = id }
 
 fn close() { @opened = none }
+
+fn fit() {
+  id = replace(edit @opened, none) else return
+  shelves.fit_set(id)
+}
 
 pub view JobSheet() {
   id = @opened else return
@@ -63,6 +69,7 @@ view Contents(offer: Offer) {
   <footer>
     <small>"Drawn to scale. The original wheel is in blue, and the fender line is dotted."</small>
     <button on.click={Window.print()}><Icon name={icons.printer}/>"Print"</button>
+    <button class="primary" on.click={fit()}>"Fit this set"</button>
   </footer>
 }
 

@@ -1,4 +1,5 @@
 // The wheels and tires on the garage's shelves.
+import json { Json }
 import ./parts { Tire, Wheel }
 
 pub const set_size = 4
@@ -10,19 +11,20 @@ pub type Price = Int where 0 <= it <= 999_999, "A price is from ¥0 to ¥999,999
 // Some identical parts, and the price of one in yen, including tax.
 pub data Line<Part> { id: Int, part: Part, count: Count, price: Price }
 
-pub type Refusal = already_listed | not_listed | too_few
+pub type Refusal = already_listed | not_listed | too_few | too_many
 
 pub type Shelf<Part> { pub readonly lines: List<Line<Part>> = [], next_id: Int = 1 }
   claim every line in @lines { line.id < @next_id }
-  // A part is on one line only, so four of a kind can't go unnoticed as two lines of two.
+  // allow(slow-guard): A garage has some hundreds of lines at most, and types each one in.
   claim every later in 0..@lines.size {
-    every earlier in 0..later {
-      @lines[earlier].id != @lines[later].id and @lines[earlier].part != @lines[later].part
-    }
+    every earlier in 0..later { @lines[earlier].id != @lines[later].id }
   }
+
+pub Shelf<Part: Json + Equal> is Json
 
 pub fn empty_shelf<Part: Equal + Copy + Owned>() -> Shelf<Part> { Shelf {} }
 
+// A part gets one line only, so four of a kind can't go unnoticed as two lines of two.
 pub fn Shelf.add<Part: Equal + Copy + Owned>(edit self, part: Part, count: Count, price: Price) {
   claim fails == (any line in old @lines { line.part == part })
   claim if fails { identical(self, old self) }
@@ -50,6 +52,7 @@ pub fn Shelf.set_price<Part>(edit self, id: Int, price: Price) {
 }
 
 pub data Stock { wheels: Shelf<Wheel>, tires: Shelf<Tire> }
+pub Stock is Json
 
 spec fn has_set<Part>(lines: [Line<Part>], id: Int) -> Bool {
   any line in lines { line.id == id and line.count >= 4 }
@@ -75,4 +78,19 @@ pub fn Stock.take_set(edit self, wheel_id: Int, tire_id: Int) {
   if min(@wheels.lines[wheel].count, @tires.lines[tire].count) < set_size { fail Refusal.too_few }
   @wheels.lines[wheel].count -= set_size
   @tires.lines[tire].count -= set_size
+}
+
+// Undoes take_set, or else changes nothing.
+pub fn Stock.put_back_set(edit self, wheel_id: Int, tire_id: Int) {
+  claim if fails { identical(self, old self) }
+  claim if succeeds { is_four_fewer(old @wheels.lines, @wheels.lines, wheel_id) }
+  claim if succeeds { is_four_fewer(old @tires.lines, @tires.lines, tire_id) }
+
+  (wheel, tire) = (@wheels.position_of(wheel_id), @tires.position_of(tire_id))
+  if max(@wheels.lines[wheel].count, @tires.lines[tire].count) > max_count - set_size {
+    fail Refusal.too_many
+  }
+
+  @wheels.lines[wheel].count += set_size
+  @tires.lines[tire].count += set_size
 }

@@ -30,3 +30,14 @@ test "a removed line's id isn't given to another part" {
   stock.wheels.add(wider_wheel, 4, 500)
   expect stock.take_set(1, 1) fails Refusal.not_listed
 }
+
+test "a set can be put back, unless a line has since gone or filled up" {
+  var stock = stock_of([plain_wheel], [plain_tire], count: 5)
+  stock.take_set(1, 1)
+  stock.put_back_set(1, 1)
+  expect counts(stock) == ([5], [5])
+  stock.tires.set_count(1, 996)
+  expect stock.put_back_set(1, 1) fails Refusal.too_many
+  stock.tires.remove(1)
+  expect stock.put_back_set(1, 1) fails Refusal.not_listed
+}
