@@ -31,9 +31,13 @@ body { background: light-dark(#f3f5f9, #0a0f18) }
 .masthead h1 { margin: 0; padding-block: 0.7rem; color: inherit; font-size: 1.15rem }
 .masthead > div > svg { width: 1.9rem; fill: none; stroke: var(--chalk); stroke-width: 2 }
 .masthead > div > svg circle { stroke: var(--brass); stroke-width: 4 }
+.masthead [role="tablist"] { align-self: stretch; margin: 0; margin-inline-start: auto; border: 0; box-shadow: none }
+.masthead [role="tab"] { height: auto; min-height: 2.5rem }
+.masthead [role="tab"][aria-selected="true"] { color: var(--brass) }
 
 main { padding-block: 1rem 3rem }
-main, main section { display: grid; grid-template-columns: minmax(0, 1fr); gap: 0.75rem }
+.screen { margin: 0; padding: 0 }
+.screen, main section { display: grid; grid-template-columns: minmax(0, 1fr); gap: 0.75rem }
 h2 { margin: 0; font-size: 1.15rem }
 hgroup p { margin: 0.1rem 0 0; color: var(--muted-foreground); font-size: 0.875rem }
 

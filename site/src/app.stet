@@ -1,4 +1,6 @@
 // A wheel and tire finder for an inspection garage.
+import widgets/dialog
+import widgets/tabs
 import widgets/toasts
 import widgets/tooltips
 import ./bench { Bench }
@@ -8,8 +10,17 @@ import ./job_sheet { JobSheet }
 import ./limits_form { LimitsForm }
 import ./offer_table { OfferTable }
 import ./ruled_out { RuledOut }
+import ./stock_screen { StockScreen }
+
+table Screen | label: Str {
+  finder     | "Finder"
+  wheels     | "Wheel stock"
+  tires      | "Tire stock"
+}
 
 view Page() {
+  var screen = Screen.finder
+
   <header class="masthead">
     <div>
       <svg viewBox="0 0 32 32" aria-hidden="true">
@@ -17,16 +28,37 @@ view Page() {
         <circle cx="16" cy="21" r="7"/>
       </svg>
       <h1>"Wheels That Clear the Arch"</h1>
+      <tabs.Tabs
+        id="screens"
+        class="dark"
+        aria-label="Screens"
+        items={Screen.all}
+        selected={@screen}
+        on.select={@screen = value}
+      >
+        view label(choice) { "{choice.label}" }
+      </tabs.Tabs>
     </div>
   </header>
   <main>
-    <CarPicker/>
-    <LimitsForm/>
-    <Bench/>
-    if not garage.offers.is_empty() { <OfferTable/> }
-    <RuledOut/>
+    <tabs.Panel id="screens" class="screen">
+      <CarPicker/>
+      match @screen {
+        :finder => <Finder/>
+        :wheels => <StockScreen kind={:wheel}/>
+        :tires => <StockScreen kind={:tire}/>
+      }
+    </tabs.Panel>
   </main>
   <JobSheet/>
+  <dialog.ConfirmDialog/>
   <toasts.ToastList/>
   <tooltips.Tooltips/>
+}
+
+view Finder() {
+  <LimitsForm/>
+  <Bench/>
+  if not garage.offers.is_empty() { <OfferTable/> }
+  <RuledOut/>
 }

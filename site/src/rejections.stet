@@ -2,7 +2,7 @@
 import ./fitment { Check, Trial }
 
 pub table reason(check: Check) -> Str {
-  :rim_diameter    => "Different rim size"
+  :rim_diameter    => "Nothing of its rim size to pair with"
   :bolt_pattern    => "Wrong bolt pattern"
   :hub_and_brakes  => "Fouls the hub or brakes"
   :rim_width       => "Rim width doesn't suit the tire"
@@ -37,4 +37,19 @@ pub fn tally(trials: [Trial]) -> List<Tally> {
 // The garage can restock or change a limit, but it can't make a wheel bolt on.
 pub fn is_up_to_the_garage(check: Check) -> Bool {
   check is not :rim_diameter | :bolt_pattern | :hub_and_brakes | :rim_width
+}
+
+// What came of one part's trials: the number of sets that it's in, or else the check that stopped
+// the trial that got furthest.
+pub data Outcome { sets: Int, words: Text }
+
+pub fn outcome(trials: [Trial]) -> Outcome {
+  sets = trials.count(trial => trial.fits())
+  if sets > 0 {
+    return Outcome { sets, words: "In {sets.with_noun("set", "sets")}" }
+  }
+
+  stops = trials.filter_map(trial => trial.failures().first())
+  furthest = stops.max_by(check => Int(check)) else Check.rim_diameter
+  Outcome { sets, words: reason(furthest) }
 }

@@ -1,9 +1,16 @@
 // The stock, which is saved in the browser and shared by every tab. Each change is made to the
 // newest saved stock, so a tab that's behind can't sell a set that has already gone.
 import storage
+import widgets/dialog
 import widgets/toasts
 import ./sample { sample_stock }
 import ./search { OfferId }
+import ./stock { Count, Price }
+
+pub table Kind | plural: Str {
+  wheel        | "Wheels"
+  tire         | "Tires"
+}
 
 live saved = storage.slot("stock", sample_stock())
 
@@ -28,4 +35,38 @@ pub action fit_set(id: OfferId) {
   @saved.change(it => it.put_back_set(id.wheel, id.tire)) catch _ {
     toasts.show("The set couldn't be put back, because its stock lines have changed.", kind: :error)
   }
+}
+
+pub fn set_count(kind: Kind, id: Int, count: Count) {
+  @saved.change(it => match kind {
+    :wheel => it.wheels.set_count(id, count)
+    :tire => it.tires.set_count(id, count)
+  }) catch _ {
+    say_line_is_gone()
+  }
+}
+
+pub fn set_price(kind: Kind, id: Int, price: Price) {
+  @saved.change(it => match kind {
+    :wheel => it.wheels.set_price(id, price)
+    :tire => it.tires.set_price(id, price)
+  }) catch _ {
+    say_line_is_gone()
+  }
+}
+
+pub action remove(kind: Kind, id: Int, title: Text) {
+  skip if running
+
+  if not await dialog.confirm("Remove {title}?", accept: "Remove", is_destructive: true) { return }
+  @saved.change(it => match kind {
+    :wheel => it.wheels.remove(id)
+    :tire => it.tires.remove(id)
+  }) catch _ {
+    say_line_is_gone()
+  }
+}
+
+fn say_line_is_gone() {
+  toasts.show("That line has been removed in another tab.", kind: :error)
 }

@@ -1,0 +1,122 @@
+// The shelves, where counts and prices are corrected.
+import fields
+import icons { Icon }
+import extra/data_table { DataTable, column }
+import ./figures { kilograms }
+import ./fitment { Trial }
+import ./garage
+import ./parts { Tire, Wheel }
+import ./rejections
+import ./shelves { Kind }
+import ./stock { Count, Line, Price }
+
+data Row {
+  id: Int,
+  size: Text,
+  name: Text,
+  mounting: Text,
+  load: Int,
+  count: Count,
+  price: Price,
+  outcome: rejections.Outcome,
+}
+
+Row is fields.Fields
+
+fn wheel_row(line: Line<Wheel>, trials: [Trial]) -> Row {
+  wheel = line.part
+
+  Row {
+    id: line.id,
+    size: wheel.marking(),
+    name: wheel.name,
+    mounting: "{wheel.bolts.label}, {wheel.bore} mm bore",
+    load: wheel.max_load,
+    count: line.count,
+    price: line.price,
+    outcome: rejections.outcome(trials.filter(trial => trial.wheel.id == line.id)),
+  }
+}
+
+fn tire_row(line: Line<Tire>, trials: [Trial]) -> Row {
+  tire = line.part
+
+  Row {
+    id: line.id,
+    size: tire.marking(),
+    name: tire.name,
+    mounting: "{tire.narrowest_rim}J to {tire.widest_rim}J rims",
+    load: tire.max_load(),
+    count: line.count,
+    price: line.price,
+    outcome: rejections.outcome(trials.filter(trial => trial.tire.id == line.id)),
+  }
+}
+
+pub view StockScreen(kind: Kind) {
+  live rows = match kind {
+    :wheel => shelves.stock.wheels.lines.map(line => wheel_row(line, garage.trials))
+    :tire => shelves.stock.tires.lines.map(line => tire_row(line, garage.trials))
+  }
+
+  live columns = [
+    column("size", "Size", also_shows: ["name"]),
+    column("mounting", "Mounting"),
+    column("outcome.sets", "For the {garage.model.title}", also_shows: ["outcome.words"]),
+    column("load", "Load rating", searchable: false),
+    column("count", "In stock", searchable: false),
+    column("price", "Yen each", searchable: false),
+    data_table.actions_column("Actions"),
+  ]
+  live table = data_table.table(@rows, row => "{row.id}", @columns, default_sort: "size")
+
+  <section class="panel stock" aria-label={kind.plural}>
+    <hgroup>
+      <h2>"{kind.plural} in stock"</h2>
+      <p>"Prices include tax. Changes are saved in this browser, and the finder follows them."</p>
+    </hgroup>
+    <DataTable table={@table} label={kind.plural} empty="This shelf is empty.">
+      view cell(row, field) { <Cell kind={kind} row={row} field={field}/> }
+    </DataTable>
+  </section>
+}
+
+view Cell(kind: Kind, row: Row, field: Str) {
+  title = "{row.name} {row.size}"
+
+  match field {
+    "size" => <span class="part"><b>{row.size}</b>" "<small>{row.name}</small></span>
+    "mounting" => "{row.mounting}"
+    "outcome.sets" => <span
+      class="outcome"
+      class.badge={row.outcome.sets > 0}
+      class.success={row.outcome.sets > 0}
+    >
+      {row.outcome.words}
+    </span>
+    "load" => "{kilograms(row.load)}"
+    "count" => <input
+      type="number"
+      min="0"
+      max={stock.max_count}
+      class.short={row.count < stock.set_size}
+      aria-label="Count of {title}"
+      value={row.count}
+      on.change={shelves.set_count(kind, row.id, value)}
+    />
+    "price" => <input
+      inputmode="numeric"
+      aria-label="Price of {title}"
+      value={row.price}
+      on.change={shelves.set_price(kind, row.id, value)}
+    />
+    else => <button
+      class="ghost icon small"
+      aria-label="Remove {title}"
+      data-tip="Remove"
+      on.click={shelves.remove(kind, row.id, title)}
+    >
+      <Icon name={icons.trash_2}/>
+    </button>
+  }
+}

@@ -1,0 +1,74 @@
+import test_tabs { BrowserTab, css, open_tab }
+import ./steps { enter, listed_prices }
+
+with test_tabs
+
+const steel = "Hagane Steel 16×6.5J +40"
+
+fn open_shelf(name: Str) -> BrowserTab {
+  tab = open_tab("/")
+  tab.click(name)
+  tab
+}
+
+fn row_for(tab: BrowserTab, search: Str) -> List<Text> {
+  tab.type("Search", search)
+  tab.texts(css(".stock tbody td:nth-child(-n+4)"))
+}
+
+test "each line says how many sets it's in, or what stopped it" {
+  tab = open_shelf("Wheel stock")
+  expect row_for(tab, "kaze 17×7.0J +40")
+    == ["17×7.0J +40 Kaze Five", "5×114.3, 73.1 mm bore", "In 2 sets", "760 kg"]
+  expect row_for(tab, "5×115")[2] == "Wrong bolt pattern"
+  expect row_for(tab, "17×7.0J +45")[2] == "Fewer than four in stock"
+
+  tab.click("Tire stock")
+  expect row_for(tab, "215/45R17")
+    == ["215/45R17 87 Midori Eco", "7.0J to 8.0J rims", "Load rating too low", "545 kg"]
+  tab.click("Hayate GT")
+  expect row_for(tab, "215/45R17")[2] == "In 2 sets"
+}
+
+test "a set comes and goes as its count passes four" {
+  tab = open_shelf("Wheel stock")
+  enter(tab, "Count of {steel}", "3")
+  tab.click("Finder")
+  expect listed_prices(tab).first() == "¥128,000"
+  tab.click("Wheel stock")
+  enter(tab, "Count of {steel}", "4")
+  tab.click("Finder")
+  expect listed_prices(tab).first() == "¥86,400"
+}
+
+test "a tire's new count and price reach a finder in another tab" {
+  (shelf, finder) = (open_shelf("Tire stock"), open_tab("/"))
+  enter(shelf, "Price of Midori Eco 205/55R16 91", "10000")
+  enter(shelf, "Count of Shizuka Tour 205/50R17 93", "0")
+  expect listed_prices(finder)[..4] == ["¥75,600", "¥117,200", "¥132,400", "¥180,800"]
+}
+
+test "a count that makes no sense is turned down" {
+  tab = open_shelf("Wheel stock")
+  enter(tab, "Count of {steel}", each("-4", "1000", ""))
+  tab.focus("Search")
+  expect tab.value("Count of {steel}") == "8"
+}
+
+test "a line is removed only once that's confirmed" {
+  tab = open_shelf("Wheel stock")
+  tab.click("Remove {steel}")
+  tab.click("Cancel")
+  tab.click("Remove {steel}")
+  tab.click(css("dialog .danger"))
+  tab.click("Finder")
+  expect listed_prices(tab).first() == "¥128,000"
+}
+
+test "a line that another tab removes first takes no other line with it" {
+  (first, second) = (open_shelf("Wheel stock"), open_shelf("Wheel stock"))
+  for tab in [first, second] { tab.click("Remove {steel}") }
+  for tab in [first, second] { tab.click(css("dialog .danger")) }
+  expect second.is_visible("That line has been removed in another tab.")
+  expect second.is_visible("1–25 of 31")
+}
