@@ -31,7 +31,7 @@ body { background: light-dark(#f3f5f9, #0a0f18) }
 .masthead h1 { margin: 0; padding-block: 0.7rem; color: inherit; font-size: 1.15rem }
 .masthead > div > svg { width: 1.9rem; fill: none; stroke: var(--chalk); stroke-width: 2 }
 .masthead > div > svg circle { stroke: var(--brass); stroke-width: 4 }
-.masthead [role="tablist"] { align-self: stretch; margin: 0; margin-inline-start: auto; border: 0; box-shadow: none }
+.masthead [role="tablist"] { align-self: stretch; margin: 0; margin-inline-start: auto; border: 0; background: none; box-shadow: none }
 .masthead [role="tab"] { height: auto; min-height: 2.5rem }
 .masthead [role="tab"][aria-selected="true"] { color: var(--brass) }
 

@@ -108,7 +108,7 @@ const kamoshika = Car {
 
 // A car's own wheels are only measured and drawn, so their bore and rating are generous stand-ins.
 fn rim(diameter: RimDiameter, width: RimWidth, offset: Offset, bolts: BoltPattern) -> Wheel {
-  Wheel { name: "", diameter, width, offset, bolts, bore: 73.1, max_load: 900 }
+  Wheel { name: "Wheel", diameter, width, offset, bolts, bore: 73.1, max_load: 900 }
 }
 
 fn fitted(
@@ -122,6 +122,6 @@ fn fitted(
   rim_diameter = wheel.diameter
   Assembly {
     wheel,
-    tire: Tire { name: "", width, aspect, rim_diameter, load_index, narrowest_rim, widest_rim },
+    tire: Tire { name: "Tire", width, aspect, rim_diameter, load_index, narrowest_rim, widest_rim },
   }
 }

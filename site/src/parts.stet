@@ -1,4 +1,5 @@
 // Wheels and tires, as their makers describe them. The ranges are those of passenger cars.
+import unicode
 
 pub table BoltPattern | label: Str {
   four_100            | "4×100"
@@ -12,6 +13,7 @@ pub table BoltPattern | label: Str {
 
 pub type Tenths = Decimal(1)
 
+pub type Name = Text where not unicode.trim(it).is_empty(), "Enter the brand and model."
 pub type RimDiameter = Int where 12 <= it <= 22, "A rim's diameter is from 12 to 22 inches."
 pub type RimWidth = Tenths where 3.5 <= it <= 13.0, "A rim's width is from 3.5 to 13 inches."
 pub type Offset = Int where -60 <= it <= 80, "An offset is from -60 to 80 mm."
@@ -19,7 +21,7 @@ pub type Bore = Tenths where 50.0 <= it <= 120.0, "A center bore is from 50 to 1
 pub type WheelLoad = Int where 200 <= it <= 1500, "A wheel's rating is from 200 to 1,500 kg."
 
 pub data Wheel {
-  name: Text,
+  name: Name,
   diameter: RimDiameter,
   width: RimWidth,
   // How far the mounting face is outboard of the rim's middle. A larger offset tucks the wheel in.
@@ -34,7 +36,7 @@ pub type Aspect = Int where 25 <= it <= 85, "An aspect ratio is from 25 to 85."
 pub type LoadIndex = Int where 60 <= it <= 119, "A load index is from 60 to 119."
 
 pub data Tire {
-  name: Text,
+  name: Name,
   width: TireWidth,
   // The sidewall's height, as a percentage of the width.
   aspect: Aspect,

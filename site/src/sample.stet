@@ -78,6 +78,15 @@ const tires: List<TireRow> = [
 
 pub fn sample_stock() -> Stock {
   var stock = Stock { wheels: empty_shelf(), tires: empty_shelf() }
+  restock(edit stock)
+  stock
+}
+
+// The new lines get new ids, so that an old pin or an Undo can't mistake one for another part.
+pub fn restock(edit stock: Stock) {
+  stock.wheels.clear()
+  stock.tires.clear()
+
   for (name, diameter, width, offset, bolts, bore, max_load, count, price) in wheels {
     wheel = Wheel { name, diameter, width, offset, bolts, bore, max_load }
     stock.wheels.add(wheel, count, price) catch _ { panic("a sample wheel is listed twice") }
@@ -97,6 +106,4 @@ pub fn sample_stock() -> Stock {
     tire = Tire { name, width, aspect, rim_diameter, load_index, narrowest_rim, widest_rim }
     stock.tires.add(tire, count, price) catch _ { panic("a sample tire is listed twice") }
   }
-
-  stock
 }

@@ -3,6 +3,7 @@
 import storage
 import widgets/dialog
 import widgets/toasts
+import ./parts { Tire, Wheel }
 import ./sample { sample_stock }
 import ./search { OfferId }
 import ./stock { Count, Price }
@@ -69,4 +70,29 @@ pub action remove(kind: Kind, id: Int, title: Text) {
 
 fn say_line_is_gone() {
   toasts.show("That line has been removed in another tab.", kind: :error)
+}
+
+// These two return false if the part is already listed.
+pub fn add_wheel(wheel: Wheel, count: Count, price: Price) -> Bool {
+  @saved.change(it => it.wheels.add(wheel, count, price)) catch _ { return false }
+  true
+}
+
+pub fn add_tire(tire: Tire, count: Count, price: Price) -> Bool {
+  @saved.change(it => it.tires.add(tire, count, price)) catch _ { return false }
+  true
+}
+
+pub action restore_sample() {
+  skip if running
+
+  detail = "This replaces every wheel and tire, including those that you've added."
+  if await dialog.confirm(
+    "Restore the sample stock?",
+    detail: detail,
+    accept: "Restore",
+    is_destructive: true,
+  ) {
+    @saved.change(it => sample.restock(edit it))
+  }
 }

@@ -43,6 +43,8 @@ fn Shelf.position_of<Part>(self, id: Int) -> Size {
 
 pub fn Shelf.remove<Part>(edit self, id: Int) { _ = @lines.remove(@position_of(id)) }
 
+pub fn Shelf.clear<Part>(edit self) { @lines.clear() }
+
 pub fn Shelf.set_count<Part>(edit self, id: Int, count: Count) {
   @lines[@position_of(id)].count = count
 }

@@ -5,6 +5,7 @@ import extra/data_table { DataTable, column }
 import ./figures { kilograms }
 import ./fitment { Trial }
 import ./garage
+import ./new_line { NewLineDialog }
 import ./parts { Tire, Wheel }
 import ./rejections
 import ./shelves { Kind }
@@ -54,6 +55,7 @@ fn tire_row(line: Line<Tire>, trials: [Trial]) -> Row {
 }
 
 pub view StockScreen(kind: Kind) {
+  var is_adding = false
   live rows = match kind {
     :wheel => shelves.stock.wheels.lines.map(line => wheel_row(line, garage.trials))
     :tire => shelves.stock.tires.lines.map(line => tire_row(line, garage.trials))
@@ -77,7 +79,16 @@ pub view StockScreen(kind: Kind) {
     </hgroup>
     <DataTable table={@table} label={kind.plural} empty="This shelf is empty.">
       view cell(row, field) { <Cell kind={kind} row={row} field={field}/> }
+      view buttons() {
+        <button class="ghost" on.click={shelves.restore_sample()}>"Restore sample stock"</button>
+        <button class="primary" on.click={@is_adding = true}>
+          <Icon name={icons.plus}/>"Add a {kind.name}"
+        </button>
+      }
     </DataTable>
+    if @is_adding {
+      <NewLineDialog kind={kind} on.close={@is_adding = false}/>
+    }
   </section>
 }
 

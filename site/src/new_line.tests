@@ -1,0 +1,92 @@
+import test_tabs { BrowserTab, css, open_tab }
+import ./steps { listed_prices }
+
+with test_tabs
+
+fn fill(tab: BrowserTab, entries: [(Str, Str)]) {
+  for (name, text) in entries { tab.type(css("dialog [name={name}]"), text) }
+}
+
+fn start_wheel(tab: BrowserTab) {
+  tab.click("Wheel stock")
+  tab.click("Add a wheel")
+  fill(tab, [("name", " Hoshi Star "), ("diameter", "16"), ("width", "7"), ("offset", "44")])
+  fill(tab, [("bolts", "five_114"), ("bore", "60.1"), ("max_load", "600"), ("price", "5000")])
+}
+
+fn start_tire(tab: BrowserTab) {
+  tab.click("Tire stock")
+  tab.click("Add a tire")
+  fill(tab, [("name", "Yuki"), ("width", "195"), ("aspect", "60"), ("rim_diameter", "16")])
+  fill(tab, [
+    ("load_index", "89"), ("narrowest_rim", "5.5"), ("widest_rim", "7"), ("price", "4000"),
+  ])
+}
+
+test "a new wheel and a new tire are paired, measured and priced" {
+  tab = open_tab("/")
+  start_wheel(tab)
+  tab.click("Add to stock")
+  start_tire(tab)
+  tab.click("Add to stock")
+  tab.click("Finder")
+
+  // The tire is 205 mm wide on this rim, and 406.4 + 2 × 117 mm tall.
+  expect tab.texts(css(".offers tbody tr:first-child td:not(:last-child)")) == [
+    "16×7.0J +44 Hoshi Star", "195/60R16 89 Yuki", "640.4 mm", "+1.4%", "12.5 mm inside", "19.5 mm",
+    "15.8 mm", "580 kg", "¥36,000",
+  ]
+}
+
+test "a mistake is explained, and the rest of the form is kept" {
+  (name, text, message) = each(
+    ("name", " ", "Enter the brand and model."),
+    ("diameter", "61", "A rim's diameter is from 12 to 22 inches."),
+    ("count", "-1", "A count is from 0 to 999."),
+  )
+  tab = open_tab("/")
+  start_wheel(tab)
+  fill(tab, [(name, text)])
+  tab.click("Add to stock")
+  expect tab.is_visible(message)
+  expect tab.value("Offset, mm") == "44"
+}
+
+test "a name that's only a Japanese space is turned down" {
+  tab = open_tab("/")
+  start_wheel(tab)
+  fill(tab, [("name", "\u{3000}")])
+  tab.click("Add to stock")
+  expect tab.is_visible("Enter the brand and model.")
+}
+
+test "a range of rims that's backward is turned down" {
+  tab = open_tab("/")
+  start_tire(tab)
+  fill(tab, [("widest_rim", "5")])
+  tab.click("Add to stock")
+  expect tab.is_visible("The narrowest rim can't be wider than the widest.")
+}
+
+test "the same wheel can't be added twice, and cancelling adds nothing" {
+  tab = open_tab("/")
+  for _ in 0..2 {
+    start_wheel(tab)
+    tab.click("Add to stock")
+  }
+
+  expect tab.is_visible("That wheel is already listed. Change its count instead.")
+  fill(tab, [("offset", "43")])
+  tab.click("Cancel")
+  expect tab.is_visible("1–25 of 33")
+}
+
+test "restoring the sample drops what was added" {
+  tab = open_tab("/")
+  start_tire(tab)
+  tab.click("Add to stock")
+  tab.click("Restore sample stock")
+  tab.click("Restore")
+  tab.click("Finder")
+  expect listed_prices(tab).size == 12
+}
