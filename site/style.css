@@ -29,11 +29,20 @@ body { background: light-dark(#f3f5f9, #0a0f18) }
 
 .masthead > div { display: flex; flex-wrap: wrap; align-items: center; gap: 0 0.7rem; min-height: 3.25rem }
 .masthead h1 { margin: 0; padding-block: 0.7rem; color: inherit; font-size: 1.15rem }
+.masthead p { margin: 0 0.5rem; color: #9db4d6; font-size: 0.85rem }
 .masthead > div > svg { width: 1.9rem; fill: none; stroke: var(--chalk); stroke-width: 2 }
 .masthead > div > svg circle { stroke: var(--brass); stroke-width: 4 }
 .masthead [role="tablist"] { align-self: stretch; margin: 0; margin-inline-start: auto; border: 0; background: none; box-shadow: none }
 .masthead [role="tab"] { height: auto; min-height: 2.5rem }
 .masthead [role="tab"][aria-selected="true"] { color: var(--brass) }
+
+@media (max-width: 62rem) {
+  .masthead p { display: none }
+}
+
+@media (max-width: 36rem) {
+  .masthead [role="tablist"] { flex-basis: 100% }
+}
 
 main { padding-block: 1rem 3rem }
 .screen { margin: 0; padding: 0 }
@@ -51,7 +60,11 @@ hgroup p { margin: 0.1rem 0 0; color: var(--muted-foreground); font-size: 0.875r
 /* A part's size, with its brand underneath. */
 .part { display: inline-grid; line-height: 1.3 }
 .part b { font-weight: 600; font-variant-numeric: tabular-nums }
-.part small { color: var(--muted-foreground) }
+.part small { color: var(--muted-foreground); font-weight: 400 }
 
 .pin[aria-pressed="true"] { background: var(--brass); color: var(--blueprint) }
-.offers tr:has(.finalist) { --row-background: color-mix(in srgb, var(--brass) 14%, var(--card)) }
+
+@media print {
+  body:has(.job-sheet) { background: none }
+  body:has(.job-sheet) :is(.masthead, main) { display: none }
+}

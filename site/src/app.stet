@@ -28,6 +28,7 @@ view Page() {
         <circle cx="16" cy="21" r="7"/>
       </svg>
       <h1>"Wheels That Clear the Arch"</h1>
+      <p>"Pick the car and set your limits to see what fits from stock."</p>
       <tabs.Tabs
         id="screens"
         class="dark"

@@ -30,14 +30,14 @@ h3 { margin: 0; color: var(--brass); font-size: 0.85rem }
 .arrival h3 { color: var(--fails) }
 
 .details { display: flex; flex: 1; flex-direction: column; gap: 0.6rem; padding: 0.75rem 0.8rem }
-.parts { display: grid; grid-template-columns: 1fr 1fr; gap: 0.5rem }
+.parts { display: grid; grid-template-columns: 1fr 1fr; gap: 0.5rem; overflow-wrap: anywhere }
 
 dl { display: flex; justify-content: space-between; gap: 0.5rem; margin: 0; line-height: 1.3 }
 dt { color: var(--muted-foreground); font-size: 0.75rem; font-weight: 400 }
 dd { margin: 0; font-size: 0.875rem; font-variant-numeric: tabular-nums }
 
 footer { display: flex; align-items: center; justify-content: space-between; margin-top: auto; padding-top: 0.6rem; border-top: 1px solid var(--border) }
-.price { margin: 0 }
+.price { display: grid; margin: 0; line-height: 1.15 }
 .price b { font-size: 1.3rem }
 .price small { color: var(--muted-foreground) }
 
@@ -62,4 +62,5 @@ footer { display: flex; align-items: center; justify-content: space-between; mar
 
 @media (max-width: 36rem) {
   .cards { grid-template-columns: minmax(0, 1fr) }
+  .legend { order: 1 }
 }

@@ -94,7 +94,9 @@ view FinalistCard(offer: Offer) {
         <div><dt>"Load rating"</dt><dd>{figures.kilograms(trial.rated_load())}</dd></div>
       </dl>
       <footer>
-        <p class="price"><b>{figures.yen(trial.set_price())}</b>" "<small>"set of four"</small></p>
+        <p class="price">
+          <b>{figures.yen(trial.set_price())}</b>" "<small>"for a set of four"</small>
+        </p>
         <button
           aria-label="Job sheet for finalist {offer.title()}"
           on.click={job_sheet.open(offer.id())}

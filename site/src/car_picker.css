@@ -24,9 +24,9 @@
 .tire { fill: currentColor; stroke: var(--ground); stroke-width: 2 }
 
 @media (max-width: 78rem) {
-  .cars { grid-template-columns: repeat(3, 1fr) }
+  .car { flex-direction: column; gap: 0.25rem; padding-inline: 0.25rem; text-align: center }
 }
 
-@media (max-width: 42rem) {
-  .car { flex-direction: column; gap: 0.25rem; padding-inline: 0.25rem; text-align: center }
+@media (max-width: 46rem) {
+  .cars { grid-template-columns: repeat(3, 1fr) }
 }

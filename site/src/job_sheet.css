@@ -18,7 +18,9 @@ footer { display: flex; flex-wrap: wrap; align-items: center; gap: 0.5rem }
 footer small { margin-inline-end: auto; color: var(--muted-foreground) }
 
 @media screen and (max-width: 46rem) {
+  .job-sheet[open] { padding-inline: 1rem }
   .halves { grid-template-columns: minmax(0, 1fr) }
+  .halves :global(td) { white-space: normal }
 }
 
 @media print {

@@ -1,4 +1,4 @@
-// One set in full: both axles, every figure beside its limit, and the price. It can be printed.
+// One set in full: both axles, its measurements and the bill. It can be printed.
 import fields
 import icons { Icon }
 import extra/data_table { column }
@@ -49,7 +49,7 @@ pub view JobSheet() {
 view Contents(offer: Offer) {
   trial = offer.trial
 
-  <div class="halves drawings">
+  <div class="halves">
     for position in Position.all {
       <Zoomable label="{position.label} axle drawing">
         <CrossSection

@@ -5,7 +5,7 @@ with test_tabs
 
 const kaze_sheet = "Job sheet for Kaze Five 17×7.0J +40 with Shizuka Tour 205/50R17 93"
 
-test "the sheet has both axles, each figure beside its limit, and the bill" {
+test "the sheet has both axles, the measurements, and the bill" {
   tab = open_tab("/")
   enter(tab, "Past the fender", "-2")
   tab.click(kaze_sheet)
@@ -47,4 +47,13 @@ test "an open sheet is withdrawn when another tab's limits rule its set out" {
   enter(other, "Gap to the arch", "18")
   expect tab.has_text(css(".job-sheet"), "no longer on offer")
   expect tab.count(css(".bill")) == 0
+}
+
+test "a printed sheet has the bill, without the buttons or the page behind it" {
+  tab = open_tab("/")
+  tab.click(kaze_sheet)
+  expect tab.is_visible("Fit this set") and tab.is_visible(css(".offers"))
+  tab.set_printing(true)
+  expect tab.is_visible(css(".bill"))
+  expect not tab.is_visible("Fit this set") and not tab.is_visible(css(".offers"))
 }

@@ -6,10 +6,14 @@
 .input:has(:invalid) { outline: 2px solid var(--destructive) }
 
 @media (max-width: 70rem) {
-  .limits { grid-template-columns: repeat(3, minmax(0, 1fr)) }
+  .limits { grid-template-columns: repeat(6, minmax(0, 1fr)) }
   .limits header { grid-column: 1 / -1; display: flex; justify-content: space-between; margin: 0 }
 }
 
-@media (max-width: 42rem) {
+@media (max-width: 60rem) {
+  .limits { grid-template-columns: repeat(3, minmax(0, 1fr)) }
+}
+
+@media (max-width: 34rem) {
   .limits { grid-template-columns: repeat(2, minmax(0, 1fr)) }
 }

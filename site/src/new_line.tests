@@ -33,8 +33,15 @@ test "a new wheel and a new tire are paired, measured and priced" {
 
   // The tire is 205 mm wide on this rim, and 406.4 + 2 × 117 mm tall.
   expect tab.texts(css(".offers tbody tr:first-child td:not(:last-child)")) == [
-    "16×7.0J +44 Hoshi Star", "195/60R16 89 Yuki", "640.4 mm", "+1.4%", "12.5 mm inside", "19.5 mm",
-    "15.8 mm", "580 kg", "¥36,000",
+    "16×7.0J +44 Hoshi Star",
+    "195/60R16 89 Yuki",
+    "¥36,000",
+    "640.4 mm",
+    "+1.4%",
+    "12.5 mm inside",
+    "19.5 mm",
+    "15.8 mm",
+    "580 kg",
   ]
 }
 

@@ -55,6 +55,7 @@ fn columns() -> List<data_table.Column> {
   [
     column("wheel", "Wheel", also_shows: ["wheel_name"]),
     column("tire", "Tire", also_shows: ["tire_name"]),
+    column("price", "Set of four", searchable: false),
     column("rim", "Rim size", filter: true, hidden: true),
     column("diameter", "Diameter", searchable: false),
     column("speed_change", "Speed change", searchable: false),
@@ -62,7 +63,6 @@ fn columns() -> List<data_table.Column> {
     column("inner_clearance", "To strut", searchable: false),
     column("arch_clearance", "To arch", searchable: false),
     column("load", "Load rating", searchable: false),
-    column("price", "Set of four", searchable: false),
     data_table.actions_column("Actions", width: 88),
   ]
 }
@@ -104,13 +104,15 @@ view Cell(row: Row, field: Str) {
 }
 
 view Actions(row: Row) {
-  <PinButton id={row.id} title={row.title}/>
-  <button
-    class="ghost icon small"
-    aria-label="Job sheet for {row.title}"
-    data-tip="Job sheet"
-    on.click={job_sheet.open(row.id)}
-  >
-    <Icon name={icons.file_text}/>
-  </button>
+  <span class="actions">
+    <PinButton id={row.id} title={row.title}/>
+    <button
+      class="ghost icon small"
+      aria-label="Job sheet for {row.title}"
+      data-tip="Job sheet"
+      on.click={job_sheet.open(row.id)}
+    >
+      <Icon name={icons.file_text}/>
+    </button>
+  </span>
 }

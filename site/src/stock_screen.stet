@@ -75,7 +75,9 @@ pub view StockScreen(kind: Kind) {
   <section class="panel stock" aria-label={kind.plural}>
     <hgroup>
       <h2>"{kind.plural} in stock"</h2>
-      <p>"Prices include tax. Changes are saved in this browser, and the finder follows them."</p>
+      <p>
+        "Each line shows how many sets it's in, or what stopped its best pairing. Prices include tax, and changes are saved in this browser."
+      </p>
     </hgroup>
     <DataTable table={@table} label={kind.plural} empty="This shelf is empty.">
       view cell(row, field) { <Cell kind={kind} row={row} field={field}/> }
