@@ -10,6 +10,7 @@ import ./job_sheet { JobSheet }
 import ./limits_form { LimitsForm }
 import ./offer_table { OfferTable }
 import ./ruled_out { RuledOut }
+import ./shelves
 import ./stock_screen { StockScreen }
 
 table Screen | label: Str {
@@ -43,6 +44,7 @@ view Page() {
   </header>
   <main>
     <tabs.Panel id="screens" class="screen">
+      <StorageWarnings/>
       <CarPicker/>
       match @screen {
         :finder => <Finder/>
@@ -60,6 +62,20 @@ view Page() {
 view Finder() {
   <LimitsForm/>
   <Bench/>
-  if not garage.offers.is_empty() { <OfferTable/> }
+  if not garage.offers.is_empty() { <OfferTable key={garage.model}/> }
   <RuledOut/>
+}
+
+// Without these, the page would quietly offer sets from a stock that the garage doesn't have.
+view StorageWarnings() {
+  if shelves.is_unreadable {
+    <p class="alert warning" role="alert">
+      "The saved stock couldn't be read, so this is the sample stock."
+    </p>
+  }
+  if garage.are_limits_unreadable {
+    <p class="alert warning" role="alert">
+      "The saved limits couldn't be read, so these are the usual ones."
+    </p>
+  }
 }

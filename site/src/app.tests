@@ -1,4 +1,5 @@
 import test_tabs { css, open_tab }
+import ./steps { listed_prices }
 
 with test_tabs
 
@@ -56,4 +57,39 @@ test "no screen is wider than a phone or a tablet" {
     expect not tab.overflows_horizontally(css(".job-sheet"))
     tab.press("escape")
   }
+}
+
+test "a search for one car doesn't hide the next car's sets" {
+  tab = open_tab("/")
+  tab.type("Search", "raijin")
+  expect listed_prices(tab) == ["¥294,800", "¥303,600"]
+  tab.click("Mame 660")
+  expect listed_prices(tab).size == 11
+}
+
+test "a measurement sorts by its value, and not by its words" {
+  tab = open_tab("/")
+  tab.click("To strut")
+  expect tab.texts(css(".offers td:nth-child(7)"))[..4] == ["6.7 mm", "6.7 mm", "8.0 mm", "11.0 mm"]
+}
+
+test "the page says so when what was saved can't be used" {
+  tab = open_tab("/")
+  tab.store(:local, "stock", "not a stock")
+  tab.store(:local, "limits", `{"max_projection": 50}`)
+  tab.reload()
+  expect tab.texts(css(".alert")) == [
+    "The saved stock couldn't be read, so this is the sample stock.",
+    "The saved limits couldn't be read, so these are the usual ones.",
+  ]
+  expect listed_prices(tab).size == 12
+}
+
+test "random use never breaks the page, or draws a finalist that fails" {
+  set_time_limit(120s)
+  tab = open_tab("/")
+  always(
+    () => tab.count(css(".finalist-card .fails, .job-sheet .fails")) == 0,
+    () => tab.run_random_steps(150),
+  )
 }

@@ -17,6 +17,7 @@ live saved_limits = storage.slot("limits", Limits {})
 pub live model = @job.value.model
 pub live pins = @job.value.pins
 pub live limits = @saved_limits.value
+pub live are_limits_unreadable = @saved_limits.is_unreadable
 pub live car = car_of(@model)
 pub live trials = pair_up(@car, @limits, shelves.stock)
 pub live offers = find_offers(@car, @limits, shelves.stock)

@@ -10,7 +10,9 @@ pub view RuledOut() {
   if total > 0 {
     <section class="panel ruled-out" aria-label="Ruled out">
       <hgroup>
-        <h2>"{total} of {garage.trials.size.with_noun("pairing", "pairings")} ruled out"</h2>
+        <h2>
+          "{total.with_commas()} of {garage.trials.size.with_noun("pairing", "pairings")} ruled out"
+        </h2>
         <p>
           "Every wheel was tried with every tire of its rim size. Each pairing is counted at the first check that it failed."
         </p>
@@ -19,7 +21,7 @@ pub view RuledOut() {
         for tally in @tallies {
           <li>
             <span>{reason(tally.check)}</span>" "
-            <b>"{tally.ruled_out}"</b>
+            <b>{tally.ruled_out.with_commas()}</b>
             <span class="bar" style.width="{tally.ruled_out * 100 / total}%"></span>
           </li>
         }
@@ -40,7 +42,7 @@ pub view NothingFits() {
       <p>"These pairings miss on just one check:"</p>
       <ul>
         for tally in near {
-          <li><span>{reason(tally.check)}</span>" "<b>"{tally.near_misses}"</b></li>
+          <li><span>{reason(tally.check)}</span>" "<b>{tally.near_misses.with_commas()}</b></li>
         }
       </ul>
     }

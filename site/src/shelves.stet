@@ -16,6 +16,7 @@ pub table Kind | plural: Str {
 live saved = storage.slot("stock", sample_stock())
 
 pub live stock = @saved.value
+pub live is_unreadable = @saved.is_unreadable
 
 pub action fit_set(id: OfferId) {
   overlap if running
