@@ -93,3 +93,20 @@ test "random use never breaks the page, or draws a finalist that fails" {
     () => tab.run_random_steps(150),
   )
 }
+
+test "the load rating is the wheel's when that's the weaker part" {
+  // The wheel carries 600 kg, and the tire 615 kg.
+  tab = open_tab("/")
+  tab.click("Hayate GT")
+  expect tab.texts(css(".offers td:nth-child(9)")).first() == "600 kg"
+  expect tab.texts(css(".finalist-card dd"))[2] == "600 kg"
+  tab.click(css("article:nth-of-type(2) footer button"))
+  expect tab.is_visible("600 kg, and 473 kg is required")
+}
+
+test "the list can be narrowed to one rim size" {
+  tab = open_tab("/")
+  tab.click("Filter by Rim size")
+  tab.click(css("label", text: "17 inch 4"))
+  expect listed_prices(tab) == ["¥165,200", "¥169,600", "¥180,800", "¥189,200"]
+}

@@ -45,3 +45,9 @@ test "after any pinning, the places are full and the pins are among them" (
   chosen = choose(offers, pins).map(offer => offer.id())
   expect chosen.size == 3 and pins.all(pin => chosen.has(pin))
 }
+
+test "sticking out isn't closer to flush than being just inside" {
+  offers = offers_for(:nagare, Limits { max_projection: 10 })
+  expect offers.any(offer => offer.trial.room().projection > 1_00)
+  expect prices(choose(offers, [])) == [86_400, 143_200, 211_200]
+}

@@ -11,6 +11,9 @@ test "every pairing that isn't listed is counted once, by its first failure" {
     "Load rating too low 8", "Speedometer too far off 27", "Too far out at the fender 2",
     "Too close to the strut 1",
   ]
+
+  // The first bar is 129 / 184 of the full width.
+  expect (tab.attribute(css("li:first-child .bar"), "style") else "").contains("70%")
 }
 
 test "when nothing fits, the page says which one change would help" {

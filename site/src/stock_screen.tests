@@ -72,3 +72,13 @@ test "a line that another tab removes first takes no other line with it" {
   expect second.is_visible("That line has been removed in another tab.")
   expect second.is_visible("1–25 of 31")
 }
+
+test "a wheel's price and a tire's removal each change their own shelf" {
+  tab = open_shelf("Wheel stock")
+  enter(tab, "Price of Kaze Five 17×7.0J +40", "1000")
+  tab.click("Tire stock")
+  tab.click("Remove Midori Eco 205/55R16 91")
+  tab.click(css("dialog .danger"))
+  tab.click("Finder")
+  expect listed_prices(tab)[..3] == ["¥83,200", "¥98,800", "¥169,600"]
+}
