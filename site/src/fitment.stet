@@ -84,6 +84,7 @@ pub fn Trial.passes(self, check: Check) -> Bool {
 pub fn Trial.fits(self) -> Bool {
   claim result == promises.is_acceptable(self)
 
+  // These three checks work their figures out differently from the promises.
   prove @passes(:speedometer) == promises.keeps_the_speedometer(self)
   prove @passes(:load) == (promises.carries(self, @car.front) and promises.carries(self, @car.rear))
   prove (@passes(:projection) and @passes(:inner_clearance) and @passes(:arch_clearance))

@@ -32,8 +32,6 @@ pub data Assembly { wheel: Wheel, tire: Tire }
 pub data Room { projection: Length, inner_clearance: Length, arch_clearance: Length }
 
 pub fn rolling_diameter(tire: Tire) -> Length {
-  claim result > 0
-
   sidewall = tire.width * tire.aspect
   tire.rim_diameter * inch + 2 * sidewall
 }

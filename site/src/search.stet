@@ -1,6 +1,6 @@
 // Searching the stock for the sets that suit a car.
 import ./cars { Car, Position }
-import ./fitment { Check, Trial }
+import ./fitment { Trial }
 import ./geometry { mm }
 import ./limits { Limits }
 import ./promises { is_acceptable }
