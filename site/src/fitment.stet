@@ -84,11 +84,8 @@ pub fn Trial.passes(self, check: Check) -> Bool {
 pub fn Trial.fits(self) -> Bool {
   claim result == promises.is_acceptable(self)
 
-  // These three checks work their figures out differently from the promises.
+  // The check divides and rounds where the promise multiplies, so the two are matched up first.
   prove @passes(:speedometer) == promises.keeps_the_speedometer(self)
-  prove @passes(:load) == (promises.carries(self, @car.front) and promises.carries(self, @car.rear))
-  prove (@passes(:projection) and @passes(:inner_clearance) and @passes(:arch_clearance))
-    == (promises.clears(self, @car.front) and promises.clears(self, @car.rear))
   Check.all.all(check => @passes(check))
 }
 

@@ -27,13 +27,13 @@ spec fn bolts_on(trial: Trial) -> Bool {
 
 spec fn is_whole_set(trial: Trial) -> Bool { trial.wheel.count >= 4 and trial.tire.count >= 4 }
 
-pub spec fn carries(trial: Trial, axle: Axle) -> Bool {
+spec fn carries(trial: Trial, axle: Axle) -> Bool {
   percent_needed = 100 + trial.limits.load_reserve
   2 * trial.wheel.part.max_load * 100 >= axle.load * percent_needed
     and 2 * trial.tire.part.max_load() * 100 >= axle.load * percent_needed
 }
 
-pub spec fn clears(trial: Trial, axle: Axle) -> Bool {
+spec fn clears(trial: Trial, axle: Axle) -> Bool {
   (wheel, tire) = (trial.wheel.part, trial.tire.part)
   fits_across(trial, axle, across_flanges(wheel))
     and fits_across(trial, axle, across_sidewalls(wheel, tire))
