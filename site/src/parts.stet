@@ -1,5 +1,6 @@
 // Wheels and tires, as their makers describe them. The ranges are those of passenger cars.
 import unicode
+import ./promises
 
 pub table BoltPattern | label: Str {
   four_100            | "4×100"
@@ -58,7 +59,11 @@ const load_by_index: [u16] = [
 ]
 
 // The most that the tire may carry, in kilograms.
-pub fn Tire.max_load(self) -> Int { Int(load_by_index[@load_index - 60]) }
+pub fn Tire.max_load(self) -> Int {
+  claim result == promises.standard_load(@load_index)
+
+  Int(load_by_index[@load_index - 60])
+}
 
 // The size as it's stamped on a wheel, such as "17×7.5J +45".
 pub fn Wheel.marking(self) -> Text {

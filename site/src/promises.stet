@@ -1,9 +1,10 @@
 // What the page promises about a set, written out from the catalog figures for the prover. None of
-// this runs. It repeats the arithmetic of geometry.stet and fitment.stet on purpose, so that a slip
-// there breaks a proof. Lengths are in hundredths of a millimeter.
+// this runs. It repeats the load table of parts.stet, and the arithmetic of geometry.stet and
+// fitment.stet, on purpose, so that a slip there breaks a proof. Lengths are in hundredths of a
+// millimeter.
 import ./fitment { Trial }
 import ./geometry { Axle }
-import ./parts { Tire, Wheel }
+import ./parts { LoadIndex, Tire, Wheel }
 
 pub spec fn is_acceptable(trial: Trial) -> Bool {
   bolts_on(trial)
@@ -30,7 +31,7 @@ spec fn is_whole_set(trial: Trial) -> Bool { trial.wheel.count >= 4 and trial.ti
 spec fn carries(trial: Trial, axle: Axle) -> Bool {
   percent_needed = 100 + trial.limits.load_reserve
   2 * trial.wheel.part.max_load * 100 >= axle.load * percent_needed
-    and 2 * trial.tire.part.max_load() * 100 >= axle.load * percent_needed
+    and 2 * standard_load(trial.tire.part.load_index) * 100 >= axle.load * percent_needed
 }
 
 spec fn clears(trial: Trial, axle: Axle) -> Bool {
@@ -68,4 +69,70 @@ spec fn across_flanges(wheel: Wheel) -> Int { 254 * wheel.width.units + 2540 }
 spec fn across_sidewalls(wheel: Wheel, tire: Tire) -> Int {
   middle = (tire.narrowest_rim.units + tire.widest_rim.units) / 2
   100 * (tire.width + wheel.width.units - (middle - middle % 5))
+}
+
+// The kilograms that each load index stands for.
+pub spec fn standard_load(index: LoadIndex) -> Int {
+  match index {
+    60 => 250
+    61 => 257
+    62 => 265
+    63 => 272
+    64 => 280
+    65 => 290
+    66 => 300
+    67 => 307
+    68 => 315
+    69 => 325
+    70 => 335
+    71 => 345
+    72 => 355
+    73 => 365
+    74 => 375
+    75 => 387
+    76 => 400
+    77 => 412
+    78 => 425
+    79 => 437
+    80 => 450
+    81 => 462
+    82 => 475
+    83 => 487
+    84 => 500
+    85 => 515
+    86 => 530
+    87 => 545
+    88 => 560
+    89 => 580
+    90 => 600
+    91 => 615
+    92 => 630
+    93 => 650
+    94 => 670
+    95 => 690
+    96 => 710
+    97 => 730
+    98 => 750
+    99 => 775
+    100 => 800
+    101 => 825
+    102 => 850
+    103 => 875
+    104 => 900
+    105 => 925
+    106 => 950
+    107 => 975
+    108 => 1000
+    109 => 1030
+    110 => 1060
+    111 => 1090
+    112 => 1120
+    113 => 1150
+    114 => 1180
+    115 => 1215
+    116 => 1250
+    117 => 1285
+    118 => 1320
+    119 => 1360
+  }
 }

@@ -1,9 +1,8 @@
 // Searching the stock for the sets that suit a car.
-import ./cars { Car, Position }
+import ./cars { Car }
 import ./fitment { Trial }
-import ./geometry { mm }
 import ./limits { Limits }
-import ./promises { is_acceptable }
+import ./promises { is_acceptable, standard_load }
 import ./stock { Stock }
 
 // A trial that has passed. The page lists, draws and sells only these.
@@ -62,9 +61,15 @@ pub fn find_offers(car: Car, limits: Limits, stock: Stock) -> List<Offer> {
 
 // Whatever limits are entered, the customer never leaves on a set that rubs, that's overloaded, or
 // that sticks out by more than 10 mm.
-pub proof fn does_no_harm(offer: Offer, position: Position) {
-  spec axle = offer.trial.car.axle(position)
-  spec room = offer.trial.assembly().room_at(axle)
-  claim room.inner_clearance >= 0 and room.arch_clearance >= 0 and room.projection <= 10 * mm
-  claim 2 * offer.trial.rated_load() >= axle.load
+pub proof fn does_no_harm(offer: Offer) {
+  spec trial = offer.trial
+  claim every axle in [trial.car.front, trial.car.rear] {
+    room = trial.assembly().room_at(axle)
+    room.inner_clearance >= 0 and room.arch_clearance >= 0 and room.projection <= 10_00
+  }
+
+  claim every axle in [trial.car.front, trial.car.rear] {
+    2 * trial.wheel.part.max_load >= axle.load
+      and 2 * standard_load(trial.tire.part.load_index) >= axle.load
+  }
 }
