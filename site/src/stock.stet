@@ -19,8 +19,30 @@ pub type Shelf<Part> { pub readonly lines: List<Line<Part>> = [], next_id: Int =
   claim every later in 0..@lines.size {
     every earlier in 0..later { @lines[earlier].id != @lines[later].id }
   }
+  // An id is never used again, so an old pin or an Undo can't come to mean another part.
+  claim every method { keeps_ids(old self, self) }
+  claim every method {
+    if has_no_repeats(old @lines) { has_no_repeats(@lines) }
+  }
 
 pub Shelf<Part: Json + Equal> is Json
+
+spec fn keeps_ids<Part>(before: Shelf<Part>, after: Shelf<Part>) -> Bool {
+  after.next_id >= before.next_id and every line in after.lines {
+    line.id >= before.next_id
+      or any was in before.lines { was.id == line.id and identical(was.part, line.part) }
+  }
+}
+
+spec fn has_no_repeats<Part>(lines: [Line<Part>]) -> Bool {
+  every later in 0..lines.size {
+    every earlier in 0..later { not identical(lines[earlier].part, lines[later].part) }
+  }
+}
+
+spec fn is_listed<Part>(lines: [Line<Part>], id: Int) -> Bool {
+  any line in lines { line.id == id }
+}
 
 pub fn empty_shelf<Part: Equal + Copy + Owned>() -> Shelf<Part> { Shelf {} }
 
@@ -41,15 +63,32 @@ fn Shelf.position_of<Part>(self, id: Int) -> Size {
   @lines.find_where(line => line.id == id) else fail Refusal.not_listed
 }
 
-pub fn Shelf.remove<Part>(edit self, id: Int) { _ = @lines.remove(@position_of(id)) }
+pub fn Shelf.remove<Part: Equal>(edit self, id: Int) {
+  claim succeeds == is_listed(old @lines, id)
+  claim @lines == (old @lines).filter(line => line.id != id)
 
-pub fn Shelf.clear<Part>(edit self) { @lines.clear() }
+  _ = @lines.remove(@position_of(id))
+}
 
-pub fn Shelf.set_count<Part>(edit self, id: Int, count: Count) {
+pub fn Shelf.clear<Part>(edit self) {
+  claim @lines.is_empty()
+
+  @lines.clear()
+}
+
+pub fn Shelf.set_count<Part: Equal + Copy>(edit self, id: Int, count: Count) {
+  claim succeeds == is_listed(old @lines, id)
+  claim @lines
+    == (old @lines).map(line => if line.id == id { Line { ..line, count } } else { line })
+
   @lines[@position_of(id)].count = count
 }
 
-pub fn Shelf.set_price<Part>(edit self, id: Int, price: Price) {
+pub fn Shelf.set_price<Part: Equal + Copy>(edit self, id: Int, price: Price) {
+  claim succeeds == is_listed(old @lines, id)
+  claim @lines
+    == (old @lines).map(line => if line.id == id { Line { ..line, price } } else { line })
+
   @lines[@position_of(id)].price = price
 }
 
@@ -58,6 +97,10 @@ pub Stock is Json
 
 spec fn has_set<Part>(lines: [Line<Part>], id: Int) -> Bool {
   any line in lines { line.id == id and line.count >= 4 }
+}
+
+spec fn has_room_for_set<Part>(lines: [Line<Part>], id: Int) -> Bool {
+  any line in lines { line.id == id and line.count + 4 <= 999 }
 }
 
 spec fn is_four_fewer<Part: Equal>(after: [Line<Part>], before: [Line<Part>], id: Int) -> Bool {
@@ -84,6 +127,9 @@ pub fn Stock.take_set(edit self, wheel_id: Int, tire_id: Int) {
 
 // Undoes take_set, or else changes nothing.
 pub fn Stock.put_back_set(edit self, wheel_id: Int, tire_id: Int) {
+  claim succeeds
+    == (has_room_for_set(old @wheels.lines, wheel_id)
+      and has_room_for_set(old @tires.lines, tire_id))
   claim if fails { identical(self, old self) }
   claim if succeeds { is_four_fewer(old @wheels.lines, @wheels.lines, wheel_id) }
   claim if succeeds { is_four_fewer(old @tires.lines, @tires.lines, tire_id) }

@@ -41,3 +41,10 @@ test "a set can be put back, unless a line has since gone or filled up" {
   stock.tires.remove(1)
   expect stock.put_back_set(1, 1) fails Refusal.not_listed
 }
+
+test "a set that was taken from a full shelf can be put back" {
+  var stock = stock_of([plain_wheel], [plain_tire], count: 999)
+  stock.take_set(1, 1)
+  stock.put_back_set(1, 1)
+  expect counts(stock) == ([999], [999])
+}
