@@ -18,6 +18,8 @@ pub fn Offer.title(self) -> Text {
   "{wheel.name} {wheel.marking()} with {tire.name} {tire.marking()}"
 }
 
+pub spec fn lists_each_once(offers: [Offer]) -> Bool { offers.all_distinct(offer => offer.id()) }
+
 fn offer_for(trial: Trial) -> Offer? {
   if trial.fits() { Offer { trial } } else { none }
 }
@@ -31,6 +33,9 @@ pub fn pair_up(car: Car, limits: Limits, stock: Stock) -> List<Trial> {
       }
     }
   }
+
+  claim every trial in result { trial.wheel.part.diameter == trial.tire.part.rim_diameter }
+  claim result.all_distinct(trial => (trial.wheel.id, trial.tire.id))
 
   stock.wheels.lines.flat_map(wheel => {
     tires = stock.tires.lines.filter(tire => tire.part.rim_diameter == wheel.part.diameter)
@@ -55,6 +60,8 @@ pub fn find_offers(car: Car, limits: Limits, stock: Stock) -> List<Offer> {
       }
     }
   }
+
+  claim lists_each_once(result)
 
   pair_up(car, limits, stock).filter_map(offer_for)
 }
