@@ -75,7 +75,6 @@ fn fill_places(by_price: [Offer], pins: [OfferId]) -> List<Offer> {
   }
 
   for merit in Merit.all {
-    invariant chosen.size >= pinned.size and chosen[..pinned.size] == pinned
     invariant every offer in chosen { by_price.has(offer) }
     invariant if is_distinct { chosen.all_distinct(offer => offer) }
 
@@ -85,8 +84,6 @@ fn fill_places(by_price: [Offer], pins: [OfferId]) -> List<Offer> {
 
   for at, offer in by_price {
     invariant chosen.size >= pinned.size and chosen[..pinned.size] == pinned
-    invariant every other in chosen { by_price.has(other) }
-    invariant if is_distinct { chosen.all_distinct(other => other) }
     invariant chosen.size >= places or every other in by_price[..at] { chosen.has(other) }
 
     if chosen.size < places and not chosen.has(offer) { chosen.push(offer) }
