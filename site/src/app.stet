@@ -12,6 +12,14 @@ import ./offer_table { OfferTable }
 import ./ruled_out { RuledOut }
 import ./shelves
 import ./stock_screen { StockScreen }
+import ./stock
+
+// These cover every handler on the page. Undo is offered only once a set has been taken, and a set
+// is put back only if that same set was taken, and Undo was pressed.
+claim before toasts.show_with_button { shelves.take_out returned _ }
+claim before shelves.put_back(id) { shelves.take_out(id) returned _ and toasts.show_with_button returned true }
+claim never uses stock.Stock.take_set except [shelves.take_out]
+claim never uses stock.Stock.put_back_set except [shelves.put_back]
 
 table Screen | label: Str {
   finder     | "Finder"

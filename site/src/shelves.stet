@@ -18,10 +18,14 @@ live saved = storage.slot("stock", sample_stock())
 pub live stock = @saved.value
 pub live is_unreadable = @saved.is_unreadable
 
+fn take_out(id: OfferId) { @saved.change(it => it.take_set(id.wheel, id.tire)) }
+
+fn put_back(id: OfferId) { @saved.change(it => it.put_back_set(id.wheel, id.tire)) }
+
 pub action fit_set(id: OfferId) {
   overlap if running
 
-  @saved.change(it => it.take_set(id.wheel, id.tire)) catch _ {
+  take_out(id) catch _ {
     toasts.show("That set has just gone out of stock.", kind: :error)
     return
   }
@@ -34,7 +38,7 @@ pub action fit_set(id: OfferId) {
     return
   }
 
-  @saved.change(it => it.put_back_set(id.wheel, id.tire)) catch _ {
+  put_back(id) catch _ {
     toasts.show("The set couldn't be put back, because its stock lines have changed.", kind: :error)
   }
 }

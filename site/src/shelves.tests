@@ -1,5 +1,5 @@
 import test_tabs { BrowserTab, css, open_tab, wait }
-import ./steps { listed_prices }
+import ./steps { behind_its_back, enter, listed_prices, toasts_in }
 
 with test_tabs
 
@@ -12,6 +12,15 @@ const kaze = "Job sheet for Kaze Five 18×7.0J +42 with Kamisori Sport 215/40R18
 fn fit(tab: BrowserTab, sheet: Str) {
   tab.click(sheet)
   tab.click("Fit this set")
+}
+
+fn counts_of_steel_set(tab: BrowserTab) -> (Text, Text) {
+  tab.click("Wheel stock")
+  wheels = tab.value("Count of Hagane Steel 16×6.5J +40")
+  tab.click("Tire stock")
+  tires = tab.value("Count of Midori Eco 205/55R16 91")
+  tab.click("Finder")
+  (wheels, tires)
 }
 
 test "a set stays on offer until fewer than four are left, and that's remembered" {
@@ -40,4 +49,45 @@ test "two bays can't both fit the last set" {
   first.click("Fit this set")
   expect not second.is_visible("Fit this set")
   expect second.has_text(css(".job-sheet"), "no longer on offer")
+}
+
+test "a tab that missed the last set going is refused, and has nothing to undo" {
+  tab = open_tab("/")
+  tab.click(kaze)
+  behind_its_back(tab, other => fit(other, kaze))
+  before = tab.stored(:local, "stock")
+  tab.click("Fit this set")
+  expect toasts_in(tab) == ["That set has just gone out of stock. ×"]
+  expect tab.stored(:local, "stock") == before and listed_prices(tab).size == 9
+}
+
+test "a tab that's behind fits a set that's still there, and keeps the change that it missed" {
+  tab = open_tab("/")
+  behind_its_back(tab, other => fit(other, kaze))
+  fit(tab, steel)
+  expect toasts_in(tab) == ["Four wheels and four tires were taken from stock. Undo ×"]
+  expect counts_of_steel_set(tab) == ("4", "8")
+  expect listed_prices(tab).size == 9
+}
+
+test "a set stays taken unless Undo is pressed, and each Undo puts back one set" {
+  tab = open_tab("/")
+  fit(tab, steel)
+  wait(1m)
+  expect counts_of_steel_set(tab) == ("4", "8")
+  fit(tab, steel)
+  expect counts_of_steel_set(tab) == ("0", "4")
+  tab.click("Undo")
+  expect counts_of_steel_set(tab) == ("4", "8")
+}
+
+test "Undo adds nothing to a stock that has since been replaced" {
+  tab = open_tab("/")
+  fit(tab, steel)
+  tab.click("Wheel stock")
+  tab.click("Restore sample stock")
+  tab.click("Restore")
+  tab.click("Undo")
+  expect toasts_in(tab) == ["The set couldn't be put back, because its stock lines have changed. ×"]
+  expect counts_of_steel_set(tab) == ("8", "12")
 }

@@ -1,10 +1,22 @@
 // Steps and questions that the page tests share.
-import test_tabs { BrowserTab, css }
+import test_tabs { BrowserTab, css, open_tab }
 
 pub fn enter(tab: BrowserTab, field: Str, text: Str) {
   tab.type(field, text)
   tab.press("enter")
 }
+
+// Makes changes to what's saved that the tab doesn't hear of, as if it had been frozen meanwhile.
+// Every tab of one browser would hear, so they're made in another browser and copied over.
+pub fn behind_its_back(tab: BrowserTab, steps: fn(BrowserTab)) {
+  other = open_tab("/", browser: "other")
+  for key in ["stock", "limits"] { other.store(:local, key, tab.stored(:local, key)) }
+  steps(other)
+  for key in ["stock", "limits"] { tab.store(:local, key, other.stored(:local, key), is_heard: false) }
+  other.close()
+}
+
+pub fn toasts_in(tab: BrowserTab) -> List<Text> { tab.texts(css("[data-kind]")) }
 
 // The prices in the list of sets, which tell the sample's sets apart.
 pub fn listed_prices(tab: BrowserTab) -> List<Text> { tab.texts(css(".offers td > b")) }
