@@ -31,4 +31,7 @@ pub fn toggle_pin(id: OfferId) {
   @job.set(Job { model: @model, pins: finalists.toggle_pin(@pins, id, @offers) })
 }
 
-pub fn set_limits(limits: Limits) { @saved_limits.set(limits) }
+// This edits the newest saved limits, so a tab that's behind doesn't write its old ones back.
+pub fn change_limits(make_change: pure fn(edit Limits)) { @saved_limits.change(make_change) }
+
+pub fn reset_limits() { @saved_limits.set(Limits {}) }

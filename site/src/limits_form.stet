@@ -9,7 +9,7 @@ pub view LimitsForm() {
   <section class="panel limits" aria-label="Garage limits">
     <header>
       <h2>"Garage limits"</h2>
-      <button class="link" disabled={@limits == Limits {}} on.click={garage.set_limits(Limits {})}>
+      <button class="link" disabled={@limits == Limits {}} on.click={garage.reset_limits()}>
         "Reset limits"
       </button>
     </header>
@@ -20,7 +20,7 @@ pub view LimitsForm() {
         min="-20"
         max="10"
         value={@limits.max_projection}
-        on.change={garage.set_limits(Limits { ..@limits, max_projection: value })}
+        on.change={garage.change_limits(it => it.max_projection = value)}
       />
     </Limit>
     <Limit label="Gap to the strut" bound="min" unit="mm">
@@ -30,7 +30,7 @@ pub view LimitsForm() {
         min="0"
         max="40"
         value={@limits.min_inner_clearance}
-        on.change={garage.set_limits(Limits { ..@limits, min_inner_clearance: value })}
+        on.change={garage.change_limits(it => it.min_inner_clearance = value)}
       />
     </Limit>
     <Limit label="Gap to the arch" bound="min" unit="mm">
@@ -40,7 +40,7 @@ pub view LimitsForm() {
         min="0"
         max="40"
         value={@limits.min_arch_clearance}
-        on.change={garage.set_limits(Limits { ..@limits, min_arch_clearance: value })}
+        on.change={garage.change_limits(it => it.min_arch_clearance = value)}
       />
     </Limit>
     <Limit label="Speedometer change" bound="max" unit="%">
@@ -51,7 +51,7 @@ pub view LimitsForm() {
         max="10"
         step="0.1"
         value={@limits.max_speed_change}
-        on.change={garage.set_limits(Limits { ..@limits, max_speed_change: value })}
+        on.change={garage.change_limits(it => it.max_speed_change = value)}
       />
     </Limit>
     <Limit label="Load reserve" bound="min" unit="%">
@@ -61,7 +61,7 @@ pub view LimitsForm() {
         min="0"
         max="50"
         value={@limits.load_reserve}
-        on.change={garage.set_limits(Limits { ..@limits, load_reserve: value })}
+        on.change={garage.change_limits(it => it.load_reserve = value)}
       />
     </Limit>
     <Limit label="Budget for the set" bound="max" unit="yen">
@@ -70,7 +70,7 @@ pub view LimitsForm() {
         aria-label="Budget for the set"
         placeholder="any"
         value={@limits.budget}
-        on.change={garage.set_limits(Limits { ..@limits, budget: value })}
+        on.change={garage.change_limits(it => it.budget = value)}
       />
     </Limit>
   </section>

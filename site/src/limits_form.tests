@@ -1,7 +1,14 @@
-import test_tabs { css, open_tab }
-import ./steps { enter, listed_prices }
+import test_tabs { BrowserTab, css, open_tab }
+import ./steps { behind_its_back, enter, listed_prices }
 
 with test_tabs
+
+const limit_fields: List<Text> = [
+  "Past the fender", "Gap to the strut", "Gap to the arch", "Speedometer change", "Load reserve",
+  "Budget for the set",
+]
+
+fn limits_shown(tab: BrowserTab) -> List<Text> { limit_fields.map(field => tab.value(field)) }
 
 fn prices_with(field: Str, text: Str) -> List<Text> {
   tab = open_tab("/")
@@ -48,4 +55,19 @@ test "the limits are shared by every tab, and each tab keeps its own car" {
   first.reload()
   expect listed_prices(first) == ["¥45,600", "¥70,800"]
   expect listed_prices(second) == ["¥86,400"]
+}
+
+test "a tab that missed stricter limits changes only the one that's entered there" {
+  (at, text) = each((0, "-1"), (1, "6"), (2, "11"), (3, "2.5"), (4, "6"), (5, "250000"))
+  var expected: List<Text> = ["-2", "7", "12", "2.0", "8", "200000"]
+  tab = open_tab("/")
+  behind_its_back(tab, other => {
+    for i, field in limit_fields { enter(other, field, expected[i]) }
+  })
+
+  enter(tab, limit_fields[at], text)
+  expected[at] = text
+  expect limits_shown(tab) == expected
+  tab.reload()
+  expect limits_shown(tab) == expected
 }
