@@ -13,13 +13,23 @@ import ./ruled_out { RuledOut }
 import ./shelves
 import ./stock_screen { StockScreen }
 import ./stock
+import ./sale
 
 // These cover every handler on the page. Undo is offered only once a set has been taken, and a set
 // is put back only if that same set was taken, and Undo was pressed.
 claim before toasts.show_with_button { shelves.take_out returned _ }
-claim before shelves.put_back(id) { shelves.take_out(id) returned _ and toasts.show_with_button returned true }
-claim never uses stock.Stock.take_set except [shelves.take_out]
-claim never uses stock.Stock.put_back_set except [shelves.put_back]
+claim before shelves.put_back(offer) {
+  shelves.take_out(offer, _) returned _ and toasts.show_with_button returned true
+}
+
+// A set is sold only by the limits that were read afresh for it.
+claim before shelves.take_out(_, limits) { any garage.newest_limits() returned newest { newest == limits } }
+
+// There's no way around those.
+claim never uses sale.sell except [shelves.take_out]
+claim never uses sale.undo except [shelves.put_back]
+claim never uses stock.Stock.take_set except [sale.sell]
+claim never uses stock.Stock.put_back_set except [sale.undo]
 
 table Screen | label: Str {
   finder     | "Finder"

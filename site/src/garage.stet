@@ -4,7 +4,7 @@ import storage
 import ./cars { Model, car_of }
 import ./finalists
 import ./limits { Limits }
-import ./search { OfferId, find_offers, pair_up }
+import ./search { Offer, OfferId, find_offers, pair_up }
 import ./shelves
 
 // The car that's being worked on. Each tab has its own, so a garage can keep one open for each bay.
@@ -30,6 +30,14 @@ pub fn choose_model(model: Model) {
 pub fn toggle_pin(id: OfferId) {
   @job.set(Job { model: @model, pins: finalists.toggle_pin(@pins, id, @offers) })
 }
+
+// A tab that was frozen may not have heard of a change.
+fn newest_limits() -> Limits {
+  @saved_limits.read_again()
+  @limits
+}
+
+pub fn fit(offer: Offer) { shelves.fit_set(offer, newest_limits()) }
 
 // This edits the newest saved limits, so a tab that's behind doesn't write its old ones back.
 pub fn change_limits(make_change: pure fn(edit Limits)) { @saved_limits.change(make_change) }

@@ -11,7 +11,6 @@ import ./fitment { Trial, required_load }
 import ./garage
 import ./geometry { mm, rolling_diameter }
 import ./search { Offer, OfferId }
-import ./shelves
 import ./stock { set_size }
 
 // Only the id is kept, so that the sheet follows any change that another tab makes.
@@ -21,9 +20,9 @@ pub fn open(id: OfferId) { @opened = id }
 
 fn close() { @opened = none }
 
-fn fit() {
-  id = replace(edit @opened, none) else return
-  shelves.fit_set(id)
+// A second press finds the sheet closed, and takes nothing.
+fn fit(offer: Offer) {
+  if replace(edit @opened, none) is not none { garage.fit(offer) }
 }
 
 pub view JobSheet() {
@@ -69,7 +68,7 @@ view Contents(offer: Offer) {
   <footer>
     <small>"Drawn to scale. The original wheel is in blue, and the fender line is dotted."</small>
     <button on.click={Window.print()}><Icon name={icons.printer}/>"Print"</button>
-    <button class="primary" on.click={fit()}>"Fit this set"</button>
+    <button class="primary" on.click={fit(offer)}>"Fit this set"</button>
   </footer>
 }
 

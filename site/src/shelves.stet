@@ -3,10 +3,12 @@
 import storage
 import widgets/dialog
 import widgets/toasts
+import ./limits { Limits }
 import ./parts { Tire, Wheel }
 import ./sample { sample_stock }
-import ./search { OfferId }
-import ./stock { Count, Price }
+import ./sale
+import ./search { Offer }
+import ./stock { Count, Price, Refusal }
 
 pub table Kind | plural: Str {
   wheel        | "Wheels"
@@ -18,15 +20,20 @@ live saved = storage.slot("stock", sample_stock())
 pub live stock = @saved.value
 pub live is_unreadable = @saved.is_unreadable
 
-fn take_out(id: OfferId) { @saved.change(it => it.take_set(id.wheel, id.tire)) }
+fn take_out(offer: Offer, limits: Limits) { @saved.change(it => sale.sell(edit it, offer, limits)) }
 
-fn put_back(id: OfferId) { @saved.change(it => it.put_back_set(id.wheel, id.tire)) }
+fn put_back(offer: Offer) { @saved.change(it => sale.undo(edit it, offer)) }
 
-pub action fit_set(id: OfferId) {
+pub action fit_set(offer: Offer, limits: Limits) {
   overlap if running
 
-  take_out(id) catch _ {
-    toasts.show("That set has just gone out of stock.", kind: :error)
+  take_out(offer, limits) catch problem {
+    message = match problem {
+      Refusal(_) => "That set has just gone out of stock."
+      sale.RuledOut(_) => "That set no longer meets the limits, so it wasn't taken from stock."
+    }
+
+    toasts.show(message, kind: :error)
     return
   }
 
@@ -38,7 +45,7 @@ pub action fit_set(id: OfferId) {
     return
   }
 
-  put_back(id) catch _ {
+  put_back(offer) catch _ {
     toasts.show("The set couldn't be put back, because its stock lines have changed.", kind: :error)
   }
 }

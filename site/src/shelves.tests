@@ -91,3 +91,34 @@ test "Undo adds nothing to a stock that has since been replaced" {
   expect toasts_in(tab) == ["The set couldn't be put back, because its stock lines have changed. ×"]
   expect counts_of_steel_set(tab) == ("8", "12")
 }
+
+test "a tab that missed stricter limits doesn't fit a set that they rule out" {
+  (field, text) = each(("Gap to the strut", "20"), ("Budget for the set", "211199"))
+  tab = open_tab("/")
+  tab.click(kaze)
+  behind_its_back(tab, other => enter(other, field, text))
+  tab.click("Fit this set")
+  expect toasts_in(tab) == ["That set no longer meets the limits, so it wasn't taken from stock. ×"]
+  expect tab.stored(:local, "stock") is none
+  expect tab.value(field) == text and not tab.is_visible(kaze)
+}
+
+test "a tab that missed stricter limits still fits a set that meets them" {
+  tab = open_tab("/")
+  behind_its_back(tab, other => enter(other, "Gap to the strut", "23"))
+  fit(tab, steel)
+  expect counts_of_steel_set(tab) == ("4", "8")
+}
+
+test "a tab that missed a rise in price doesn't fit a set that's now over the budget" {
+  tab = open_tab("/")
+  enter(tab, "Budget for the set", "90000")
+  behind_its_back(tab, other => {
+    other.click("Tire stock")
+    enter(other, "Price of Midori Eco 205/55R16 91", "14000")
+  })
+
+  fit(tab, steel)
+  expect toasts_in(tab) == ["That set no longer meets the limits, so it wasn't taken from stock. ×"]
+  expect counts_of_steel_set(tab) == ("8", "12")
+}

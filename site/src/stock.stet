@@ -103,7 +103,7 @@ spec fn has_room_for_set<Part>(lines: [Line<Part>], id: Int) -> Bool {
   any line in lines { line.id == id and line.count + 4 <= 999 }
 }
 
-spec fn is_four_fewer<Part: Equal>(after: [Line<Part>], before: [Line<Part>], id: Int) -> Bool {
+pub spec fn is_four_fewer<Part: Equal>(after: [Line<Part>], before: [Line<Part>], id: Int) -> Bool {
   after.size == before.size and every i, line in before {
     after[i].id == line.id
       and after[i].part == line.part
