@@ -4,13 +4,13 @@ import widgets/dialog
 import widgets/toasts
 import ./parts { BoltPattern, Tire, Wheel }
 import ./shelves { Kind }
-import ./stock { Count, Price }
+import ./stock { Count, Price, Refusal }
 
 pub view NewLineDialog(kind: Kind, on.close) {
   var problem: Text? = none
 
   fn add_wheel(wheel: Wheel, count: Count, price: Price) {
-    finish(shelves.add_wheel(Wheel { ..wheel, name: unicode.trim(wheel.name) }, count, price))
+    add(() => shelves.add_wheel(Wheel { ..wheel, name: unicode.trim(wheel.name) }, count, price))
   }
 
   fn add_tire(tire: Tire, count: Count, price: Price) {
@@ -19,16 +19,21 @@ pub view NewLineDialog(kind: Kind, on.close) {
       return
     }
 
-    finish(shelves.add_tire(Tire { ..tire, name: unicode.trim(tire.name) }, count, price))
+    add(() => shelves.add_tire(Tire { ..tire, name: unicode.trim(tire.name) }, count, price))
   }
 
-  fn finish(was_added: Bool) {
-    if was_added {
-      toasts.show("The {kind.name} was added to the stock.", kind: :success)
-      on.close()
-    } else {
-      @problem = "That {kind.name} is already listed. Change its count instead."
+  fn add(add_line: fn() fails Refusal | shelves.Unreadable) {
+    add_line() catch refusal {
+      @problem = match refusal {
+        Refusal(_) => "That {kind.name} is already listed. Change its count instead."
+        shelves.Unreadable(_) => shelves.unreadable_message
+      }
+
+      return
     }
+
+    toasts.show("The {kind.name} was added to the stock.", kind: :success)
+    on.close()
   }
 
   <dialog.AlertDialog aria-label="New {kind.name}" on.close={on.close()}>

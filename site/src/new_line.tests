@@ -97,3 +97,12 @@ test "restoring the sample drops what was added" {
   tab.click("Finder")
   expect listed_prices(tab).size == 12
 }
+
+test "nothing is added while the saved stock can't be read, and the form says why" {
+  tab = open_tab("/")
+  tab.store(:local, "stock", "not a stock")
+  if each(true, false) { start_wheel(tab) } else { start_tire(tab) }
+  tab.click("Add to stock")
+  expect tab.has_text(css("dialog .alert"), "the saved stock can't be read")
+  expect tab.stored(:local, "stock") == "not a stock"
+}

@@ -8,7 +8,7 @@ import ./parts { Tire, Wheel }
 import ./sample { sample_stock }
 import ./sale
 import ./search { Offer }
-import ./stock { Count, Price, Refusal }
+import ./stock { Count, Price, Refusal, Stock }
 
 pub table Kind | plural: Str {
   wheel        | "Wheels"
@@ -20,20 +20,34 @@ live saved = storage.slot("stock", sample_stock())
 pub live stock = @saved.value
 pub live is_unreadable = @saved.is_unreadable
 
-fn take_out(offer: Offer, limits: Limits) { @saved.change(it => sale.sell(edit it, offer, limits)) }
+// The page shows the sample in place of a stock that it can't read, and mustn't save that unasked.
+pub data Unreadable {}
 
-fn put_back(offer: Offer) { @saved.change(it => sale.undo(edit it, offer)) }
+pub const unreadable_message = "Nothing was changed, because the saved stock can't be read. Restore the sample stock to replace it."
+
+// Every change goes through here, apart from restoring the sample.
+fn change_stock<E>(make_change: pure fn(edit Stock) fails E) {
+  @saved.read_again()
+  if @is_unreadable { fail Unreadable {} }
+  @saved.change(make_change)
+}
+
+fn say_refused(message: Str) { toasts.show(message, kind: :error) }
+
+fn take_out(offer: Offer, limits: Limits) { change_stock(it => sale.sell(edit it, offer, limits)) }
+
+fn put_back(offer: Offer) { change_stock(it => sale.undo(edit it, offer)) }
 
 pub action fit_set(offer: Offer, limits: Limits) {
   overlap if running
 
   take_out(offer, limits) catch problem {
-    message = match problem {
+    say_refused(match problem {
       Refusal(_) => "That set has just gone out of stock."
       sale.RuledOut(_) => "That set no longer meets the limits, so it wasn't taken from stock."
-    }
+      Unreadable(_) => unreadable_message
+    })
 
-    toasts.show(message, kind: :error)
     return
   }
 
@@ -45,54 +59,54 @@ pub action fit_set(offer: Offer, limits: Limits) {
     return
   }
 
-  put_back(offer) catch _ {
-    toasts.show("The set couldn't be put back, because its stock lines have changed.", kind: :error)
+  put_back(offer) catch problem {
+    say_refused(match problem {
+      Refusal(_) => "The set couldn't be put back, because its stock lines have changed."
+      Unreadable(_) => unreadable_message
+    })
+  }
+}
+
+fn change_line(make_change: pure fn(edit Stock) fails Refusal) {
+  change_stock(make_change) catch problem {
+    say_refused(match problem {
+      Refusal(_) => "That line has been removed in another tab."
+      Unreadable(_) => unreadable_message
+    })
   }
 }
 
 pub fn set_count(kind: Kind, id: Int, count: Count) {
-  @saved.change(it => match kind {
+  change_line(it => match kind {
     :wheel => it.wheels.set_count(id, count)
     :tire => it.tires.set_count(id, count)
-  }) catch _ {
-    say_line_is_gone()
-  }
+  })
 }
 
 pub fn set_price(kind: Kind, id: Int, price: Price) {
-  @saved.change(it => match kind {
+  change_line(it => match kind {
     :wheel => it.wheels.set_price(id, price)
     :tire => it.tires.set_price(id, price)
-  }) catch _ {
-    say_line_is_gone()
-  }
+  })
 }
 
 pub action remove(kind: Kind, id: Int, title: Text) {
   skip if running
 
   if not await dialog.confirm("Remove {title}?", accept: "Remove", is_destructive: true) { return }
-  @saved.change(it => match kind {
+  change_line(it => match kind {
     :wheel => it.wheels.remove(id)
     :tire => it.tires.remove(id)
-  }) catch _ {
-    say_line_is_gone()
-  }
+  })
 }
 
-fn say_line_is_gone() {
-  toasts.show("That line has been removed in another tab.", kind: :error)
+// These two fail if the part is already listed, or the saved stock can't be read.
+pub fn add_wheel(wheel: Wheel, count: Count, price: Price) {
+  change_stock(it => it.wheels.add(wheel, count, price))
 }
 
-// These two return false if the part is already listed.
-pub fn add_wheel(wheel: Wheel, count: Count, price: Price) -> Bool {
-  @saved.change(it => it.wheels.add(wheel, count, price)) catch _ { return false }
-  true
-}
-
-pub fn add_tire(tire: Tire, count: Count, price: Price) -> Bool {
-  @saved.change(it => it.tires.add(tire, count, price)) catch _ { return false }
-  true
+pub fn add_tire(tire: Tire, count: Count, price: Price) {
+  change_stock(it => it.tires.add(tire, count, price))
 }
 
 pub action restore_sample() {

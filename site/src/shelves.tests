@@ -122,3 +122,55 @@ test "a tab that missed a rise in price doesn't fit a set that's now over the bu
   expect toasts_in(tab) == ["That set no longer meets the limits, so it wasn't taken from stock. ×"]
   expect counts_of_steel_set(tab) == ("8", "12")
 }
+
+// This is two bytes short of an empty stock.
+const damaged = `{"wheels":{"lines":[],"next_id":1},"tires":{"lines":[],"next_id":1`
+
+const stock_warning = "The saved stock couldn't be read, so this is the sample stock."
+
+const nothing_changed = "Nothing was changed, because the saved stock can't be read. Restore the sample stock to replace it."
+
+test "a saved stock that can't be read is kept, with its warning, whatever is tried" {
+  change = each("fit", "count", "price", "remove")
+  tab = open_tab("/")
+  tab.store(:local, "stock", damaged, is_heard: each(true, false))
+  if change != "fit" { tab.click("Wheel stock") }
+  match change {
+    "fit" => fit(tab, steel)
+    "count" => enter(tab, "Count of Hagane Steel 16×6.5J +40", "5")
+    "price" => enter(tab, "Price of Hagane Steel 16×6.5J +40", "5")
+    else => {
+      tab.click("Remove Hagane Steel 16×6.5J +40")
+      tab.click(css("dialog .danger"))
+    }
+  }
+
+  expect toasts_in(tab) == ["{nothing_changed} ×"]
+  expect tab.is_visible(stock_warning) and counts_of_steel_set(tab) == ("8", "12")
+  tab.reload()
+  expect tab.is_visible(stock_warning) and tab.stored(:local, "stock") == damaged
+}
+
+test "Undo doesn't save the sample over a stock that can no longer be read" {
+  tab = open_tab("/")
+  fit(tab, steel)
+  tab.store(:local, "stock", damaged, is_heard: each(true, false))
+  tab.click("Undo")
+  expect toasts_in(tab) == ["{nothing_changed} ×"]
+  expect tab.is_visible(stock_warning) and tab.stored(:local, "stock") == damaged
+}
+
+test "restoring the sample replaces a stock that can't be read, once that's confirmed" {
+  tab = open_tab("/")
+  tab.store(:local, "stock", damaged)
+  tab.click("Wheel stock")
+  tab.click("Restore sample stock")
+  tab.click("Cancel")
+  expect tab.is_visible(stock_warning)
+  tab.click("Restore sample stock")
+  tab.click("Restore")
+  expect not tab.is_visible(stock_warning) and tab.stored(:local, "stock.unread") == damaged
+  tab.click("Finder")
+  fit(tab, steel)
+  expect counts_of_steel_set(tab) == ("4", "8")
+}
