@@ -1,6 +1,7 @@
 // The car and the limits, and the sets that they lead to.
 import json { Json }
 import storage
+import widgets/toasts
 import ./cars { Model, car_of }
 import ./finalists
 import ./limits { Limits }
@@ -31,15 +32,31 @@ pub fn toggle_pin(id: OfferId) {
   @job.set(Job { model: @model, pins: finalists.toggle_pin(@pins, id, @offers) })
 }
 
-// A tab that was frozen may not have heard of a change.
-fn newest_limits() -> Limits {
+// A tab that was frozen may not have heard of a change. Limits that can't be read may be stricter
+// than the usual ones, so then this says so and gives none.
+fn newest_limits() -> Limits? {
   @saved_limits.read_again()
-  @limits
+  if not @are_limits_unreadable { return @limits }
+  toasts.show(
+    "Nothing was changed, because the saved limits can't be read. Reset the limits to replace them.",
+    kind: :error,
+  )
+
+  none
 }
 
-pub fn fit(offer: Offer) { shelves.fit_set(offer, newest_limits()) }
+pub fn fit(offer: Offer) {
+  if newest_limits() is some(newest) { shelves.fit_set(offer, newest) }
+}
 
 // This edits the newest saved limits, so a tab that's behind doesn't write its old ones back.
-pub fn change_limits(make_change: pure fn(edit Limits)) { @saved_limits.change(make_change) }
+pub fn change_limits(make_change: pure fn(edit Limits)) {
+  if newest_limits() is not none { @saved_limits.change(make_change) }
+}
 
-pub fn reset_limits() { @saved_limits.set(Limits {}) }
+pub fn reset_limits() {
+  // A slot replaces text that it can't read only with a value other than its default. This one
+  // is strict, in case another tab sees it.
+  if @are_limits_unreadable { @saved_limits.set(Limits { budget: 0 }) }
+  @saved_limits.set(Limits {})
+}

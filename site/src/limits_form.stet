@@ -9,7 +9,11 @@ pub view LimitsForm() {
   <section class="panel limits" aria-label="Garage limits">
     <header>
       <h2>"Garage limits"</h2>
-      <button class="link" disabled={@limits == Limits {}} on.click={garage.reset_limits()}>
+      <button
+        class="link"
+        disabled={@limits == Limits {} and not garage.are_limits_unreadable}
+        on.click={garage.reset_limits()}
+      >
         "Reset limits"
       </button>
     </header>

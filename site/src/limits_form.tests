@@ -1,5 +1,5 @@
 import test_tabs { BrowserTab, css, open_tab }
-import ./steps { behind_its_back, enter, listed_prices }
+import ./steps { behind_its_back, enter, listed_prices, toasts_in }
 
 with test_tabs
 
@@ -70,4 +70,39 @@ test "a tab that missed stricter limits changes only the one that's entered ther
   expect limits_shown(tab) == expected
   tab.reload()
   expect limits_shown(tab) == expected
+}
+
+const limits_warning = "The saved limits couldn't be read, so these are the usual ones."
+
+// The reserve is out of range, so the strict gap beside it can't be used either.
+const damaged_limits = `{"min_inner_clearance":30,"load_reserve":60}`
+
+const reset_first =
+  "Nothing was changed, because the saved limits can't be read. Reset the limits to replace them. ×"
+
+fn fit_the_cheapest(tab: BrowserTab) {
+  tab.click(css("article:nth-of-type(2) footer button"))
+  tab.click("Fit this set")
+}
+
+test "while the saved limits can't be read, they're kept and no set is fitted" {
+  tab = open_tab("/")
+  tab.store(:local, "limits", damaged_limits, is_heard: each(true, false))
+  if each(true, false) { enter(tab, "Budget for the set", "200000") } else { fit_the_cheapest(tab) }
+  expect toasts_in(tab) == [reset_first]
+  expect tab.is_visible(limits_warning) and tab.value("Budget for the set") == ""
+  expect tab.stored(:local, "limits") == damaged_limits and tab.stored(:local, "stock") is none
+}
+
+test "resetting replaces limits that can't be read, and work goes on" {
+  tab = open_tab("/")
+  tab.store(:local, "limits", damaged_limits)
+  tab.click("Reset limits")
+  tab.reload()
+  expect not tab.is_visible(limits_warning) and tab.is_disabled("Reset limits")
+  expect tab.stored(:local, "limits.unread") == damaged_limits
+  enter(tab, "Budget for the set", "100000")
+  expect listed_prices(tab) == ["¥86,400"]
+  fit_the_cheapest(tab)
+  expect tab.is_visible("Undo")
 }
