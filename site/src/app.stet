@@ -14,22 +14,37 @@ import ./shelves
 import ./stock_screen { StockScreen }
 import ./stock
 import ./sale
+import ./sample
 
 // These cover every handler on the page. Undo is offered only once a set has been taken, and a set
 // is put back only if that same set was taken, and Undo was pressed.
 claim before toasts.show_with_button { shelves.take_out returned _ }
+
 claim before shelves.put_back(offer) {
   shelves.take_out(offer, _) returned _ and toasts.show_with_button returned true
 }
 
 // A set is sold only by the limits that were read afresh for it.
-claim before shelves.take_out(_, limits) { any garage.newest_limits() returned newest { newest == limits } }
+claim before shelves.take_out(_, limits) {
+  any garage.newest_limits() returned newest { newest == limits }
+}
 
-// There's no way around those.
+// Lines are removed or replaced only after a yes.
+claim before shelves.remove_line { dialog.confirm returned true }
+claim before shelves.replace_with_sample { dialog.confirm returned true }
+
+// There's no way around those, or around the functions that refuse to save over what can't be read.
 claim never uses sale.sell except [shelves.take_out]
 claim never uses sale.undo except [shelves.put_back]
 claim never uses stock.Stock.take_set except [sale.sell]
 claim never uses stock.Stock.put_back_set except [sale.undo]
+claim never uses stock.Shelf.remove except [shelves.remove_line]
+claim never uses stock.Shelf.clear except [shelves.replace_with_sample, sample.sample_stock]
+
+claim never uses Storage.set except [
+  shelves.change_stock, shelves.replace_with_sample, garage.change_limits, garage.reset_limits,
+  garage.choose_model, garage.toggle_pin,
+]
 
 table Screen | label: Str {
   finder     | "Finder"

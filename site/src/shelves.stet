@@ -93,7 +93,12 @@ pub fn set_price(kind: Kind, id: Int, price: Price) {
 pub action remove(kind: Kind, id: Int, title: Text) {
   skip if running
 
-  if not await dialog.confirm("Remove {title}?", accept: "Remove", is_destructive: true) { return }
+  if await dialog.confirm("Remove {title}?", accept: "Remove", is_destructive: true) {
+    remove_line(kind, id)
+  }
+}
+
+fn remove_line(kind: Kind, id: Int) {
   change_line(it => match kind {
     :wheel => it.wheels.remove(id)
     :tire => it.tires.remove(id)
@@ -119,6 +124,8 @@ pub action restore_sample() {
     accept: "Restore",
     is_destructive: true,
   ) {
-    @saved.change(it => sample.restock(edit it))
+    replace_with_sample()
   }
 }
+
+fn replace_with_sample() { @saved.change(it => sample.restock(edit it)) }

@@ -12,7 +12,10 @@ pub fn behind_its_back(tab: BrowserTab, steps: fn(BrowserTab)) {
   other = open_tab("/", browser: "other")
   for key in ["stock", "limits"] { other.store(:local, key, tab.stored(:local, key)) }
   steps(other)
-  for key in ["stock", "limits"] { tab.store(:local, key, other.stored(:local, key), is_heard: false) }
+  for key in ["stock", "limits"] {
+    tab.store(:local, key, other.stored(:local, key), is_heard: false)
+  }
+
   other.close()
 }
 
