@@ -44,3 +44,22 @@ test "a gap is red only while it breaks its limit" {
   steps.enter(tab, "Gap to the arch", "20")
   expect tab.count(css(".arrival .fails")) == 3
 }
+
+test "a set that sticks out within the limit is drawn so, and isn't red" {
+  tab = open_tab("/")
+  steps.enter(tab, "Past the fender", "4")
+  tab.click("Job sheet for Iwa Trail 17×7.5J +38 with Kamisori Sport 225/45R17 94")
+  expect tab.texts(css(".job-sheet .to-fender")) == ["0.5 mm outside", "3.5 mm outside"]
+  expect tab.count(css(".job-sheet .overhang")) == 2 and tab.count(css(".job-sheet .fails")) == 0
+}
+
+test "a set that's exactly at every limit is offered, and isn't red" {
+  tab = open_tab("/")
+  tab.click("Mame 660")
+  steps.enter(tab, "Past the fender", "-7")
+  steps.enter(tab, "Gap to the strut", "12")
+  steps.enter(tab, "Gap to the arch", "25")
+  expect steps.listed_prices(tab) == ["¥105,600"]
+  tab.click(css("article:nth-of-type(2) footer button"))
+  expect tab.count(css(".job-sheet .gap")) == 6 and tab.count(css(".job-sheet .fails")) == 0
+}

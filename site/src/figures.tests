@@ -1,6 +1,8 @@
 expect clearance(4_99) == "4.9 mm"
 expect clearance(-1) == "−0.1 mm"
 
+expect diameter(631_91) == "632.0 mm"
+
 expect projection(1) == "0.1 mm outside"
 expect projection(0) == "flush"
 expect projection(-9) == "flush"

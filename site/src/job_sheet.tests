@@ -57,3 +57,23 @@ test "a printed sheet has the bill, without the buttons or the page behind it" {
   expect tab.is_visible(css(".bill"))
   expect not tab.is_visible("Fit this set") and not tab.is_visible(css(".offers"))
 }
+
+test "each set's sheet is its own, though other sets share its wheel or its tire" {
+  tab = open_tab("/")
+  (parts, prices) = (tab.texts(css(".offers .part > b")), steps.listed_prices(tab))
+  expect prices.size == 12
+  for row, price in prices {
+    tab.click(css(".offers tbody tr:nth-child({row + 1}) .actions > :last-child"))
+    bill = tab.texts(css(".bill li"))
+    expect bill[0].contains(parts[2 * row]) and bill[1].contains(parts[2 * row + 1])
+    expect bill[2] == "Full set, including tax {price}"
+    tab.press("escape")
+  }
+}
+
+test "the required load on the sheet includes the reserve that was entered" {
+  tab = open_tab("/")
+  enter(tab, "Load reserve", "20")
+  tab.click(kaze_sheet)
+  expect tab.is_visible("650 kg, and 648 kg is required")
+}

@@ -106,3 +106,29 @@ test "nothing is added while the saved stock can't be read, and the form says wh
   expect tab.has_text(css("dialog .alert"), "the saved stock can't be read")
   expect tab.stored(:local, "stock") == "not a stock"
 }
+
+test "a new line has the count and the price that were entered" {
+  tab = open_tab("/")
+  start_wheel(tab)
+  fill(tab, [("count", "3")])
+  tab.click("Add to stock")
+  wheel = "Hoshi Star 16×7.0J +44"
+  expect (tab.value("Count of {wheel}"), tab.value("Price of {wheel}")) == ("3", "5000")
+
+  start_tire(tab)
+  fill(tab, [("count", "2")])
+  tab.click("Add to stock")
+  tire = "Yuki 195/60R16 89"
+  expect (tab.value("Count of {tire}"), tab.value("Price of {tire}")) == ("2", "4000")
+}
+
+test "a tire may suit one rim width only, and spaces around its name don't make it another" {
+  tab = open_tab("/")
+  for name in ["Yuki", " Yuki "] {
+    start_tire(tab)
+    fill(tab, [("name", name), ("widest_rim", "5.5")])
+    tab.click("Add to stock")
+  }
+
+  expect tab.is_visible("That tire is already listed. Change its count instead.")
+}

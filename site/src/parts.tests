@@ -18,3 +18,11 @@ test "sizes are written as they're marked" {
   expect Wheel { ..plain_wheel, width: 8.0, offset: -5 }.marking() == "16×8.0J −5"
   expect plain_tire.marking() == "205/55R16 91"
 }
+
+// The form saves the case, and the mechanic picks it by its label.
+test "each bolt pattern is labeled as itself" {
+  expect BoltPattern.all.map(pattern => "{pattern.name} {pattern.label}") == [
+    "four_100 4×100", "four_114 4×114.3", "five_100 5×100", "five_112 5×112", "five_114 5×114.3",
+    "five_115 5×115", "five_120 5×120",
+  ]
+}

@@ -174,3 +174,27 @@ test "restoring the sample replaces a stock that can't be read, once that's conf
   fit(tab, steel)
   expect counts_of_steel_set(tab) == ("4", "8")
 }
+
+test "a second set can be fitted while the first one's Undo shows, and each undoes its own" {
+  tab = open_tab("/")
+  fit(tab, steel)
+  fit(tab, kaze)
+  expect counts_of_steel_set(tab) == ("4", "8") and not tab.is_visible(kaze)
+  expect tab.count("Undo") == 2
+  tab.press("f8")
+  tab.press("enter")
+  expect counts_of_steel_set(tab) == ("4", "8") and tab.is_visible(kaze)
+  tab.click("Undo")
+  expect counts_of_steel_set(tab) == ("8", "12")
+}
+
+test "a fitting that can't be saved is reported, and is saved with the next change" {
+  tab = open_tab("/")
+  tab.set_storage_full(true)
+  fit(tab, kaze)
+  expect tab.has_text(css("body"), "Your changes couldn't be saved on this device.")
+  tab.set_storage_full(false)
+  fit(tab, steel)
+  tab.reload()
+  expect counts_of_steel_set(tab) == ("4", "8") and not tab.is_visible(kaze)
+}
