@@ -10,11 +10,11 @@ import ./job_sheet { JobSheet }
 import ./limits_form { LimitsForm }
 import ./offer_table { OfferTable }
 import ./ruled_out { RuledOut }
-import ./shelves
-import ./stock_screen { StockScreen }
-import ./stock
 import ./sale
 import ./sample
+import ./shelves
+import ./stock
+import ./stock_screen { StockScreen }
 
 // These cover every handler on the page. Undo is offered only once a set has been taken, and a set
 // is put back only if that same set was taken, and Undo was pressed.
