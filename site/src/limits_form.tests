@@ -106,3 +106,14 @@ test "resetting replaces limits that can't be read, and work goes on" {
   fit_the_cheapest(tab)
   expect tab.is_visible("Undo")
 }
+
+test "no set is fitted by limits that couldn't be saved, which may hide stricter ones" {
+  (tab, other) = (open_tab("/"), open_tab("/"))
+  tab.set_storage_full(true)
+  enter(tab, "Budget for the set", "100000")
+  tab.set_storage_full(false)
+  enter(other, "Gap to the strut", "24")
+  expect listed_prices(tab) == ["¥86,400"]
+  fit_the_cheapest(tab)
+  expect tab.stored(:local, "stock") is none
+}

@@ -198,3 +198,13 @@ test "a fitting that can't be saved is reported, and is saved with the next chan
   tab.reload()
   expect counts_of_steel_set(tab) == ("4", "8") and not tab.is_visible(kaze)
 }
+
+test "two bays can't both fit the last set after one of them has failed to save" {
+  (first, second) = (open_tab("/"), open_tab("/"))
+  first.set_storage_full(true)
+  fit(first, steel)
+  first.set_storage_full(false)
+  fit(second, kaze)
+  expect second.is_visible("Undo")
+  expect not first.is_visible(kaze)
+}
