@@ -1,27 +1,7 @@
-import test_tabs { BrowserTab, css, open_tab }
-import ./steps { listed_prices }
+import test_tabs { css, open_tab }
+import ./steps { fill, listed_prices, start_tire, start_wheel }
 
 with test_tabs
-
-fn fill(tab: BrowserTab, entries: [(Str, Str)]) {
-  for (name, text) in entries { tab.type(css("dialog [name={name}]"), text) }
-}
-
-fn start_wheel(tab: BrowserTab) {
-  tab.click("Wheel stock")
-  tab.click("Add a wheel")
-  fill(tab, [("name", " Hoshi Star "), ("diameter", "16"), ("width", "7"), ("offset", "44")])
-  fill(tab, [("bolts", "five_114"), ("bore", "60.1"), ("max_load", "600"), ("price", "5000")])
-}
-
-fn start_tire(tab: BrowserTab) {
-  tab.click("Tire stock")
-  tab.click("Add a tire")
-  fill(tab, [("name", "Yuki"), ("width", "195"), ("aspect", "60"), ("rim_diameter", "16")])
-  fill(tab, [
-    ("load_index", "89"), ("narrowest_rim", "5.5"), ("widest_rim", "7"), ("price", "4000"),
-  ])
-}
 
 test "a new wheel and a new tire are paired, measured and priced" {
   tab = open_tab("/")

@@ -1,5 +1,5 @@
 import test_tabs { BrowserTab, css, open_tab, wait }
-import ./steps { behind_its_back, enter, listed_prices, toasts_in }
+import ./steps { behind_its_back, enter, listed_prices, start_tire, start_wheel, toasts_in }
 
 with test_tabs
 
@@ -207,4 +207,53 @@ test "two bays can't both fit the last set after one of them has failed to save"
   fit(second, kaze)
   expect second.is_visible("Undo")
   expect not first.is_visible(kaze)
+}
+
+type Change = fit | undo | count | price | remove | add_wheel | add_tire | restore
+
+// Each of these changes the list of sets, once the Kaze set has been fitted.
+fn make(change: Change, tab: BrowserTab) {
+  if change is not :fit { tab.click("Wheel stock") }
+  match change {
+    :fit => fit(tab, "Job sheet for Sakura Ten 16×6.5J +48 with Midori Eco 205/55R16 91")
+    :undo => tab.click("Undo")
+    :count => enter(tab, "Count of Hagane Steel 16×6.5J +40", "3")
+    :price => enter(tab, "Price of Hagane Steel 16×6.5J +40", "5")
+    :remove => {
+      tab.click("Remove Hagane Steel 16×6.5J +40")
+      tab.click(css("dialog .danger"))
+    }
+    :add_wheel | :add_tire => {
+      if change is :add_wheel { start_wheel(tab) } else { start_tire(tab) }
+      tab.click("Add to stock")
+    }
+    :restore => {
+      tab.click("Restore sample stock")
+      tab.click("Restore")
+    }
+  }
+}
+
+test "a change to the stock is either saved or refused, and no tab keeps a stock of its own" {
+  set_time_limit(120s)
+  (change, is_full) = (each(Change.all), each(true, false))
+  (tab, other) = (open_tab("/"), open_tab("/"))
+  fit(tab, kaze)
+  before = listed_prices(other)
+  tab.set_storage_full(is_full)
+  make(change, tab)
+  expect tab.has_text(css("body"), "couldn't be saved") == is_full
+  expect (listed_prices(other) == before) == is_full
+  if tab.is_visible("Add to stock") { tab.click("Cancel") }
+  tab.click("Finder")
+  expect listed_prices(tab) == listed_prices(other)
+
+  // Once there's room, each tab hears the other again.
+  tab.set_storage_full(false)
+  fit(other, "Job sheet for Iwa Trail 17×7.5J +38 with Shizuka Tour 205/50R17 93")
+  expect listed_prices(tab) == listed_prices(other)
+  tab.click("Tire stock")
+  enter(tab, "Price of Midori Eco 205/55R16 91", "1")
+  other.click("Tire stock")
+  expect other.value("Price of Midori Eco 205/55R16 91") == "1"
 }

@@ -6,6 +6,26 @@ pub fn enter(tab: BrowserTab, field: Str, text: Str) {
   tab.press("enter")
 }
 
+pub fn fill(tab: BrowserTab, entries: [(Str, Str)]) {
+  for (name, text) in entries { tab.type(css("dialog [name={name}]"), text) }
+}
+
+pub fn start_wheel(tab: BrowserTab) {
+  tab.click("Wheel stock")
+  tab.click("Add a wheel")
+  fill(tab, [("name", " Hoshi Star "), ("diameter", "16"), ("width", "7"), ("offset", "44")])
+  fill(tab, [("bolts", "five_114"), ("bore", "60.1"), ("max_load", "600"), ("price", "5000")])
+}
+
+pub fn start_tire(tab: BrowserTab) {
+  tab.click("Tire stock")
+  tab.click("Add a tire")
+  fill(tab, [("name", "Yuki"), ("width", "195"), ("aspect", "60"), ("rim_diameter", "16")])
+  fill(tab, [
+    ("load_index", "89"), ("narrowest_rim", "5.5"), ("widest_rim", "7"), ("price", "4000"),
+  ])
+}
+
 // Makes changes to what's saved that the tab doesn't hear of, as if it had been frozen meanwhile.
 // Every tab of one browser would hear, so they're made in another browser and copied over.
 pub fn behind_its_back(tab: BrowserTab, steps: fn(BrowserTab)) {
