@@ -40,9 +40,10 @@ claim never uses stock.Stock.take_set except [sale.sell]
 claim never uses stock.Stock.put_back_set except [sale.undo]
 claim never uses stock.Shelf.remove except [shelves.remove_line]
 claim never uses stock.Shelf.clear except [shelves.replace_with_sample, sample.sample_stock]
+claim never uses shelves.save except [shelves.change_stock, shelves.replace_with_sample]
 
 claim never uses Storage.set except [
-  shelves.change_stock, shelves.replace_with_sample, garage.change_limits, garage.reset_limits,
+  shelves.save, garage.change_limits, garage.reset_limits,
   garage.choose_model, garage.toggle_pin,
 ]
 

@@ -46,6 +46,16 @@ fn newest_limits() -> Limits? {
 }
 
 pub fn fit(offer: Offer) {
+  // A slot that holds on to an unsaved value doesn't hear of stricter limits from another tab.
+  if @saved_limits.has_failed {
+    toasts.show(
+      "No set was taken, because the limits couldn't be saved. Reload the page, and check them.",
+      kind: :error,
+    )
+
+    return
+  }
+
   if newest_limits() is some(newest) { shelves.fit_set(offer, newest) }
 }
 

@@ -22,11 +22,11 @@ pub view NewLineDialog(kind: Kind, on.close) {
     add(() => shelves.add_tire(Tire { ..tire, name: unicode.trim(tire.name) }, count, price))
   }
 
-  fn add(add_line: fn() fails Refusal | shelves.Unreadable) {
+  fn add(add_line: fn() fails Refusal | shelves.Unsaved) {
     add_line() catch refusal {
       @problem = match refusal {
         Refusal(_) => "That {kind.name} is already listed. Change its count instead."
-        shelves.Unreadable(_) => shelves.unreadable_message
+        shelves.Unsaved(why) => why.message()
       }
 
       return

@@ -1,5 +1,6 @@
 // The stock, which is saved in the browser and shared by every tab. Each change is made to the
 // newest saved stock, so a tab that's behind can't sell a set that has already gone.
+import json
 import storage
 import widgets/dialog
 import widgets/toasts
@@ -20,16 +21,40 @@ live saved = storage.slot("stock", sample_stock())
 pub live stock = @saved.value
 pub live is_unreadable = @saved.is_unreadable
 
-// The page shows the sample in place of a stock that it can't read, and mustn't save that unasked.
-pub data Unreadable {}
+pub type Unsaved = unreadable | no_room | failed
 
-pub const unreadable_message = "Nothing was changed, because the saved stock can't be read. Restore the sample stock to replace it."
+pub fn Unsaved.message(self) -> Str {
+  match self {
+    :unreadable => "Nothing was changed, because the saved stock can't be read. Restore the sample stock to replace it."
+    :no_room => "Nothing was changed. The stock couldn't be saved, because this browser's storage is full or turned off."
+    :failed => "That change couldn't be saved, so it doesn't count. Reload the page, and try again."
+  }
+}
 
-// Every change goes through here, apart from restoring the sample.
+fn has_room_for(stock: Stock) -> Bool {
+  Storage.set(:local, "stock.trial", json.encode(stock))
+    and Storage.set(:local, "stock.trial", none)
+}
+
+// A slot that fails to save keeps the change and stops hearing the other tabs, so it would go on
+// selling sets that they have sold. That can't be undone, so the room is tried first. It can still
+// fail, as in a tab that's older than the page's latest release, and then takes no more changes.
+fn save<E>(make_change: pure fn(edit Stock) fails E) {
+  if @saved.has_failed { fail Unsaved.failed }
+  @saved.read_again()
+  var changed = copy @stock
+  make_change(edit changed)
+  if not has_room_for(changed) { fail Unsaved.no_room }
+  @saved.change(make_change)
+  if @saved.has_failed { fail Unsaved.failed }
+}
+
+// Every change goes through here, apart from restoring the sample. The page shows the sample in
+// place of a stock that it can't read, and mustn't save that unasked.
 fn change_stock<E>(make_change: pure fn(edit Stock) fails E) {
   @saved.read_again()
-  if @is_unreadable { fail Unreadable {} }
-  @saved.change(make_change)
+  if @is_unreadable { fail Unsaved.unreadable }
+  save(make_change)
 }
 
 fn say_refused(message: Str) { toasts.show(message, kind: :error) }
@@ -45,7 +70,7 @@ pub action fit_set(offer: Offer, limits: Limits) {
     say_refused(match problem {
       Refusal(_) => "That set has just gone out of stock."
       sale.RuledOut(_) => "That set no longer meets the limits, so it wasn't taken from stock."
-      Unreadable(_) => unreadable_message
+      Unsaved(why) => why.message()
     })
 
     return
@@ -62,7 +87,7 @@ pub action fit_set(offer: Offer, limits: Limits) {
   put_back(offer) catch problem {
     say_refused(match problem {
       Refusal(_) => "The set couldn't be put back, because its stock lines have changed."
-      Unreadable(_) => unreadable_message
+      Unsaved(why) => why.message()
     })
   }
 }
@@ -71,7 +96,7 @@ fn change_line(make_change: pure fn(edit Stock) fails Refusal) {
   change_stock(make_change) catch problem {
     say_refused(match problem {
       Refusal(_) => "That line has been removed in another tab."
-      Unreadable(_) => unreadable_message
+      Unsaved(why) => why.message()
     })
   }
 }
@@ -105,7 +130,7 @@ fn remove_line(kind: Kind, id: Int) {
   })
 }
 
-// These two fail if the part is already listed, or the saved stock can't be read.
+// These two fail if the part is already listed, or the change can't be saved.
 pub fn add_wheel(wheel: Wheel, count: Count, price: Price) {
   change_stock(it => it.wheels.add(wheel, count, price))
 }
@@ -128,4 +153,6 @@ pub action restore_sample() {
   }
 }
 
-fn replace_with_sample() { @saved.change(it => sample.restock(edit it)) }
+fn replace_with_sample() {
+  save(it => sample.restock(edit it)) catch why { say_refused(why.message()) }
+}

@@ -188,15 +188,18 @@ test "a second set can be fitted while the first one's Undo shows, and each undo
   expect counts_of_steel_set(tab) == ("8", "12")
 }
 
-test "a fitting that can't be saved is reported, and is saved with the next change" {
+test "a fitting that can't be saved is refused, and the next one is saved without it" {
   tab = open_tab("/")
   tab.set_storage_full(true)
   fit(tab, kaze)
-  expect tab.has_text(css("body"), "Your changes couldn't be saved on this device.")
+  expect toasts_in(tab) == [
+    "Nothing was changed. The stock couldn't be saved, because this browser's storage is full or turned off. ×",
+  ]
   tab.set_storage_full(false)
   fit(tab, steel)
   tab.reload()
-  expect counts_of_steel_set(tab) == ("4", "8") and not tab.is_visible(kaze)
+  expect counts_of_steel_set(tab) == ("4", "8") and tab.is_visible(kaze)
+  expect tab.stored_keys(:local) == ["stock"]
 }
 
 test "two bays can't both fit the last set after one of them has failed to save" {
