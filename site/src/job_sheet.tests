@@ -77,3 +77,11 @@ test "the required load on the sheet includes the reserve that was entered" {
   tab.click(kaze_sheet)
   expect tab.is_visible("650 kg, and 648 kg is required")
 }
+
+test "a sheet that's made from the sample stock says so on paper" {
+  tab = open_tab("/")
+  tab.store(:local, "stock", "not a stock")
+  tab.click(kaze_sheet)
+  tab.set_printing(true)
+  expect tab.is_visible("The saved stock couldn't be read, so this is the sample stock.")
+}
