@@ -85,3 +85,16 @@ test "a sheet that's made from the sample stock says so on paper" {
   tab.set_printing(true)
   expect tab.is_visible("The saved stock couldn't be read, so this is the sample stock.")
 }
+
+test "a sheet has every warning that the page has, on the screen and on paper" {
+  unreadable = each<List<Text>>([], ["stock"], ["limits"], ["stock", "limits"])
+  tab = open_tab("/")
+  for key in unreadable { tab.store(:local, key, "damaged") }
+  warnings = tab.texts(css("main .alert"))
+  expect warnings.size == unreadable.size
+  tab.click(kaze_sheet)
+  for is_printing in [false, true] {
+    tab.set_printing(is_printing)
+    expect tab.texts(css(".job-sheet .alert")) == warnings
+  }
+}
