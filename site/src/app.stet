@@ -15,6 +15,7 @@ import ./sample
 import ./shelves
 import ./stock
 import ./stock_screen { StockScreen }
+import ./storage_warnings { StorageWarnings }
 
 // These cover every handler on the page. Undo is offered only once a set has been taken, and a set
 // is put back only if that same set was taken, and Undo was pressed.
@@ -98,18 +99,4 @@ view Finder() {
   <Bench/>
   if not garage.offers.is_empty() { <OfferTable key={garage.model}/> }
   <RuledOut/>
-}
-
-// Without these, the page would quietly offer sets from a stock that the garage doesn't have.
-view StorageWarnings() {
-  if shelves.is_unreadable {
-    <p class="alert warning" role="alert">
-      "The saved stock couldn't be read, so this is the sample stock."
-    </p>
-  }
-  if garage.are_limits_unreadable {
-    <p class="alert warning" role="alert">
-      "The saved limits couldn't be read, so these are the usual ones."
-    </p>
-  }
 }

@@ -12,6 +12,7 @@ import ./garage
 import ./geometry { mm, rolling_diameter }
 import ./search { Offer, OfferId }
 import ./stock { set_size }
+import ./storage_warnings { StorageWarnings }
 
 // Only the id is kept, so that the sheet follows any change that another tab makes.
 var opened: OfferId? = none
@@ -35,6 +36,7 @@ pub view JobSheet() {
         <Icon name={icons.x}/>
       </button>
     </header>
+    <StorageWarnings/>
     if garage.offers.first_where(offer => offer.id() == id) is some(offer) {
       <Contents offer={offer}/>
     } else {
