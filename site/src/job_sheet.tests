@@ -1,5 +1,5 @@
 import test_tabs { css, open_tab }
-import ./steps { enter }
+import ./steps { behind_its_back, enter }
 
 with test_tabs
 
@@ -97,4 +97,16 @@ test "a sheet has every warning that the page has, on the screen and on paper" {
     tab.set_printing(is_printing)
     expect tab.texts(css(".job-sheet .alert")) == warnings
   }
+}
+
+test "a tab that missed the last set going doesn't print its sheet" {
+  tab = open_tab("/")
+  tab.click(kaze_sheet)
+  behind_its_back(tab, other => {
+    other.click(kaze_sheet)
+    other.click("Fit this set")
+  })
+
+  tab.set_printing(true)
+  expect tab.count(css(".bill")) == 0 and tab.has_text(css(".job-sheet"), "no longer on offer")
 }
