@@ -3,7 +3,7 @@
 import json
 import test_tabs { BrowserTab, css, open_tab, wait }
 import ./sample { sample_stock }
-import ./steps { behind_its_back, enter }
+import ./steps { behind_its_back, enter, listed_prices }
 import ./stock { Stock }
 
 with test_tabs
@@ -92,4 +92,24 @@ test "whatever a tab has missed, it fits just what the saved stock and limits al
     make(change, tab, edit books)
     expect saved_books(tab) == books
   }
+}
+
+test "whatever a tab has missed, it lists what a reload would once it's shown again or printed" {
+  set_time_limit(120s)
+  missed = each(Change.fit, :wheels(true), :gap(true))
+  tab = open_tab("/")
+  var books = Books {}
+  make(:wheels(false), tab, edit books)
+  behind_its_back(tab, other => make(missed, other, edit books))
+  expect tab.is_visible(steel_sheet)
+  if each(true, false) {
+    tab.hide()
+    tab.show()
+  } else {
+    tab.set_printing(true)
+  }
+
+  shown = listed_prices(tab)
+  tab.reload()
+  expect shown == listed_prices(tab) and not shown.has("¥86,400")
 }
