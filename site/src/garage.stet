@@ -24,6 +24,15 @@ pub live trials = pair_up(@car, @limits, shelves.stock)
 pub live offers = find_offers(@car, @limits, shelves.stock)
 pub live shortlist = finalists.choose(@offers, @pins)
 
+// A tab that was frozen may have missed a change, so it looks again before anyone reads from it.
+task catch_up {
+  loop {
+    await Window.wait_for(["visibilitychange", "beforeprint"])
+    @saved_limits.read_again()
+    shelves.read_again()
+  }
+}
+
 pub fn choose_model(model: Model) {
   if model != @model { @job.set(Job { model }) }
 }

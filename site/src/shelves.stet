@@ -21,6 +21,8 @@ live saved = storage.slot("stock", sample_stock())
 pub live stock = @saved.value
 pub live is_unreadable = @saved.is_unreadable
 
+pub fn read_again() { @saved.read_again() }
+
 pub type Unsaved = unreadable | no_room | failed
 
 pub fn Unsaved.message(self) -> Str {
