@@ -110,3 +110,16 @@ test "a tab that missed the last set going doesn't print its sheet" {
   tab.set_printing(true)
   expect tab.count(css(".bill")) == 0 and tab.has_text(css(".job-sheet"), "no longer on offer")
 }
+
+// The width of A4 paper, inside Chromium's usual margins.
+const a4_width = 718
+
+test "the printed clearances don't cover the measurements beside them" {
+  tab = open_tab("/")
+  enter(tab, "Past the fender", "-2")
+  tab.click(kaze_sheet)
+  tab.resize(a4_width, 1000)
+  tab.set_printing(true)
+  expect not tab.bounding_box(css(".job-sheet table"))
+    .overlaps(tab.bounding_box(css(".job-sheet dl")))
+}
