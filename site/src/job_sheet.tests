@@ -1,5 +1,5 @@
 import test_tabs { css, open_tab }
-import ./steps { behind_its_back, enter }
+import ./steps { behind_its_back, enter, fill, start_wheel }
 
 with test_tabs
 
@@ -122,4 +122,24 @@ test "the printed clearances don't cover the measurements beside them" {
   tab.set_printing(true)
   expect not tab.bounding_box(css(".job-sheet table"))
     .overlaps(tab.bounding_box(css(".job-sheet dl")))
+}
+
+test "with the longest name and figures, nothing on a sheet spills out of its place" {
+  set_time_limit(120s)
+  tab = open_tab("/")
+  enter(tab, "Past the fender", "-10")
+  start_wheel(tab)
+  fill(tab, [("name", "W".repeat(40))])
+  tab.click("Add to stock")
+  tab.click("Finder")
+  tab.click(css("article:nth-of-type(2) footer button"))
+  expect tab.has_text(css(".bill"), "WWW")
+  for (width, is_printing) in [(360, false), (740, false), (1280, false), (a4_width, true)] {
+    tab.resize(width, 1000)
+    tab.set_printing(is_printing)
+    expect not tab.overflows_horizontally(css(".job-sheet, .halves, .halves > :has(table), .bill"))
+    (table, facts) =
+      (tab.bounding_box(css(".job-sheet table")), tab.bounding_box(css(".job-sheet dl")))
+    expect not table.overlaps(facts)
+  }
 }
