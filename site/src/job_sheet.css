@@ -3,6 +3,7 @@
 header { display: flex; align-items: center; justify-content: space-between }
 
 .halves { display: grid; grid-template-columns: repeat(2, minmax(0, 1fr)); gap: 0.75rem 1.25rem; font-size: 0.85rem }
+.halves :global(td) { white-space: normal }
 
 dl { display: grid; grid-template-columns: auto 1fr; align-content: center; gap: 0.45rem 0.9rem; margin: 0 }
 dt { margin: 0; color: var(--muted-foreground); font-weight: 400 }
@@ -10,6 +11,7 @@ dd { margin: 0 }
 
 .bill { padding: 0.6rem 0.9rem; border-radius: var(--radius); background: var(--muted); list-style: none }
 .bill li { display: flex; justify-content: space-between; gap: 1rem; margin: 0; padding-block: 0.1rem }
+.bill span { overflow-wrap: anywhere }
 .bill small { margin-inline-start: 0.4rem; color: var(--muted-foreground); white-space: nowrap }
 .bill b { font-weight: 400; font-variant-numeric: tabular-nums }
 .bill .total, .bill .total b { font-size: 1.1rem; font-weight: 700 }
@@ -20,7 +22,6 @@ footer small { margin-inline-end: auto; color: var(--muted-foreground) }
 @media screen and (max-width: 46rem) {
   .job-sheet[open] { padding-inline: 1rem }
   .halves { grid-template-columns: minmax(0, 1fr) }
-  .halves :global(td) { white-space: normal }
 }
 
 @media print {

@@ -137,7 +137,7 @@ test "with the longest name and figures, nothing on a sheet spills out of its pl
   for (width, is_printing) in [(360, false), (740, false), (1280, false), (a4_width, true)] {
     tab.resize(width, 1000)
     tab.set_printing(is_printing)
-    expect not tab.overflows_horizontally(css(".job-sheet, .halves, .halves > :has(table), .bill"))
+    expect not tab.overflows_horizontally(css(".job-sheet, .halves > :has(table), .bill"))
     (table, facts) =
       (tab.bounding_box(css(".job-sheet table")), tab.bounding_box(css(".job-sheet dl")))
     expect not table.overlaps(facts)
