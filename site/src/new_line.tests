@@ -112,3 +112,14 @@ test "a tire may suit one rim width only, and spaces around its name don't make 
 
   expect tab.is_visible("That tire is already listed. Change its count instead.")
 }
+
+test "a wheel that's typed in capitals or full-width letters isn't listed a second time" {
+  tab = open_tab("/")
+  for name in ["Hoshi Star", each("HOSHI STAR", "Ｈｏｓｈｉ\u{3000}Ｓｔａｒ")] {
+    start_wheel(tab)
+    fill(tab, [("name", name), ("count", "2")])
+    tab.click("Add to stock")
+  }
+
+  expect tab.is_visible("That wheel is already listed. Change its count instead.")
+}
