@@ -48,6 +48,20 @@ pub data Tire {
   widest_rim: RimWidth,
 }
 
+// Two parts are of one kind if their keys are equal.
+pub trait Keyed { key(self) -> Self }
+
+pub Wheel is Keyed {
+  fn key(self) -> Wheel { Wheel { ..self, name: name_key(@name) } }
+}
+
+pub Tire is Keyed {
+  fn key(self) -> Tire { Tire { ..self, name: name_key(@name) } }
+}
+
+// Case and spaces don't count, and nor does the width of a letter or a kana.
+fn name_key(name: Str) -> Text { unicode.words(unicode.name_key(unicode.nfkc(name))).join("") }
+
 // The standard load for each index in kilograms, in rows of ten from index 60.
 const load_by_index: [u16] = [
   250, 257, 265, 272, 280, 290, 300, 307, 315, 325,

@@ -26,3 +26,27 @@ test "each bolt pattern is labeled as itself" {
     "five_115 5×115", "five_120 5×120",
   ]
 }
+
+fn keys_of(name: Name) -> (Wheel, Tire) {
+  (Wheel { ..plain_wheel, name }.key(), Tire { ..plain_tire, name }.key())
+}
+
+test "a name is the same however it's typed" {
+  expect keys_of(each("HOSHI STAR", "Hoshi  Star", "HoshiStar", "Ｈｏｓｈｉ\u{3000}Ｓｔａｒ"))
+    == keys_of("Hoshi Star")
+  expect keys_of(each("ﾊｶﾞﾈ", "ハカ\u{3099}ネ")) == keys_of("ハガネ")
+}
+
+test "parts with other names or sizes are of another kind" {
+  (voiced, unvoiced) = (keys_of("ハガネ"), keys_of("ハカネ"))
+  expect voiced.0 != unvoiced.0 and voiced.1 != unvoiced.1
+  expect Wheel { ..plain_wheel, bolts: :five_115 }.key() != plain_wheel.key()
+  expect Tire { ..plain_tire, load_index: 92 }.key() != plain_tire.key()
+}
+
+test "no name has a blank key" {
+  for code in 0..0x20000 {
+    name = Name.of("{Char.of(code) else continue}") else continue
+    expect not name_key(name).is_empty()
+  }
+}

@@ -1,6 +1,6 @@
 // The wheels and tires on the garage's shelves.
 import json { Json }
-import ./parts { Tire, Wheel }
+import ./parts { Keyed, Tire, Wheel }
 
 pub const set_size = 4
 pub const max_count = 999
@@ -47,8 +47,8 @@ spec fn is_listed<Part>(lines: [Line<Part>], id: Int) -> Bool {
 pub fn empty_shelf<Part: Equal + Copy + Owned>() -> Shelf<Part> { Shelf {} }
 
 // A part gets one line only, so four of a kind can't go unnoticed as two lines of two.
-pub fn Shelf.add<Part: Equal + Copy + Owned>(edit self, part: Part, count: Count, price: Price) {
-  claim fails == (any line in old @lines { line.part == part })
+pub fn Shelf.add<Part: Keyed + Equal + Copy + Owned>(edit self, part: Part, count: Count, price: Price) {
+  claim fails == (any line in old @lines { line.part.key() == part.key() })
   claim if fails { identical(self, old self) }
   claim if succeeds {
     @lines == old @lines + [Line { id: old @next_id, part, count, price }]
