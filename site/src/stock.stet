@@ -47,14 +47,20 @@ spec fn is_listed<Part>(lines: [Line<Part>], id: Int) -> Bool {
 pub fn empty_shelf<Part: Equal + Copy + Owned>() -> Shelf<Part> { Shelf {} }
 
 // A part gets one line only, so four of a kind can't go unnoticed as two lines of two.
-pub fn Shelf.add<Part: Keyed + Equal + Copy + Owned>(edit self, part: Part, count: Count, price: Price) {
+pub fn Shelf.add<Part: Keyed + Equal + Copy + Owned>(
+  edit self,
+  part: Part,
+  count: Count,
+  price: Price,
+) {
   claim fails == (any line in old @lines { line.part.key() == part.key() })
   claim if fails { identical(self, old self) }
   claim if succeeds {
     @lines == old @lines + [Line { id: old @next_id, part, count, price }]
   }
 
-  if @lines.any(line => line.part == part) { fail Refusal.already_listed }
+  key = part.key()
+  if @lines.any(line => line.part.key() == key) { fail Refusal.already_listed }
   @lines.push(Line { id: @next_id, part, count, price })
   @next_id += 1
 }
