@@ -110,3 +110,9 @@ test "the list can be narrowed to one rim size" {
   tab.click(css("label", text: "17 inch 4"))
   expect listed_prices(tab) == ["¥165,200", "¥169,600", "¥180,800", "¥189,200"]
 }
+
+test "the search finds a wheel's size as it's typed on a keyboard" {
+  tab = open_tab("/")
+  tab.type("Search", "17x7.5")
+  expect listed_prices(tab) == ["¥189,200"]
+}
