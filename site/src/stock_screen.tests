@@ -1,5 +1,5 @@
 import test_tabs { BrowserTab, css, open_tab }
-import ./steps { enter, listed_prices }
+import ./steps { enter, fill, listed_prices, start_wheel }
 
 with test_tabs
 
@@ -81,4 +81,34 @@ test "a wheel's price and a tire's removal each change their own shelf" {
   tab.click(css("dialog .danger"))
   tab.click("Finder")
   expect listed_prices(tab)[..3] == ["¥83,200", "¥98,800", "¥169,600"]
+}
+
+test "each search finds a wheel by its size, however that's usually written" {
+  tab = open_tab("/")
+  start_wheel(tab)
+  tab.click("Add to stock")
+  start_wheel(tab)
+  fill(tab, [("offset", "-5")])
+  tab.click("Add to stock")
+  (flush, deep) = ("16×7.0J +44", "16×7.0J −5")
+  sizes: List<Text> = ["16×7.0J", "16x7.0J", "16X7", "16x7J", "16×7J", "16 x 7J"]
+  for size in sizes + ["5×114.3", "5x114.3"] {
+    tab.type("Search", "hoshi {size}")
+    expect tab.texts(css(".stock .part b")).sorted() == [flush, deep]
+  }
+
+  for (typed, found) in [("−5", deep), ("-5", deep), ("+44", flush)] {
+    tab.type("Search", "hoshi {typed}")
+    expect tab.texts(css(".stock .part b")) == [found]
+  }
+
+  tab.click("Finder")
+  for size in sizes {
+    tab.type("Search", "hoshi {size} 205/55R16")
+    expect tab.texts(css(".offers td:first-child b")) == [flush]
+  }
+
+  // 7J isn't 7.5J.
+  tab.type("Search", "17x7J")
+  expect listed_prices(tab) == ["¥165,200", "¥169,600", "¥180,800"]
 }
