@@ -14,6 +14,7 @@ data Row {
   title: Text,
   wheel: Text,
   wheel_name: Text,
+  wheel_spellings: Text,
   tire: Text,
   tire_name: Text,
   rim: Text,
@@ -37,6 +38,7 @@ fn row_for(offer: Offer) -> Row {
     title: offer.title(),
     wheel: wheel.marking(),
     wheel_name: wheel.name,
+    wheel_spellings: wheel.spellings(),
     tire: tire.marking(),
     tire_name: tire.name,
     rim: "{wheel.diameter} inch",
@@ -53,7 +55,7 @@ fn row_for(offer: Offer) -> Row {
 // The search leaves out the measurements, so that typing "17" finds a size and not a clearance.
 fn columns() -> List<data_table.Column> {
   [
-    column("wheel", "Wheel", also_shows: ["wheel_name"]),
+    column("wheel", "Wheel", also_shows: ["wheel_name", "wheel_spellings"]),
     column("tire", "Tire", also_shows: ["tire_name"]),
     column("price", "Set of four", searchable: false),
     column("rim", "Rim size", filter: true, hidden: true),

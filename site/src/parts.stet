@@ -85,5 +85,11 @@ pub fn Wheel.marking(self) -> Text {
   "{@diameter}×{@width}J {sign}{@offset.abs()}"
 }
 
+// The other ways that people write the size, for a search to match. A keyboard has no × or −.
+pub fn Wheel.spellings(self) -> Text {
+  short_width = "{@width}".replace(".0", "")
+  "{@diameter}x{@width}J {@diameter}x{short_width}J {@diameter}×{short_width}J {@offset}"
+}
+
 // The size and load index as they're molded on a tire, such as "215/45R17 91".
 pub fn Tire.marking(self) -> Text { "{@width}/{@aspect}R{@rim_diameter} {@load_index}" }

@@ -16,6 +16,8 @@ data Row {
   size: Text,
   name: Text,
   mounting: Text,
+  // These are searched, but not shown.
+  spellings: Text = "",
   load: Int,
   count: Count,
   price: Price,
@@ -32,6 +34,7 @@ fn wheel_row(line: Line<Wheel>, trials: [Trial]) -> Row {
     size: wheel.marking(),
     name: wheel.name,
     mounting: "{wheel.bolts.label}, {wheel.bore} mm bore",
+    spellings: "{wheel.spellings()} {wheel.bolts.label.replace("×", "x")}",
     load: wheel.max_load,
     count: line.count,
     price: line.price,
@@ -62,7 +65,7 @@ pub view StockScreen(kind: Kind) {
   }
 
   live columns = [
-    column("size", "Size", also_shows: ["name"]),
+    column("size", "Size", also_shows: ["name", "spellings"]),
     column("mounting", "Mounting"),
     column("outcome.sets", "For the {garage.model.title}", also_shows: ["outcome.words"]),
     column("load", "Load rating", searchable: false),
