@@ -1,5 +1,5 @@
-import test_tabs { BrowserTab, css, open_tab }
-import ./steps { enter, fill, listed_prices, start_wheel }
+import test_tabs { BrowserTab, css, open_tab, wait }
+import ./steps { enter, fill, listed_prices, start_wheel, toasts_in }
 
 with test_tabs
 
@@ -111,4 +111,19 @@ test "each search finds a wheel by its size, however that's usually written" {
   // 7J isn't 7.5J.
   tab.type("Search", "17x7J")
   expect listed_prices(tab) == ["¥165,200", "¥169,600", "¥180,800"]
+}
+
+test "a removal that's confirmed after the stock was lost and restored takes no other line" {
+  tab = open_tab("/")
+  start_wheel(tab)
+  tab.click("Add to stock")
+  tab.click("Remove Hoshi Star 16×7.0J +44")
+  wait(1m)
+  tab.store(:local, "stock", "not a stock")
+  other = open_shelf("Wheel stock")
+  other.click("Restore sample stock")
+  other.click("Restore")
+  tab.click(css("dialog .danger"))
+  expect toasts_in(tab) == ["That line has been removed in another tab. ×"]
+  expect tab.is_visible("1–25 of 32")
 }
