@@ -260,3 +260,34 @@ test "a change to the stock is either saved or refused, and no tab keeps a stock
   other.click("Tire stock")
   expect other.value("Price of Midori Eco 205/55R16 91") == "1"
 }
+
+// The ids that the change gives to new lines, on each shelf.
+fn new_ids_from(change: Change, tab: BrowserTab) -> List<(Kind, Int)> {
+  wait(10s)
+  make(change, tab)
+  now = json.decode<Stock>(tab.stored(:local, "stock") else panic("nothing was saved"))
+  ids_in(now).filter(id => not ids_in(sample_stock()).has(id))
+}
+
+fn ids_in(stock: Stock) -> List<(Kind, Int)> {
+  stock.wheels.lines.map(line => (Kind.wheel, line.id))
+    + stock.tires.lines.map(line => (Kind.tire, line.id))
+}
+
+test "a new line never gets an earlier line's id, even if the saved stock was lost in between" {
+  set_time_limit(120s)
+  (first, left, second) = each<(Change, Text?, Change)>(
+    (:add_wheel, none, :add_wheel),
+    (:add_tire, none, :add_tire),
+    (:restore, none, :add_wheel),
+    (:add_tire, damaged, :restore),
+    (:restore, damaged, :restore),
+  )
+  tab = open_tab("/")
+  earlier = new_ids_from(first, tab)
+  tab.store(:local, "stock", left)
+  tab.reload()
+  later = new_ids_from(second, tab)
+  expect not earlier.is_empty() and not later.is_empty()
+  expect later.filter(id => earlier.has(id)) == []
+}
