@@ -33,6 +33,14 @@ pub fn Unsaved.message(self) -> Str {
   }
 }
 
+// A shelf's count of ids is lost if the saved stock is, but other tabs and their pins still hold
+// the old ids. So new ones are taken from the clock.
+fn change_at<E>(now: Moment, edit stock: Stock, make_change: pure fn(edit Stock) fails E) {
+  stock.wheels.skip_ids_below(now.ms())
+  stock.tires.skip_ids_below(now.ms())
+  make_change(edit stock)
+}
+
 fn has_room_for(stock: Stock) -> Bool {
   Storage.set(:local, "stock.trial", json.encode(stock))
     and Storage.set(:local, "stock.trial", none)
@@ -44,10 +52,11 @@ fn has_room_for(stock: Stock) -> Bool {
 fn save<E>(make_change: pure fn(edit Stock) fails E) {
   if @saved.has_failed { fail Unsaved.failed }
   @saved.read_again()
+  now = Clock.now()
   var changed = copy @stock
-  make_change(edit changed)
+  change_at(now, edit changed, make_change)
   if not has_room_for(changed) { fail Unsaved.no_room }
-  @saved.change(make_change)
+  @saved.change(it => change_at(now, edit it, make_change))
   if @saved.has_failed { fail Unsaved.failed }
 }
 

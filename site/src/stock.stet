@@ -65,6 +65,12 @@ pub fn Shelf.add<Part: Keyed + Equal + Copy + Owned>(
   @next_id += 1
 }
 
+pub fn Shelf.skip_ids_below<Part>(edit self, first: Int) {
+  claim identical(@lines, old @lines) and @next_id >= first
+
+  @next_id = max(@next_id, first)
+}
+
 fn Shelf.position_of<Part>(self, id: Int) -> Size {
   @lines.find_where(line => line.id == id) else fail Refusal.not_listed
 }
