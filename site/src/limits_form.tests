@@ -117,3 +117,13 @@ test "no set is fitted by limits that couldn't be saved, which may hide stricter
   fit_the_cheapest(tab)
   expect tab.stored(:local, "stock") is none
 }
+
+test "the garage's limits are reset only once that's confirmed" {
+  tab = open_tab("/")
+  enter(tab, "Gap to the strut", "21")
+  tab.click("Reset limits")
+  expect tab.value("Gap to the strut") == "21"
+  tab.click("Cancel")
+  tab.reload()
+  expect tab.value("Gap to the strut") == "21"
+}
