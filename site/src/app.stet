@@ -30,9 +30,10 @@ claim before shelves.take_out(_, limits) {
   any garage.newest_limits() returned newest { newest == limits }
 }
 
-// Lines are removed or replaced only after a yes.
+// Lines are removed, and the stock or the limits replaced, only after a yes.
 claim before shelves.remove_line { dialog.confirm returned true }
 claim before shelves.replace_with_sample { dialog.confirm returned true }
+claim before garage.reset_limits { dialog.confirm returned true }
 
 // There's no way around those, or around the functions that refuse to save over what can't be read.
 claim never uses sale.sell except [shelves.take_out]
