@@ -1,5 +1,5 @@
 import test_tabs { BrowserTab, css, open_tab }
-import ./steps { enter, extent_of }
+import ./steps { enter, extent_of, reset_the_limits }
 
 with test_tabs
 
@@ -53,7 +53,7 @@ test "a pinned set isn't drawn while it breaks a limit" {
   tab.click(raijin)
   enter(tab, "Gap to the strut", "7")
   expect prices(tab) == ["¥86,400", "¥143,200", "¥211,200"]
-  tab.click("Reset limits")
+  reset_the_limits(tab)
   expect prices(tab).last() == "¥294,800"
 }
 

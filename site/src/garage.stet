@@ -1,6 +1,7 @@
 // The car and the limits, and the sets that they lead to.
 import json { Json }
 import storage
+import widgets/dialog
 import widgets/toasts
 import ./cars { Model, car_of }
 import ./finalists
@@ -73,7 +74,16 @@ pub fn change_limits(make_change: pure fn(edit Limits)) {
   if newest_limits() is not none { @saved_limits.change(make_change) }
 }
 
-pub fn reset_limits() {
+pub action ask_to_reset_limits() {
+  skip if running
+
+  detail = "This replaces all of the garage's limits with the usual ones, in every tab."
+  if await dialog.confirm("Reset the limits?", detail: detail, accept: "Reset", is_destructive: true) {
+    reset_limits()
+  }
+}
+
+fn reset_limits() {
   // A slot replaces text that it can't read only with a value other than its default. This one
   // is strict, in case another tab sees it.
   if @are_limits_unreadable { @saved_limits.set(Limits { budget: 0 }) }

@@ -12,7 +12,7 @@ pub view LimitsForm() {
       <button
         class="link"
         disabled={@limits == Limits {} and not garage.are_limits_unreadable}
-        on.click={garage.reset_limits()}
+        on.click={garage.ask_to_reset_limits()}
       >
         "Reset limits"
       </button>

@@ -1,5 +1,5 @@
 import test_tabs { BrowserTab, css, open_tab }
-import ./steps { behind_its_back, enter, listed_prices, toasts_in }
+import ./steps { behind_its_back, enter, listed_prices, reset_the_limits, toasts_in }
 
 with test_tabs
 
@@ -15,7 +15,7 @@ fn prices_with(field: Str, text: Str) -> List<Text> {
   tab.click("Nagare")
   enter(tab, field, text)
   prices = listed_prices(tab)
-  tab.click("Reset limits")
+  reset_the_limits(tab)
   expect listed_prices(tab).size == 12
   prices
 }
@@ -97,7 +97,7 @@ test "while the saved limits can't be read, they're kept and no set is fitted" {
 test "resetting replaces limits that can't be read, and work goes on" {
   tab = open_tab("/")
   tab.store(:local, "limits", damaged_limits)
-  tab.click("Reset limits")
+  reset_the_limits(tab)
   tab.reload()
   expect not tab.is_visible(limits_warning) and tab.is_disabled("Reset limits")
   expect tab.stored(:local, "limits.unread") == damaged_limits

@@ -6,6 +6,11 @@ pub fn enter(tab: BrowserTab, field: Str, text: Str) {
   tab.press("enter")
 }
 
+pub fn reset_the_limits(tab: BrowserTab) {
+  tab.click("Reset limits")
+  tab.click("Reset")
+}
+
 pub fn fill(tab: BrowserTab, entries: [(Str, Str)]) {
   for (name, text) in entries { tab.type(css("dialog [name={name}]"), text) }
 }
