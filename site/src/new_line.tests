@@ -123,3 +123,13 @@ test "a wheel that's typed in capitals or full-width letters isn't listed a seco
 
   expect tab.is_visible("That wheel is already listed. Change its count instead.")
 }
+
+test "a stray Escape doesn't lose a wheel that's been typed in" {
+  tab = open_tab("/")
+  start_wheel(tab)
+  tab.press("escape")
+  expect tab.is_visible("Discard this wheel?")
+  tab.click("Keep editing")
+  tab.click("Add to stock")
+  expect tab.value("Price of Hoshi Star 16×7.0J +44") == "5000"
+}
