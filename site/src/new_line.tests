@@ -133,3 +133,28 @@ test "a stray Escape doesn't lose a wheel that's been typed in" {
   tab.click("Add to stock")
   expect tab.value("Price of Hoshi Star 16×7.0J +44") == "5000"
 }
+
+test "leaving the form by anything but its buttons asks first, just when there's an entry to lose" {
+  set_time_limit(120s)
+  (kind, entry) = each<(Str, (Str, Str)?)>(
+    ("Wheel", none),
+    ("Wheel", ("bolts", "five_114")),
+    ("Tire", ("name", "Yuki")),
+  )
+  tab = open_tab("/")
+  tab.click("{kind} stock")
+  tab.click("Add a {kind.lower_ascii()}")
+  if entry is some(typed) { fill(tab, [typed]) }
+  has_entry = entry is not none
+  if each(true, false) {
+    tab.press("escape")
+    expect tab.is_visible("Discard") == has_entry
+    if has_entry { tab.click("Discard") }
+    expect tab.count(css("dialog[open]")) == 0
+    tab.reload()
+    expect tab.browser_messages() == []
+  } else {
+    tab.reload()
+    expect tab.browser_messages().has("Leave site?") == has_entry
+  }
+}
