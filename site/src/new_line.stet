@@ -1,4 +1,5 @@
 // The form that adds a wheel or a tire to the stock. Each field is checked by its type.
+import router
 import unicode
 import widgets/dialog
 import widgets/toasts
@@ -8,6 +9,27 @@ import ./stock { Count, Price, Refusal }
 
 pub view NewLineDialog(kind: Kind, on.close) {
   var problem: Text? = none
+  var has_entries = false
+
+  task guard_entries {
+    run while @has_entries
+
+    await router.ask_before_leaving("Discard this {kind.name}?")
+  }
+
+  action ask_to_close() {
+    skip if running
+
+    if not @has_entries
+        or await dialog.confirm(
+          "Discard this {kind.name}?",
+          accept: "Discard",
+          decline: "Keep editing",
+          is_destructive: true,
+        ) {
+      await on.close()
+    }
+  }
 
   fn add_wheel(wheel: Wheel, count: Count, price: Price) {
     add(() => shelves.add_wheel(Wheel { ..wheel, name: unicode.trim(wheel.name) }, count, price))
@@ -36,10 +58,10 @@ pub view NewLineDialog(kind: Kind, on.close) {
     on.close()
   }
 
-  <dialog.AlertDialog aria-label="New {kind.name}" on.close={on.close()}>
+  <dialog.AlertDialog aria-label="New {kind.name}" on.close={ask_to_close()}>
     <h2>"New {kind.name}"</h2>
     <form
-      on.input={@problem = none}
+      on.input={(@problem, @has_entries) = (none, true)}
       on.submit={match kind {
         :wheel => add_wheel(form)
         :tire => add_tire(form)
