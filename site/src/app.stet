@@ -17,9 +17,10 @@ import ./stock
 import ./stock_screen { StockScreen }
 import ./storage_warnings { StorageWarnings }
 
-// These cover every handler on the page. Undo is offered only once a set has been taken, and a set
-// is put back only if that same set was taken, and Undo was pressed.
+// These cover every handler on the page. Undo is offered only once a set has been taken, with room
+// to save that, and a set is put back only if that same set was taken, and Undo was pressed.
 claim before toasts.show_with_button { shelves.take_out returned _ }
+claim before toasts.show_with_button { shelves.has_room_for returned true }
 
 claim before shelves.put_back(offer) {
   shelves.take_out(offer, _) returned _ and toasts.show_with_button returned true

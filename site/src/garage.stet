@@ -78,7 +78,12 @@ pub action ask_to_reset_limits() {
   skip if running
 
   detail = "This replaces all of the garage's limits with the usual ones, in every tab."
-  if await dialog.confirm("Reset the limits?", detail: detail, accept: "Reset", is_destructive: true) {
+  if await dialog.confirm(
+    "Reset the limits?",
+    detail: detail,
+    accept: "Reset",
+    is_destructive: true,
+  ) {
     reset_limits()
   }
 }

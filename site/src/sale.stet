@@ -9,7 +9,8 @@ import ./stock { Line, Refusal, Stock, is_four_fewer }
 // The set is in stock, but the limits or its price have changed.
 pub data RuledOut {}
 
-// An id may come round again if storage is lost and the clock is set back, so the part has to match.
+// An id may come round again if storage is lost and the clock is set back, so the part has to
+// match.
 spec fn is_same_part<Part: Equal>(line: Line<Part>, offered: Line<Part>) -> Bool {
   line.id == offered.id and line.part == offered.part
 }
