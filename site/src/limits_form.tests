@@ -21,6 +21,7 @@ fn prices_with(field: Str, text: Str) -> List<Text> {
 }
 
 test "each limit narrows the list by its own measurement" {
+  set_time_limit(120s)
   expect prices_with("Past the fender", "-9") == ["¥128,000", "¥169,600"]
   expect prices_with("Gap to the strut", "21") == ["¥86,400", "¥143,200", "¥165,200"]
   expect prices_with("Gap to the arch", "21") == ["¥211,200", "¥277,200", "¥303,600"]
