@@ -116,3 +116,12 @@ test "the search finds a wheel's size as it's typed on a keyboard" {
   tab.type("Search", "17x7.5")
   expect listed_prices(tab) == ["¥189,200"]
 }
+
+test "a rim that sticks out isn't offered, though the fender limit would allow a tire that far" {
+  // This wheel's rim is 5.3 mm outside the front fender.
+  tab = open_tab("/")
+  tab.click("Hayate GT")
+  steps.enter(tab, "Past the fender", "10")
+  expect not tab.texts(css(".offers .part")).has("17×8.0J +35 Raijin RS")
+  expect tab.texts(css(".offers h2")) == ["12 sets fit the Hayate GT"]
+}
