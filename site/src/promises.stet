@@ -38,6 +38,7 @@ spec fn clears(trial: Trial, axle: Axle) -> Bool {
   (wheel, tire) = (trial.wheel.part, trial.tire.part)
   fits_across(trial, axle, across_flanges(wheel))
     and fits_across(trial, axle, across_sidewalls(wheel, tire))
+    and covers_the_rim(axle, wheel)
     and diameter(tire) + 200 * trial.limits.min_arch_clearance <= 200 * axle.to_arch
 }
 
@@ -46,6 +47,11 @@ spec fn fits_across(trial: Trial, axle: Axle, width: Int) -> Bool {
   offset = trial.wheel.part.offset
   width <= 200 * (axle.to_fender + trial.limits.max_projection + offset)
     and width <= 200 * (axle.to_strut - trial.limits.min_inner_clearance - offset)
+}
+
+// An allowance past the fender is for rubber alone, so no limit comes into this.
+spec fn covers_the_rim(axle: Axle, wheel: Wheel) -> Bool {
+  across_flanges(wheel) <= 200 * (axle.to_fender + wheel.offset)
 }
 
 pub spec fn keeps_the_speedometer(trial: Trial) -> Bool {

@@ -66,8 +66,8 @@ pub fn find_offers(car: Car, limits: Limits, stock: Stock) -> List<Offer> {
   pair_up(car, limits, stock).filter_map(offer_for)
 }
 
-// Whatever limits are entered, the customer never leaves on a set that rubs, that's overloaded, or
-// that sticks out by more than 10 mm.
+// Whatever limits are entered, the customer never leaves on a set that rubs, that's overloaded,
+// that sticks out by more than 10 mm, or that has any of its rim outside the bodywork.
 pub proof fn does_no_harm(offer: Offer) {
   spec trial = offer.trial
   claim every axle in [trial.car.front, trial.car.rear] {
@@ -78,5 +78,9 @@ pub proof fn does_no_harm(offer: Offer) {
   claim every axle in [trial.car.front, trial.car.rear] {
     2 * trial.wheel.part.max_load >= axle.load
       and 2 * standard_load(trial.tire.part.load_index) >= axle.load
+  }
+
+  claim every axle in [trial.car.front, trial.car.rear] {
+    trial.assembly().rim_half_width() - 100 * trial.wheel.part.offset <= 100 * axle.to_fender
   }
 }
