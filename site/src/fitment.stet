@@ -16,6 +16,7 @@ pub type Check =
   | load
   | speedometer
   | projection
+  | rim_projection
   | inner_clearance
   | arch_clearance
   | budget
@@ -39,12 +40,13 @@ pub fn required_load(car: Car, limits: Limits) -> Int {
   (max(car.front.load, car.rear.load) * (100 + limits.load_reserve) + 199) / 200
 }
 
-// The worse of the two axles for each measurement, which needn't be the same axle for all three.
+// The worse of the two axles for each measurement, which needn't be the same axle for them all.
 pub fn tightest_room(car: Car, assembly: Assembly) -> Room {
   (front, rear) = (assembly.room_at(car.front), assembly.room_at(car.rear))
 
   Room {
     projection: max(front.projection, rear.projection),
+    rim_projection: max(front.rim_projection, rear.rim_projection),
     inner_clearance: min(front.inner_clearance, rear.inner_clearance),
     arch_clearance: min(front.arch_clearance, rear.arch_clearance),
   }
@@ -75,6 +77,7 @@ pub fn Trial.passes(self, check: Check) -> Bool {
     :load => @rated_load() >= required_load(@car, @limits)
     :speedometer => @speed_change().abs() <= @limits.max_speed_change.units
     :projection => @room().projection <= @limits.max_projection * mm
+    :rim_projection => @room().rim_projection <= 0
     :inner_clearance => @room().inner_clearance >= @limits.min_inner_clearance * mm
     :arch_clearance => @room().arch_clearance >= @limits.min_arch_clearance * mm
     :budget => if @limits.budget is some(budget) { @set_price() <= budget } else { true }

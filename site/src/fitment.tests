@@ -16,7 +16,12 @@ fn with_limits(limits: Limits) -> Trial { Trial { ..plain, limits } }
 
 test "each measurement comes from the axle where it's worse" {
   expect plain.fits()
-  expect plain.room() == Room { projection: -13_50, inner_clearance: 18_50, arch_clearance: 20_05 }
+  expect plain.room() == Room {
+    projection: -13_50,
+    rim_projection: -20_75,
+    inner_clearance: 18_50,
+    arch_clearance: 20_05,
+  }
 }
 
 test "a pattern or a diameter that's nearly right is refused" {
@@ -65,6 +70,17 @@ test "a wheel that clears at one axle only is refused" {
 
   expect with_limits(Limits { min_arch_clearance: 20 }).fits()
   expect with_limits(Limits { min_arch_clearance: 21 }).failures() == [:arch_clearance]
+}
+
+test "a limit above 0 lets the tire stand out, but not the rim" {
+  lenient = with_limits(Limits { max_projection: 10 })
+
+  // An offset of 25 puts the rear tire 6.5 mm outside, and its rim 0.75 mm inside. At 24 the rim is
+  // 0.25 mm outside at the rear, though it's inside at the front.
+  expect Trial { ..lenient, wheel: with_wheel(Wheel { ..plain_wheel, offset: 25 }).wheel }.fits()
+  further_out = with_wheel(Wheel { ..plain_wheel, offset: 24 })
+  expect Trial { ..lenient, wheel: further_out.wheel }.failures() == [:rim_projection]
+  expect further_out.failures() == [:projection, :rim_projection]
 }
 
 test "the speedometer may change only so far, either way" {

@@ -29,7 +29,13 @@ pub data Axle {
 pub data Assembly { wheel: Wheel, tire: Tire }
 
 // A projection is positive when something sticks out, and a clearance is negative when it rubs.
-pub data Room { projection: Length, inner_clearance: Length, arch_clearance: Length }
+pub data Room {
+  // Of the tire or the rim, whichever is further out.
+  projection: Length,
+  rim_projection: Length,
+  inner_clearance: Length,
+  arch_clearance: Length,
+}
 
 pub fn rolling_diameter(tire: Tire) -> Length {
   sidewall = tire.width * tire.aspect
@@ -51,10 +57,12 @@ pub fn Assembly.half_width(self) -> Length { max(@rim_half_width(), @tire_half_w
 
 pub fn Assembly.room_at(self, axle: Axle) -> Room {
   outer_edge = @half_width() - @wheel.offset * mm
+  outer_flange = @rim_half_width() - @wheel.offset * mm
   inner_edge = @half_width() + @wheel.offset * mm
 
   Room {
     projection: outer_edge - axle.to_fender * mm,
+    rim_projection: outer_flange - axle.to_fender * mm,
     inner_clearance: axle.to_strut * mm - inner_edge,
     arch_clearance: axle.to_arch * mm - rolling_diameter(@tire) / 2,
   }

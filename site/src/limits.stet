@@ -9,7 +9,8 @@ pub type LoadReserve = Int where 0 <= it <= 50, "The reserve is from 0 to 50%."
 pub type Budget = Int where 0 <= it <= 9_999_999, "A budget is from ¥0 to ¥9,999,999."
 
 pub data Limits {
-  // Zero is flush with the fender, and a negative limit keeps the wheel that far inside it.
+  // Zero is flush with the fender, and a negative limit keeps the wheel that far inside it. A
+  // positive one lets only the tire stand out.
   max_projection: Projection = 0,
   min_inner_clearance: Clearance = 5,
   min_arch_clearance: Clearance = 10,

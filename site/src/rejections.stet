@@ -10,6 +10,7 @@ pub table reason(check: Check) -> Str {
   :load            => "Load rating too low"
   :speedometer     => "Speedometer too far off"
   :projection      => "Too far out at the fender"
+  :rim_projection  => "Rim outside the bodywork"
   :inner_clearance => "Too close to the strut"
   :arch_clearance  => "Too close to the arch"
   :budget          => "Over budget"
@@ -34,9 +35,9 @@ pub fn tally(trials: [Trial]) -> List<Tally> {
   tallies.filter(it => it.ruled_out > 0)
 }
 
-// The garage can restock or change a limit, but it can't make a wheel bolt on.
+// The garage can restock or change a limit, but it can't make a wheel bolt on or tuck a rim in.
 pub fn is_up_to_the_garage(check: Check) -> Bool {
-  check is not :rim_diameter | :bolt_pattern | :hub_and_brakes | :rim_width
+  check is not :rim_diameter | :bolt_pattern | :hub_and_brakes | :rim_width | :rim_projection
 }
 
 // What came of one part's trials: the number of sets that it's in, or else the check that stopped

@@ -1,4 +1,7 @@
+import json
 import test_tabs { css, open_tab }
+import ./helpers { plain_tire, plain_wheel, stock_of }
+import ./parts { Wheel }
 import ./steps { enter, listed_prices }
 
 with test_tabs
@@ -32,5 +35,34 @@ test "it says so when no one change would help" {
   tab = open_tab("/")
   enter(tab, "Budget for the set", "1")
   enter(tab, "Gap to the strut", "40")
+  expect tab.has_text(css(".nothing-fits"), "Changing any one limit wouldn't help.")
+}
+
+test "a rim that sticks out has its own count, unless the set is past the fender limit too" {
+  tab = open_tab("/")
+  tab.click("Hayate GT")
+  enter(tab, "Past the fender", "10")
+  expect tab.texts(css(".ruled-out li:nth-last-child(-n+3)"))
+    == ["Too far out at the fender 1", "Rim outside the bodywork 2", "Too close to the strut 1"]
+
+  enter(tab, "Past the fender", "0")
+  expect listed_prices(tab).size == 12
+  expect tab.texts(css(".ruled-out li:last-child")) == ["Too far out at the fender 4"]
+}
+
+test "a pairing that's past the fender limit isn't a near miss if its rim sticks out" {
+  tab = open_tab("/")
+  tab.click("Mame 660")
+  enter(tab, "Past the fender", "-20")
+  expect tab.texts(css(".nothing-fits li")) == ["Too far out at the fender 12"]
+}
+
+test "a pairing that fails only by its rim isn't a near miss either" {
+  // On the Nagare, this rim is 0.25 mm outside the rear fender, and its tire is 7.5 mm outside.
+  tab = open_tab("/")
+  stock = stock_of([Wheel { ..plain_wheel, offset: 24 }], [plain_tire])
+  tab.store(:local, "stock", json.encode(stock))
+  enter(tab, "Past the fender", "10")
+  expect tab.texts(css(".ruled-out li")) == ["Rim outside the bodywork 1"]
   expect tab.has_text(css(".nothing-fits"), "Changing any one limit wouldn't help.")
 }

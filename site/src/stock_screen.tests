@@ -30,6 +30,43 @@ test "each line says how many sets it's in, or what stopped it" {
   expect row_for(tab, "215/45R17")[2] == "In 2 sets"
 }
 
+test "a tire may stand out within the limit, and a wheel whose rim does is told why it's in no set" {
+  tab = open_tab("/")
+  tab.click("Mame 660")
+  enter(tab, "Past the fender", "5")
+  expect listed_prices(tab).size == 12
+  expect not tab.texts(css(".offers .part")).has("15×6.0J +43 Kaze Five")
+  tab.type("Search", "kaze 14×5.5J 165/60R14")
+  expect tab.texts(css(".offers td:is(:nth-child(-n+3), :nth-child(6))"))
+    == ["14×5.5J +42 Kaze Five", "165/60R14 75 Shizuka Tour", "¥84,400", "1.0 mm outside"]
+
+  tab.click("Wheel stock")
+  expect row_for(tab, "kaze 15×6.0J +43")[2] == "Rim outside the bodywork"
+}
+
+test "a rim that's exactly flush passes, and one that's 1 mm outside at the front alone doesn't" {
+  tab = open_tab("/")
+  tab.click("Kamoshika")
+  enter(tab, "Past the fender", "10")
+  enter(tab, "Gap to the strut", "0")
+  steps.start_tire(tab)
+  fill(tab, [("width", "235"), ("aspect", "55"), ("rim_diameter", "17"), ("load_index", "99")])
+  fill(tab, [("narrowest_rim", "7.0"), ("widest_rim", "9.0"), ("count", "4")])
+  tab.click("Add to stock")
+  for offset in ["45", "44"] {
+    start_wheel(tab)
+    fill(tab, [("diameter", "17"), ("width", "9.0"), ("offset", offset), ("bore", "73.1")])
+    fill(tab, [("max_load", "800"), ("count", "4")])
+    tab.click("Add to stock")
+  }
+
+  expect row_for(tab, "hoshi +44")[2] == "Rim outside the bodywork"
+  tab.click("Finder")
+  tab.type("Search", "hoshi")
+  expect tab.texts(css(".offers td:is(:nth-child(-n+2), :nth-child(6))"))
+    == ["17×9.0J +45 Hoshi Star", "235/55R17 99 Yuki", "flush"]
+}
+
 test "a set comes and goes as its count passes four" {
   tab = open_shelf("Wheel stock")
   enter(tab, "Count of {steel}", "3")
