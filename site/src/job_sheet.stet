@@ -89,6 +89,12 @@ fn axle_rows(trial: Trial) -> List<AxleRow> {
       limit: figures.projection(limits.max_projection * mm),
     },
     AxleRow {
+      measure: "Rim",
+      front: figures.projection(front.rim_projection),
+      rear: figures.projection(rear.rim_projection),
+      limit: figures.projection(min(limits.max_projection, 0) * mm),
+    },
+    AxleRow {
       measure: "To strut",
       front: clearance(front.inner_clearance),
       rear: clearance(rear.inner_clearance),

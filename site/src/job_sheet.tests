@@ -13,6 +13,7 @@ test "the sheet has both axles, the measurements, and the bill" {
     == ["9.0 mm inside", "21.0 mm", "19.6 mm", "6.0 mm inside", "27.0 mm", "17.6 mm"]
   expect tab.texts(css(".job-sheet tbody td")) == [
     "Projection", "9.0 mm inside", "6.0 mm inside", "2.0 mm inside",
+    "Rim", "12.4 mm inside", "9.4 mm inside", "2.0 mm inside",
     "To strut", "21.0 mm", "27.0 mm", "5.0 mm",
     "To arch", "19.6 mm", "17.6 mm", "10.0 mm",
   ]
@@ -31,6 +32,27 @@ test "the sheet has both axles, the measurements, and the bill" {
 
   tab.press("escape")
   expect tab.count(css(".job-sheet")) == 0
+}
+
+test "the rim's limit is flush while the tire may stand out" {
+  tab = open_tab("/")
+  enter(tab, "Past the fender", "5")
+  expect steps.listed_prices(tab).size == 13
+  tab.click("Job sheet for Iwa Trail 17×7.5J +38 with Kamisori Sport 225/45R17 94")
+  expect tab.texts(css(".job-sheet tbody td"))[..8] == [
+    "Projection", "0.5 mm outside", "3.5 mm outside", "5.0 mm outside",
+    "Rim", "4.0 mm inside", "1.0 mm inside", "flush",
+  ]
+}
+
+test "a fender limit below 0 is the rim's limit too" {
+  tab = open_tab("/")
+  enter(tab, "Past the fender", "-2")
+  expect steps.listed_prices(tab).size == 7
+  tab.click("Job sheet for Hagane Steel 16×6.5J +40 with Midori Eco 205/55R16 91")
+  expect tab.texts(css(".job-sheet .total")) == ["Full set, including tax ¥86,400"]
+  expect tab.texts(css(".job-sheet tbody td"))[4..8]
+    == ["Rim", "18.7 mm inside", "15.7 mm inside", "2.0 mm inside"]
 }
 
 test "a finalist opens its own sheet, and a bore that matches the hub needs no rings" {
