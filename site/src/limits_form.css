@@ -3,11 +3,13 @@
 .limits h2 { font-size: 1rem }
 .limits label { gap: 0.2rem; font-size: 0.8rem }
 .limits input { min-width: 0; font-weight: 600; font-variant-numeric: tabular-nums }
+.limits small { grid-column: 2 / -1; margin-top: -0.35rem; font-size: 0.8rem }
 .input:has(:invalid) { outline: 2px solid var(--destructive) }
 
 @media (max-width: 70rem) {
   .limits { grid-template-columns: repeat(6, minmax(0, 1fr)) }
   .limits header { grid-column: 1 / -1; display: flex; justify-content: space-between; margin: 0 }
+  .limits small { grid-column: 1 / -1 }
 }
 
 @media (max-width: 60rem) {

@@ -21,6 +21,7 @@ pub view LimitsForm() {
       <input
         type="number"
         aria-label="Past the fender"
+        aria-describedby="fender-hint"
         min="-20"
         max="10"
         value={@limits.max_projection}
@@ -77,6 +78,9 @@ pub view LimitsForm() {
         on.change={garage.change_limits(it => it.budget = value)}
       />
     </Limit>
+    <small id="fender-hint" class="muted">
+      "A fender limit above 0 lets only the tire stand out. The rim must always be flush or inside."
+    </small>
   </section>
 }
 

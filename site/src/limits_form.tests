@@ -30,6 +30,14 @@ test "each limit narrows the list by its own measurement" {
   expect prices_with("Budget for the set", "128000") == ["¥86,400", "¥128,000"]
 }
 
+test "the form says that a fender limit above 0 is for the tire alone" {
+  tab = open_tab("/")
+  hint = tab.attribute("Past the fender", "aria-describedby") else panic("the field has no hint")
+  expect tab.texts(css("#{hint}")) == [
+    "A fender limit above 0 lets only the tire stand out. The rim must always be flush or inside.",
+  ]
+}
+
 test "clearing the budget removes it" {
   tab = open_tab("/")
   enter(tab, "Budget for the set", "100000")
