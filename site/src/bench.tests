@@ -48,6 +48,29 @@ test "a fourth pin replaces the first" {
   expect prices(tab) == ["¥128,000", "¥165,200", "¥169,600"]
 }
 
+fn toggle(tab: BrowserTab, price: Str) {
+  row = steps.listed_prices(tab).find(price) else panic("no set costs {price}")
+  tab.click(css(".offers tbody tr:nth-child({row + 1}) .pin"))
+}
+
+fn picks(tab: BrowserTab) -> List<Text> {
+  headings = tab.texts(css(".finalist-card h3"))
+  var picked = List<Text>()
+  for at, price in prices(tab) {
+    if headings[at] == "Your pick" { picked.push(price) }
+  }
+
+  picked
+}
+
+test "unpinning a set leaves the other pins, and the oldest of them is still the first to go" {
+  tab = open_tab("/")
+  for price in ["¥128,000", "¥143,200", "¥165,200", "¥143,200"] { toggle(tab, price) }
+  expect picks(tab) == ["¥128,000", "¥165,200"]
+  for price in ["¥169,600", "¥180,800"] { toggle(tab, price) }
+  expect picks(tab) == ["¥165,200", "¥169,600", "¥180,800"]
+}
+
 test "a pinned set isn't drawn while it breaks a limit" {
   tab = open_tab("/")
   tab.click(raijin)
