@@ -107,6 +107,18 @@ pub fn toggle_pin(pins: [OfferId], id: OfferId, offers: [Offer]) -> List<OfferId
   claim every pin in result { pin == id or pins.has(pin) }
   claim if pins.size <= 3 { result.size <= 3 }
 
+  // Unpinning leaves every other pin, even one that isn't on offer just now, and keeps their order.
+  claim if pins.has(id) {
+    every pin in pins { pin == id or result.has(pin) }
+  }
+
+  claim if pins.has(id) { result == pins.filter(pin => pin != id) }
+
+  // Pinning loses no pin that's on offer, unless three are, and then only the oldest.
+  spec on_offer = pins.filter(pin => offers.any(offer => offer.id() == pin))
+  claim if not pins.has(id) and on_offer.size < 3 { result == on_offer + [id] }
+  claim if not pins.has(id) and on_offer.size == 3 { result == [on_offer[1], on_offer[2], id] }
+
   if pins.has(id) { return pins.filter(pin => pin != id) }
   var kept = pins.filter(pin => offers.any(offer => offer.id() == pin))
   if kept.size >= places { _ = kept.remove(0) }
