@@ -5,10 +5,11 @@ import { withPage } from "./support/chromium.mjs";
 // A4 inside Chromium's usual margins, in pixels.
 const a4 = { width: 718, height: 1046 };
 
-// Each figure that isn't on one line with its unit, whatever markup the two are in.
-function splitFigures() {
-  const letters = [];
-  const walker = document.createTreeWalker(document.querySelector(".job-sheet"), NodeFilter.SHOW_TEXT);
+// This goes by where each letter lands, so it doesn't depend on the markup that a figure is in.
+function misplacedText() {
+  const sheet = document.querySelector(".job-sheet");
+  const [letters, faults] = [[], new Set()];
+  const walker = document.createTreeWalker(sheet, NodeFilter.SHOW_TEXT);
   while (walker.nextNode()) {
     const node = walker.currentNode;
     for (let at = 0; at < node.length; at++) {
@@ -16,15 +17,56 @@ function splitFigures() {
       range.setStart(node, at);
       range.setEnd(node, at + 1);
       const box = range.getBoundingClientRect();
-      if (box.width > 0 && node.data[at].trim()) letters.push({ letter: node.data[at], top: box.top });
+      if (box.width > 0 && node.data[at].trim()) letters.push({ letter: node.data[at], node, box });
     }
   }
 
   const figures = [...letters.map(it => it.letter).join("").matchAll(/[\d.,]+(mm|kg|km\/h|%)/g)];
-  if (figures.length < 20) return [`only ${figures.length} figures were found`];
-  return figures
-    .filter(({ 0: text, index }) => Math.abs(letters[index].top - letters[index + text.length - 1].top) > 3)
-    .map(([text]) => `${text} is split from its unit`);
+  if (figures.length < 20) faults.add(`only ${figures.length} figures were found`);
+  for (const { 0: figure, index } of figures) {
+    const [first, last] = [letters[index].box, letters[index + figure.length - 1].box];
+    if (Math.abs(first.top - last.top) > 3) faults.add(`${figure} is split from its unit`);
+  }
+
+  // A letter's box is taller than its ink, so boxes may overlap a little from top to bottom.
+  const overlap = (a, b) => Math.min(a.right, b.right) - Math.max(a.left, b.left) > 1
+    && Math.min(a.bottom, b.bottom) - Math.max(a.top, b.top) > 4;
+  const boxesOf = selector => [...sheet.querySelectorAll(selector)].map(it => it.getBoundingClientRect());
+  const shapes = boxesOf(".fitted, .strut, .coil");
+  for (const { node, box } of letters) {
+    const place = node.parentElement.closest(".halves > *, .bill, .job-sheet").getBoundingClientRect();
+    if (box.left < place.left - 1 || box.right > place.right + 1
+      || box.top < place.top - 1 || box.bottom > place.bottom + 1) {
+      faults.add(`"${node.data}" spills out of its place`);
+    }
+    if (shapes.some(shape => overlap(box, shape))
+      || letters.some(other => other.node !== node && overlap(box, other.box))) {
+      faults.add(`"${node.data}" covers something`);
+    }
+  }
+
+  if (boxesOf(".halves > *").some(box => box.right > innerWidth)) faults.add("it's too wide");
+  return [...faults];
+}
+
+// Without color, only their dashes tell the lines apart, and the caption has to say which is which.
+function unclearLines() {
+  const caption = document.querySelector(".job-sheet footer").innerText;
+  const faults = /blue/.test(caption) ? ["the caption names a color"] : [];
+  for (const [name, selector, pattern] of [
+    ["new wheel", ".fitted .tire, .fitted .rim", "solid"],
+    ["original", ".original.over, .original .rim", "dashed"],
+    ["fender line", ".plumb", "dotted"],
+  ]) {
+    if (!caption.includes(`${name} is ${pattern}`)) faults.push(`no caption says that the ${name} is ${pattern}`);
+    for (const line of document.querySelectorAll(`.job-sheet :is(${selector})`)) {
+      const { stroke, strokeDasharray: dashes } = getComputedStyle(line);
+      const drawn = dashes === "none" ? "solid" : parseFloat(dashes) > 3 ? "dashed" : "dotted";
+      const isDark = stroke.match(/\d+/g)?.every(level => level < 100);
+      if (drawn !== pattern || !isDark) faults.push(`the ${name} is ${drawn}, in ${stroke}`);
+    }
+  }
+  return faults;
 }
 
 // The share of a picture that's white, and the ink that it takes as a share of solid black.
@@ -56,13 +98,72 @@ async function wastedInk(page) {
   return faults;
 }
 
+async function extraPages(page) {
+  const { data } = await page.send("Page.printToPDF", { paperWidth: 8.27, paperHeight: 11.69 });
+  const count = atob(data).match(/\/Type \/Page\b/g).length;
+  return count === 1 ? [] : [`it takes ${count} pages`];
+}
+
+// A thin tire leaves gaps of over 100 mm, and the other figures are as long as they can be too.
+function longestStock() {
+  const name = "W".repeat(40);
+  const shelf = parts => ({
+    lines: parts.map((part, at) => ({ id: at + 1, part: { name, ...part }, count: 4, price: 999_999 })),
+    next_id: parts.length + 1,
+  });
+  return {
+    wheels: shelf([17, 20].flatMap(diameter => [-10, 80].map(offset =>
+      ({ diameter, width: 3.5, offset, bolts: "five_114", bore: 120, max_load: 1500 })))),
+    tires: shelf([17, 20].map(rim_diameter =>
+      ({ width: 125, aspect: 85, rim_diameter, load_index: 119, narrowest_rim: 3.5, widest_rim: 4 }))),
+  };
+}
+
+const cars = ["Mame 660", "Tsubame", "Hayate GT", "Nagare", "Kujira", "Kamoshika"];
+const cases = [
+  { title: "usual limits", cars: ["Nagare"] },
+  { title: "fender limit -2", cars, limits: { max_projection: -2 } },
+  { title: "fender limit 10", cars, limits: { max_projection: 10 } },
+  { title: "longest figures", cars: ["Nagare", "Kamoshika"], stock: longestStock() },
+  { title: "dark mode, zoomed in", cars: ["Nagare"], scheme: "dark", isZoomed: true },
+];
+
 await withPage(process.env.SITE, async page => {
   await page.send("Emulation.setDeviceMetricsOverride", { ...a4, deviceScaleFactor: 1, mobile: false });
   await page.open();
-  await page.run(() => document.querySelector(".offers .actions > :last-child").click());
-  await page.send("Emulation.setEmulatedMedia", { media: "print" });
-  for (const fault of [...await page.run(splitFigures), ...await wastedInk(page)]) {
-    console.error(`The Nagare's cheapest set: ${fault}`);
-    process.exitCode = 1;
+  const click = (selector, at = 0) =>
+    page.run((selector, at) => document.querySelectorAll(selector)[at].click(), selector, at);
+
+  for (const { title, cars, limits, stock, scheme = "light", isZoomed } of cases) {
+    const showOn = media => page.send("Emulation.setEmulatedMedia", {
+      media,
+      features: [{ name: "prefers-color-scheme", value: scheme }],
+    });
+    await page.run(saved => {
+      localStorage.clear();
+      for (const key in saved) localStorage.setItem(key, JSON.stringify(saved[key]));
+    }, { limits, stock });
+    await page.open();
+
+    for (const car of cars) {
+      await click(`[aria-label="${car}"]`);
+      const prices = await page.run(() => [...document.querySelectorAll(".offers td > b")].map(it => it.textContent));
+      if (prices.length === 0) throw new Error(`${car}, ${title}: there's no set to print`);
+      for (const [row, price] of prices.entries()) {
+        await showOn("screen");
+        await click(".offers .actions > :last-child", row);
+        if (isZoomed) await click(`.job-sheet [aria-label="Zoom in"]`);
+        await showOn("print");
+        const faults = [...await page.run(misplacedText), ...await page.run(unclearLines)];
+
+        // These are slower, and hardly differ from one set to the next.
+        if (row === 0) faults.push(...await wastedInk(page), ...await extraPages(page));
+        for (const fault of new Set(faults)) {
+          console.error(`${car} at ${price}, ${title}: ${fault}`);
+          process.exitCode = 1;
+        }
+        await click(`.job-sheet [aria-label="Close"]`);
+      }
+    }
   }
 });
