@@ -64,7 +64,12 @@ hgroup p { margin: 0.1rem 0 0; color: var(--muted-foreground); font-size: 0.875r
 
 .pin[aria-pressed="true"] { background: var(--brass); color: var(--blueprint) }
 
+@media not print {
+  .on-paper { display: none }
+}
+
 @media print {
+  .on-screen { display: none }
   body:has(.job-sheet) { background: none }
   body:has(.job-sheet) :is(.masthead, main) { display: none }
 }

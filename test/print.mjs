@@ -21,11 +21,11 @@ function misplacedText() {
     }
   }
 
-  const figures = [...letters.map(it => it.letter).join("").matchAll(/[\d.,]+(mm|kg|km\/h|%)/g)];
+  const figures = [...letters.map(it => it.letter).join("").matchAll(/\d(mm|kg|km\/h|%)/g)];
   if (figures.length < 20) faults.add(`only ${figures.length} figures were found`);
   for (const { 0: figure, index } of figures) {
-    const [first, last] = [letters[index].box, letters[index + figure.length - 1].box];
-    if (Math.abs(first.top - last.top) > 3) faults.add(`${figure} is split from its unit`);
+    const [digit, unit] = [letters[index], letters[index + figure.length - 1]];
+    if (Math.abs(digit.box.top - unit.box.top) > 3) faults.add(`"${digit.node.data}" is split from its unit`);
   }
 
   // A letter's box is taller than its ink, so boxes may overlap a little from top to bottom.

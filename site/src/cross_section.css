@@ -33,3 +33,8 @@
 text { fill: currentColor; font-weight: 600; font-variant-numeric: tabular-nums }
 .gap text { stroke: var(--blueprint); stroke-width: 4; paint-order: stroke }
 .caption { fill: #9db4d6; font-size: 0.85em; letter-spacing: 0.1em; text-transform: uppercase }
+
+@media print {
+  /* This is wider than the viewBox, which leaves room on the left for the strut's gap on one line. */
+  .section { aspect-ratio: 1.33 }
+}

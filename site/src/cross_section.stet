@@ -21,6 +21,7 @@ pub view CrossSection(car: Car, position: Position, assembly: Assembly, limits: 
   <svg
     class="section"
     viewBox="{size * -0.67} {22.0 - size} {size * 1.18} {size}"
+    preserveAspectRatio="xMaxYMid"
     font-size={size / 21.0}
     role="img"
     aria-label="{position.label} axle: {projection}, {to_strut} to the strut, {to_arch} to the arch"
@@ -46,11 +47,12 @@ pub view CrossSection(car: Car, position: Position, assembly: Assembly, limits: 
 
     <g class="gap to-fender" class.fails={room.projection > limits.max_projection * mm}>
       <line x1={shape.outer_edge()} y1={level} x2={fender} y2={level}/>
-      <Note x={max(fender, shape.outer_edge()) + 8.0} y={level} text={projection}/>
+      <Note x={max(fender, shape.outer_edge()) + 8.0} y={level} words={projection}/>
     </g>
     <g class="gap to-strut" class.fails={room.inner_clearance < limits.min_inner_clearance * mm}>
       <line x1={shape.inner_edge()} y1={level} x2={strut} y2={level}/>
-      <Note x={strut - 44.0} y={level} text={to_strut}/>
+      <Note class="on-screen" x={strut - 44.0} y={level} words={to_strut}/>
+      <text class="on-paper" x={strut - 44.0} y={level} dy="0.35em">{to_strut}</text>
     </g>
     <g class="gap to-arch" class.fails={room.arch_clearance < limits.min_arch_clearance * mm}>
       <line x1={shape.middle} y1={-shape.tire_radius} x2={shape.middle} y2={arch}/>
@@ -68,10 +70,10 @@ view Metal(shape: Outline) {
 }
 
 // The margins are narrow, so the last word gets a line of its own.
-view Note(x: F64, y: F64, text: Str) {
-  (first, last) = text.cut_last(' ')
+view Note(x: F64, y: F64, words: Str, ...text) {
+  (first, last) = words.cut_last(' ')
 
-  <text x={x} y={y}>
+  <text x={x} y={y} ...>
     {first}
     if last is some(word) { " " <tspan x={x} dy="1.1em">{word}</tspan> }
   </text>

@@ -38,3 +38,17 @@ pub fn percent_change(tenths: Int) -> Text {
 pub fn kilograms(load: Int) -> Text { "{load.with_commas()} kg" }
 
 pub fn yen(price: Int) -> Text { "¥{price.with_commas()}" }
+
+// The words of a text, with each number joined to the unit that follows it.
+pub fn unbroken_phrases(text: Str) -> List<Text> {
+  var phrases = List<Text>()
+  for word in text.words() {
+    if edit phrases.last() is some(last) and last[last.size - 1].is_digit() {
+      last.add(" {word}")
+    } else {
+      phrases.push(word)
+    }
+  }
+
+  phrases
+}

@@ -27,4 +27,7 @@ footer small { margin-inline-end: auto; color: var(--muted-foreground) }
 @media print {
   .job-sheet[open] { width: 100% }
   .job-sheet :global(button) { display: none }
+
+  /* A drawing that's zoomed in on screen would lose its figures. */
+  .job-sheet :global(:is(.zoomable-fit, .zoomable-picture)) { scale: none !important; translate: none !important; transition: none }
 }

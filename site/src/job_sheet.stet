@@ -10,6 +10,7 @@ import ./figures { clearance, kilograms, yen }
 import ./fitment { Trial, required_load }
 import ./garage
 import ./geometry { mm, rolling_diameter }
+import ./measured { Measured }
 import ./search { Offer, OfferId }
 import ./stock { set_size }
 import ./storage_warnings { StorageWarnings }
@@ -118,33 +119,42 @@ view AxleTable(trial: Trial) {
   ]
   live table = data_table.table(axle_rows(trial), row => row.measure, @columns)
 
-  <data_table.Table table={@table} label="Clearances" cards={false}/>
+  <data_table.Table table={@table} label="Clearances" cards={false}>
+    view cell(row, field) { <Measured text={@table.cell_text(row, field)}/> }
+  </data_table.Table>
 }
 
 view Facts(trial: Trial) {
   (car, wheel, tire) = (trial.car, trial.wheel.part, trial.tire.part)
   (before, after) = (rolling_diameter(car.original.tire), rolling_diameter(tire))
   true_speed = 40.0 * F64(after) / F64(before)
+  rings = if wheel.bore > car.hub_diameter {
+    ", with rings for the {car.hub_diameter} mm hub"
+  } else {
+    ""
+  }
+
+  (rated, required) = (trial.rated_load(), required_load(car, trial.limits))
+  change = figures.percent_change(trial.speed_change())
 
   <dl>
-    <dt>"Bolt pattern"</dt>
-    <dd>{wheel.bolts.label}</dd>
-    <dt>"Center bore"</dt>
-    <dd>
-      "{wheel.bore} mm"
-      if wheel.bore > car.hub_diameter { ", with rings for the {car.hub_diameter} mm hub" }
-    </dd>
-    <dt>"Load rating"</dt>
-    <dd>
-      "{kilograms(trial.rated_load())}, and {kilograms(required_load(car, trial.limits))} is required"
-    </dd>
-    <dt>"Diameter"</dt>
-    <dd>"{figures.diameter(after)}, and the original is {figures.diameter(before)}"</dd>
-    <dt>"Speed change"</dt>
-    <dd>
-      "{figures.percent_change(trial.speed_change())}, so 40 km/h on the dial is {true_speed.to_fixed(1)} km/h"
-    </dd>
+    <Fact name="Bolt pattern" text={wheel.bolts.label}/>
+    <Fact name="Center bore" text="{wheel.bore} mm{rings}"/>
+    <Fact name="Load rating" text="{kilograms(rated)}, and {kilograms(required)} is required"/>
+    <Fact
+      name="Diameter"
+      text="{figures.diameter(after)}, and the original is {figures.diameter(before)}"
+    />
+    <Fact
+      name="Speed change"
+      text="{change}, so 40 km/h on the dial is {true_speed.to_fixed(1)} km/h"
+    />
   </dl>
+}
+
+view Fact(name: Str, text: Str) {
+  <dt>{name}</dt>
+  <dd><Measured text={text}/></dd>
 }
 
 view Bill(trial: Trial) {
