@@ -8,7 +8,7 @@
   --page-width: 84rem;
   --gutter: clamp(0.75rem, 2vw, 1.5rem);
 
-  /* The masthead and the drawings are a blueprint in both light and dark. */
+  /* On screen, the masthead and the drawings are a blueprint in both light and dark. */
   --blueprint: #10233f;
   --chalk: #e6eefb;
   --brass: #ffc24b;

@@ -34,7 +34,25 @@ text { fill: currentColor; font-weight: 600; font-variant-numeric: tabular-nums 
 .gap text { stroke: var(--blueprint); stroke-width: 4; paint-order: stroke }
 .caption { fill: #9db4d6; font-size: 0.85em; letter-spacing: 0.1em; text-transform: uppercase }
 
+/* On paper it's a line drawing, which has to be clear in black and white. */
 @media print {
   /* This is wider than the viewBox, which leaves room on the left for the strut's gap on one line. */
-  .section { aspect-ratio: 1.33 }
+  .section { aspect-ratio: 1.33; background: #fff }
+
+  .chassis { fill: #fff; stroke: #999 }
+  .chassis .body { fill: #fff; stroke: #000 }
+  .chassis .strut, .coil { stroke: #777 }
+  .coil { stroke-width: 3 }
+  .plumb { stroke: #000; stroke-width: 3; stroke-dasharray: 0 7; stroke-linecap: round }
+
+  .original.under, .original.over { fill: none; opacity: 1; stroke: #000; stroke-width: 1.5; stroke-dasharray: 7 5 }
+
+  .fitted .tire, .fitted .rim, .fitted .spoke { fill: #000; fill-opacity: 0.2; stroke: #000; stroke-width: 2 }
+  .fitted .grooves { stroke: #000 }
+  .overhang { fill: #000; opacity: 0.12 }
+
+  .gap { color: #000 }
+  .gap.fails { color: #b3261e }
+  .gap text { stroke: #fff }
+  .caption { fill: #000 }
 }

@@ -69,7 +69,12 @@ view Contents(offer: Offer) {
   </div>
   <Bill trial={trial}/>
   <footer>
-    <small>"Drawn to scale. The original wheel is in blue, and the fender line is dotted."</small>
+    <small class="on-screen">
+      "Drawn to scale. The original wheel is in blue, and the fender line is dotted."
+    </small>
+    <small class="on-paper">
+      "Drawn to scale. The new wheel is solid and shaded, the original is dashed, and the fender line is dotted."
+    </small>
     <button on.click={Window.print()}><Icon name={icons.printer}/>"Print"</button>
     <button class="primary" on.click={fit(offer)}>"Fit this set"</button>
   </footer>

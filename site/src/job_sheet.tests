@@ -80,6 +80,21 @@ test "a printed sheet has the bill, without the buttons or the page behind it" {
   expect not tab.is_visible("Fit this set") and not tab.is_visible(css(".offers"))
 }
 
+test "the screen and the paper each have their own caption, and the same gaps" {
+  tab = open_tab("/")
+  tab.click(kaze_sheet)
+  gaps = tab.texts(css(".job-sheet .gap text"))
+  expect gaps.size == 6
+  expect tab.texts(css(".job-sheet footer small"))
+    == ["Drawn to scale. The original wheel is in blue, and the fender line is dotted."]
+
+  tab.set_printing(true)
+  expect tab.texts(css(".job-sheet .gap text")) == gaps
+  expect tab.texts(css(".job-sheet footer small")) == [
+    "Drawn to scale. The new wheel is solid and shaded, the original is dashed, and the fender line is dotted.",
+  ]
+}
+
 test "each set's sheet is its own, though other sets share its wheel or its tire" {
   tab = open_tab("/")
   (parts, prices) = (tab.texts(css(".offers .part > b")), steps.listed_prices(tab))
