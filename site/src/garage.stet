@@ -10,14 +10,14 @@ import ./search { Offer, OfferId, find_offers, pair_up }
 import ./shelves
 
 // The car that's being worked on. Each tab has its own, so a garage can keep one open for each bay.
-data Job { model: Model = :nagare, pins: List<OfferId> = [] }
-Job is Json
+data Bay { model: Model = :nagare, pins: List<OfferId> = [] }
+Bay is Json
 
-live job = storage.slot("job", Job {}, area: :session)
+live bay = storage.slot("job", Bay {}, area: :session)
 live saved_limits = storage.slot("limits", Limits {})
 
-pub live model = @job.value.model
-pub live pins = @job.value.pins
+pub live model = @bay.value.model
+pub live pins = @bay.value.pins
 pub live limits = @saved_limits.value
 pub live are_limits_unreadable = @saved_limits.is_unreadable
 pub live car = car_of(@model)
@@ -35,11 +35,11 @@ task catch_up {
 }
 
 pub fn choose_model(model: Model) {
-  if model != @model { @job.set(Job { model }) }
+  if model != @model { @bay.set(Bay { model }) }
 }
 
 pub fn toggle_pin(id: OfferId) {
-  @job.set(Job { model: @model, pins: finalists.toggle_pin(@pins, id, @offers) })
+  @bay.set(Bay { model: @model, pins: finalists.toggle_pin(@pins, id, @offers) })
 }
 
 // A tab that was frozen may not have heard of a change. Limits that can't be read may be stricter
