@@ -41,8 +41,8 @@ claim never uses sale.sell except [shelves.take_out]
 claim never uses sale.undo except [shelves.put_back]
 claim never uses stock.Stock.take_set except [sale.sell]
 claim never uses stock.Stock.put_back_set except [sale.undo]
-claim never uses stock.Shelf.remove except [shelves.remove_line]
-claim never uses stock.Shelf.clear except [shelves.replace_with_sample, sample.sample_stock]
+claim never uses stock.Stock.remove except [shelves.remove_line]
+claim never uses stock.Stock.clear except [shelves.replace_with_sample, sample.sample_stock]
 claim never uses shelves.save except [shelves.change_stock, shelves.replace_with_sample]
 
 claim never uses Storage.set except [

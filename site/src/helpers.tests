@@ -23,8 +23,8 @@ pub const plain_tire = Tire {
 }
 
 pub fn stock_of(wheels: [Wheel], tires: [Tire], count: Count = 4) -> Stock {
-  var shelves = Stock { wheels: stock.empty_shelf(), tires: stock.empty_shelf() }
-  for wheel in wheels { shelves.wheels.add(wheel, count, 20_000) }
-  for tire in tires { shelves.tires.add(tire, count, 10_000) }
+  var shelves = Stock()
+  for wheel in wheels { shelves.add_wheel(wheel, count, 20_000) }
+  for tire in tires { shelves.add_tire(tire, count, 10_000) }
   shelves
 }

@@ -4,8 +4,8 @@ import unicode
 import widgets/dialog
 import widgets/toasts
 import ./parts { BoltPattern, Tire, Wheel }
-import ./shelves { Kind }
-import ./stock { Count, Price, Refusal }
+import ./shelves
+import ./stock { Count, Kind, Price, Refusal }
 
 pub view NewLineDialog(kind: Kind, on.close) {
   var problem: Text? = none

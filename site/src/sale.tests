@@ -17,7 +17,7 @@ test "a set is sold if it's within the newest limits, whatever they were when it
 
 test "the budget is held against the newest price" {
   var stock = plain_stock()
-  stock.tires.set_price(1, 10_001)
+  stock.set_price(:tire, 1, 10_001)
   expect sell(edit stock, plain_offer(), Limits { budget: 120_000 }) fails RuledOut {}
   expect sell(edit stock, plain_offer(), Limits { budget: 120_004 }) succeeds
 }

@@ -4,7 +4,7 @@ import ./parts {
   Aspect, BoltPattern, Bore, LoadIndex, Offset, RimDiameter, RimWidth, Tire, TireWidth, Wheel,
   WheelLoad,
 }
-import ./stock { Count, Price, Stock, empty_shelf }
+import ./stock { Count, Price, Stock }
 
 type WheelRow = (Text, RimDiameter, RimWidth, Offset, BoltPattern, Bore, WheelLoad, Count, Price)
 type TireRow = (Text, TireWidth, Aspect, RimDiameter, LoadIndex, RimWidth, RimWidth, Count, Price)
@@ -77,19 +77,18 @@ const tires: List<TireRow> = [
 ]
 
 pub fn sample_stock() -> Stock {
-  var stock = Stock { wheels: empty_shelf(), tires: empty_shelf() }
+  var stock = Stock()
   restock(edit stock)
   stock
 }
 
 // The new lines get new ids, so that an old pin or an Undo can't mistake one for another part.
 pub fn restock(edit stock: Stock) {
-  stock.wheels.clear()
-  stock.tires.clear()
+  stock.clear()
 
   for (name, diameter, width, offset, bolts, bore, max_load, count, price) in wheels {
     wheel = Wheel { name, diameter, width, offset, bolts, bore, max_load }
-    stock.wheels.add(wheel, count, price) catch _ { panic("a sample wheel is listed twice") }
+    stock.add_wheel(wheel, count, price) catch _ { panic("a sample wheel is listed twice") }
   }
 
   for (
@@ -104,6 +103,6 @@ pub fn restock(edit stock: Stock) {
     price,
   ) in tires {
     tire = Tire { name, width, aspect, rim_diameter, load_index, narrowest_rim, widest_rim }
-    stock.tires.add(tire, count, price) catch _ { panic("a sample tire is listed twice") }
+    stock.add_tire(tire, count, price) catch _ { panic("a sample tire is listed twice") }
   }
 }

@@ -9,12 +9,7 @@ import ./parts { Tire, Wheel }
 import ./sample { sample_stock }
 import ./sale
 import ./search { Offer }
-import ./stock { Count, Price, Refusal, Stock }
-
-pub table Kind | plural: Str {
-  wheel        | "Wheels"
-  tire         | "Tires"
-}
+import ./stock { Count, Kind, Price, Refusal, Stock }
 
 live saved = storage.slot("stock", sample_stock())
 
@@ -36,8 +31,7 @@ pub fn Unsaved.message(self) -> Str {
 // A shelf's count of ids is lost if the saved stock is, but other tabs and their pins still hold
 // the old ids. So new ones are taken from the clock.
 fn change_at<E>(now: Moment, edit stock: Stock, make_change: pure fn(edit Stock) fails E) {
-  stock.wheels.skip_ids_below(now.ms())
-  stock.tires.skip_ids_below(now.ms())
+  stock.skip_ids_below(now.ms())
   make_change(edit stock)
 }
 
@@ -113,17 +107,11 @@ fn change_line(make_change: pure fn(edit Stock) fails Refusal) {
 }
 
 pub fn set_count(kind: Kind, id: Int, count: Count) {
-  change_line(it => match kind {
-    :wheel => it.wheels.set_count(id, count)
-    :tire => it.tires.set_count(id, count)
-  })
+  change_line(it => it.set_count(kind, id, count))
 }
 
 pub fn set_price(kind: Kind, id: Int, price: Price) {
-  change_line(it => match kind {
-    :wheel => it.wheels.set_price(id, price)
-    :tire => it.tires.set_price(id, price)
-  })
+  change_line(it => it.set_price(kind, id, price))
 }
 
 pub action remove(kind: Kind, id: Int, title: Text) {
@@ -134,20 +122,15 @@ pub action remove(kind: Kind, id: Int, title: Text) {
   }
 }
 
-fn remove_line(kind: Kind, id: Int) {
-  change_line(it => match kind {
-    :wheel => it.wheels.remove(id)
-    :tire => it.tires.remove(id)
-  })
-}
+fn remove_line(kind: Kind, id: Int) { change_line(it => it.remove(kind, id)) }
 
 // These two fail if the part is already listed, or the change can't be saved.
 pub fn add_wheel(wheel: Wheel, count: Count, price: Price) {
-  change_stock(it => it.wheels.add(wheel, count, price))
+  change_stock(it => it.add_wheel(wheel, count, price))
 }
 
 pub fn add_tire(tire: Tire, count: Count, price: Price) {
-  change_stock(it => it.tires.add(tire, count, price))
+  change_stock(it => it.add_tire(tire, count, price))
 }
 
 pub action restore_sample() {

@@ -44,10 +44,8 @@ spec fn is_listed<Part>(lines: [Line<Part>], id: Int) -> Bool {
   any line in lines { line.id == id }
 }
 
-pub fn empty_shelf<Part: Equal + Copy + Owned>() -> Shelf<Part> { Shelf {} }
-
 // A part gets one line only, so four of a kind can't go unnoticed as two lines of two.
-pub fn Shelf.add<Part: Keyed + Equal + Copy + Owned>(
+fn Shelf.add<Part: Keyed + Equal + Copy + Owned>(
   edit self,
   part: Part,
   count: Count,
@@ -65,7 +63,7 @@ pub fn Shelf.add<Part: Keyed + Equal + Copy + Owned>(
   @next_id += 1
 }
 
-pub fn Shelf.skip_ids_below<Part>(edit self, first: Int) {
+fn Shelf.skip_ids_below<Part>(edit self, first: Int) {
   claim identical(@lines, old @lines) and @next_id >= first
 
   @next_id = max(@next_id, first)
@@ -75,20 +73,20 @@ fn Shelf.position_of<Part>(self, id: Int) -> Size {
   @lines.find_where(line => line.id == id) else fail Refusal.not_listed
 }
 
-pub fn Shelf.remove<Part: Equal>(edit self, id: Int) {
+fn Shelf.remove<Part: Equal>(edit self, id: Int) {
   claim succeeds == is_listed(old @lines, id)
   claim @lines == (old @lines).filter(line => line.id != id)
 
   _ = @lines.remove(@position_of(id))
 }
 
-pub fn Shelf.clear<Part>(edit self) {
+fn Shelf.clear<Part>(edit self) {
   claim @lines.is_empty()
 
   @lines.clear()
 }
 
-pub fn Shelf.set_count<Part: Equal + Copy>(edit self, id: Int, count: Count) {
+fn Shelf.set_count<Part: Equal + Copy>(edit self, id: Int, count: Count) {
   claim succeeds == is_listed(old @lines, id)
   claim @lines
     == (old @lines).map(line => if line.id == id { Line { ..line, count } } else { line })
@@ -96,7 +94,7 @@ pub fn Shelf.set_count<Part: Equal + Copy>(edit self, id: Int, count: Count) {
   @lines[@position_of(id)].count = count
 }
 
-pub fn Shelf.set_price<Part: Equal + Copy>(edit self, id: Int, price: Price) {
+fn Shelf.set_price<Part: Equal + Copy>(edit self, id: Int, price: Price) {
   claim succeeds == is_listed(old @lines, id)
   claim @lines
     == (old @lines).map(line => if line.id == id { Line { ..line, price } } else { line })
@@ -104,8 +102,54 @@ pub fn Shelf.set_price<Part: Equal + Copy>(edit self, id: Int, price: Price) {
   @lines[@position_of(id)].price = price
 }
 
-pub data Stock { wheels: Shelf<Wheel>, tires: Shelf<Tire> }
+pub table Kind | plural: Str {
+  wheel        | "Wheels"
+  tire         | "Tires"
+}
+
+pub type Stock { pub readonly wheels: Shelf<Wheel>, pub readonly tires: Shelf<Tire> }
 pub Stock is Json
+
+pub fn Stock.new() -> Stock { Stock { wheels: Shelf {}, tires: Shelf {} } }
+
+pub fn Stock.add_wheel(edit self, wheel: Wheel, count: Count, price: Price) {
+  @wheels.add(wheel, count, price)
+}
+
+pub fn Stock.add_tire(edit self, tire: Tire, count: Count, price: Price) {
+  @tires.add(tire, count, price)
+}
+
+pub fn Stock.skip_ids_below(edit self, first: Int) {
+  @wheels.skip_ids_below(first)
+  @tires.skip_ids_below(first)
+}
+
+pub fn Stock.set_count(edit self, kind: Kind, id: Int, count: Count) {
+  match kind {
+    :wheel => @wheels.set_count(id, count)
+    :tire => @tires.set_count(id, count)
+  }
+}
+
+pub fn Stock.set_price(edit self, kind: Kind, id: Int, price: Price) {
+  match kind {
+    :wheel => @wheels.set_price(id, price)
+    :tire => @tires.set_price(id, price)
+  }
+}
+
+pub fn Stock.remove(edit self, kind: Kind, id: Int) {
+  match kind {
+    :wheel => @wheels.remove(id)
+    :tire => @tires.remove(id)
+  }
+}
+
+pub fn Stock.clear(edit self) {
+  @wheels.clear()
+  @tires.clear()
+}
 
 spec fn has_set<Part>(lines: [Line<Part>], id: Int) -> Bool {
   any line in lines { line.id == id and line.count >= 4 }

@@ -14,20 +14,20 @@ test "a set takes four from its own two lines" {
 
 test "no wheels are taken when the tires have run short" {
   var stock = stock_of([plain_wheel], [plain_tire])
-  stock.tires.set_count(1, 3)
+  stock.set_count(:tire, 1, 3)
   expect stock.take_set(1, 1) fails Refusal.too_few
   expect counts(stock) == ([4], [3])
 }
 
 test "a part can't be listed twice" {
   var stock = stock_of([plain_wheel], [])
-  expect stock.wheels.add(plain_wheel, 2, 500) fails Refusal.already_listed
+  expect stock.add_wheel(plain_wheel, 2, 500) fails Refusal.already_listed
 }
 
 test "a removed line's id isn't given to another part" {
   var stock = stock_of([plain_wheel], [plain_tire])
-  stock.wheels.remove(1)
-  stock.wheels.add(wider_wheel, 4, 500)
+  stock.remove(:wheel, 1)
+  stock.add_wheel(wider_wheel, 4, 500)
   expect stock.take_set(1, 1) fails Refusal.not_listed
 }
 
@@ -36,9 +36,9 @@ test "a set can be put back, unless a line has since gone or filled up" {
   stock.take_set(1, 1)
   stock.put_back_set(1, 1)
   expect counts(stock) == ([5], [5])
-  stock.tires.set_count(1, 996)
+  stock.set_count(:tire, 1, 996)
   expect stock.put_back_set(1, 1) fails Refusal.too_many
-  stock.tires.remove(1)
+  stock.remove(:tire, 1)
   expect stock.put_back_set(1, 1) fails Refusal.not_listed
 }
 

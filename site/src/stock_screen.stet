@@ -8,8 +8,8 @@ import ./garage
 import ./new_line { NewLineDialog }
 import ./parts { Tire, Wheel }
 import ./rejections
-import ./shelves { Kind }
-import ./stock { Count, Line, Price }
+import ./shelves
+import ./stock { Count, Kind, Line, Price }
 
 data Row {
   id: Int,
