@@ -1,4 +1,6 @@
 // Parts with round numbers, for tests to vary one thing at a time.
+import time { Date }
+import ./book { Item, Plate, Terms }
 import ./parts { Tire, Wheel }
 import ./stock { Count, Stock }
 
@@ -27,4 +29,18 @@ pub fn stock_of(wheels: [Wheel], tires: [Tire], count: Count = 4) -> Stock {
   for wheel in wheels { shelves.add_wheel(wheel, count, 20_000) }
   for tire in tires { shelves.add_tire(tire, count, 10_000) }
   shelves
+}
+
+pub const friday = Date { year: 2027, month: 1, day: 8 }
+pub const saturday = Date { year: 2027, month: 1, day: 9 }
+
+// These are for the first wheel and the first tire of a stock_of the plain parts.
+pub fn plain_terms(plate: Plate) -> Terms {
+  Terms {
+    agreed_at: friday.start_of_day(),
+    plate,
+    model: :nagare,
+    wheel: Item { id: 1, part: plain_wheel, price: 20_000 },
+    tire: Item { id: 1, part: plain_tire, price: 10_000 },
+  }
 }

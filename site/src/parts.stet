@@ -60,7 +60,7 @@ pub Tire is Keyed {
 }
 
 // Case and spaces don't count, and nor does the width of a letter or a kana.
-fn name_key(name: Str) -> Text { unicode.words(unicode.name_key(unicode.nfkc(name))).join("") }
+pub fn name_key(name: Str) -> Text { unicode.words(unicode.name_key(unicode.nfkc(name))).join("") }
 
 // The standard load for each index in kilograms, in rows of ten from index 60.
 const load_by_index: [u16] = [

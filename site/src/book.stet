@@ -1,0 +1,116 @@
+// The book of jobs, which has every set that's been held or fitted.
+import json { Json }
+import time { Date }
+import ./cars { Model }
+import ./limits { Limits }
+import ./parts { Tire, Wheel, name_key }
+import ./stock { Price }
+
+pub const longest_plate = 20
+
+// It's blank for a set that was fitted without one.
+pub type Plate = Text where it.char_count() <= longest_plate
+
+// Four of a part, from the stock line with this id, and the price of one when the job was made.
+pub data Item<Part> { id: Int, part: Part, price: Price }
+
+// What was agreed with the customer. The time tells two jobs apart if a book is lost, and a new one
+// reaches the same number.
+pub data Terms {
+  agreed_at: Moment,
+  plate: Plate,
+  model: Model,
+  wheel: Item<Wheel>,
+  tire: Item<Tire>,
+}
+
+pub data Fitting { limits: Limits, was_held: Bool }
+pub type State = held | fitted(Fitting) | released
+
+// The date is that of the last change of state.
+pub data Job { number: Int, terms: Terms, state: State, date: Date }
+
+pub type PlateRefusal = missing | has_hold(job_number: Int)
+
+pub type Book { pub readonly jobs: List<Job> = [] }
+  claim every at, job in @jobs { job.number == at + 1 }
+  // No job is ever removed, and none has its plate, its model, its parts or its prices changed.
+  claim every method { keeps_terms(old @jobs, @jobs) }
+  claim every method {
+    if has_one_hold_a_plate(old @jobs) { has_one_hold_a_plate(@jobs) }
+  }
+
+pub Book is Json
+
+pub spec fn keeps_terms(before: [Job], after: [Job]) -> Bool {
+  after.size >= before.size and every at, job in before {
+    after[at].number == job.number and after[at].terms == job.terms
+  }
+}
+
+pub spec fn has_hold(jobs: [Job], plate: Str) -> Bool {
+  any job in jobs {
+    job.state is :held and name_key(job.terms.plate) == name_key(plate)
+  }
+}
+
+spec fn has_one_hold_a_plate(jobs: [Job]) -> Bool {
+  every later in 0..jobs.size {
+    every earlier in 0..later {
+      if jobs[earlier].state is :held and jobs[later].state is :held {
+        name_key(jobs[earlier].terms.plate) != name_key(jobs[later].terms.plate)
+      }
+    }
+  }
+}
+
+pub fn Book.new() -> Book { Book {} }
+
+pub fn Book.holds(self) -> List<Job> { @jobs.filter(job => job.state is :held) }
+
+pub fn Book.hold_for(self, plate: Str) -> Job? {
+  claim (result is not none) == has_hold(@jobs, plate)
+
+  key = name_key(plate)
+  @jobs.first_where(job => job.state is :held and name_key(job.terms.plate) == key)
+}
+
+// How a job that was seen earlier stands now. It's none if that job was in another book.
+pub fn Book.newest(self, seen: Job) -> Job? {
+  @jobs.first_where(job => job.number == seen.number and job.terms == seen.terms)
+}
+
+pub fn Book.add(edit self, terms: Terms, state: State, date: Date) -> Job {
+  claim fails
+    == (has_hold(old @jobs, terms.plate) or (state is :held and name_key(terms.plate).is_empty()))
+  claim if fails { identical(self, old self) }
+  claim if succeeds {
+    result == Job { number: @jobs.size, terms, state, date } and @jobs == old @jobs + [result]
+  }
+
+  if state is :held and name_key(terms.plate).is_empty() { fail PlateRefusal.missing }
+  if @hold_for(terms.plate) is some(hold) { fail PlateRefusal.has_hold(hold.number) }
+  job = Job { number: @jobs.size + 1, terms, state, date }
+  @jobs.push(job)
+  job
+}
+
+pub fn Book.set_state(edit self, number: Int, state: State, date: Date) {
+  proved require 1 <= number <= @jobs.size
+  proved require if state is :held { not has_hold(@jobs, @jobs[number - 1].terms.plate) }
+  claim @jobs
+    == (old @jobs).map(job => if job.number == number { Job { ..job, state, date } } else { job })
+
+  @jobs[number - 1].state = state
+  @jobs[number - 1].date = date
+}
+
+pub fn Book.release_all(edit self, date: Date) {
+  claim every at, job in old @jobs {
+    @jobs[at] == (if job.state is :held { Job { ..job, state: :released, date } } else { job })
+  }
+
+  for edit job in @jobs {
+    if job.state is :held { (job.state, job.date) = (:released, date) }
+  }
+}
