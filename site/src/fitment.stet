@@ -13,6 +13,7 @@ pub type Check =
   | hub_and_brakes
   | rim_width
   | in_stock
+  | free
   | load
   | speedometer
   | projection
@@ -74,6 +75,7 @@ pub fn Trial.passes(self, check: Check) -> Bool {
     :hub_and_brakes => wheel.bore >= @car.hub_diameter and wheel.diameter >= @car.smallest_rim
     :rim_width => tire.narrowest_rim <= wheel.width <= tire.widest_rim
     :in_stock => min(@wheel.count, @tire.count) >= set_size
+    :free => not @wheel.is_spoken_for() and not @tire.is_spoken_for()
     :load => @rated_load() >= required_load(@car, @limits)
     :speedometer => @speed_change().abs() <= @limits.max_speed_change.units
     :projection => @room().projection <= @limits.max_projection * mm

@@ -1,5 +1,6 @@
 import ./cars { car_of }
 import ./helpers { plain_tire, plain_wheel }
+import ./stock { Count }
 
 // The Nagare's fender and arch are tighter at the rear, and its strut and load at the front. On
 // these parts it has 13.5 mm to the fender, 18.5 mm to the strut and 20.05 mm to the arch.
@@ -46,6 +47,22 @@ test "a rim has to be in the tire's range of widths" {
 test "three wheels or three tires aren't a set" {
   expect Trial { ..plain, wheel: Line { ..plain.wheel, count: 3 } }.failures() == [:in_stock]
   expect Trial { ..plain, tire: Line { ..plain.tire, count: 3 } }.failures() == [:in_stock]
+}
+
+test "four of each part have to be free, but a part that's simply short isn't called held" {
+  (count, held, failures) = each<(Count, Count, List<Check>)>(
+    (8, 4, []),
+    (7, 4, [:free]),
+    (4, 4, [:free]),
+    (3, 0, [:in_stock]),
+  )
+  expect Trial { ..plain, wheel: Line { ..plain.wheel, count, held } }.failures() == failures
+  expect Trial { ..plain, tire: Line { ..plain.tire, count, held } }.failures() == failures
+}
+
+test "a short wheel on a held tire fails both checks, so it's no near miss" {
+  (wheel, tire) = (Line { ..plain.wheel, count: 3 }, Line { ..plain.tire, held: 4 })
+  expect Trial { ..plain, wheel, tire }.failures() == [:in_stock, :free]
 }
 
 test "the wheel and the tire both have to carry 540 kg plus 5%" {

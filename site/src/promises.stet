@@ -26,7 +26,9 @@ spec fn bolts_on(trial: Trial) -> Bool {
     and tire.narrowest_rim.units <= wheel.width.units <= tire.widest_rim.units
 }
 
-spec fn is_whole_set(trial: Trial) -> Bool { trial.wheel.count >= 4 and trial.tire.count >= 4 }
+spec fn is_whole_set(trial: Trial) -> Bool {
+  trial.wheel.count >= trial.wheel.held + 4 and trial.tire.count >= trial.tire.held + 4
+}
 
 spec fn carries(trial: Trial, axle: Axle) -> Bool {
   percent_needed = 100 + trial.limits.load_reserve

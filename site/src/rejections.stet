@@ -7,6 +7,7 @@ pub table reason(check: Check) -> Str {
   :hub_and_brakes  => "Fouls the hub or brakes"
   :rim_width       => "Rim width doesn't suit the tire"
   :in_stock        => "Fewer than four in stock"
+  :free            => "Held for another customer"
   :load            => "Load rating too low"
   :speedometer     => "Speedometer too far off"
   :projection      => "Too far out at the fender"

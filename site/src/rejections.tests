@@ -1,6 +1,7 @@
 test "only the stock and the limits are suggested as things to change" {
-  expect Check.all.filter(is_up_to_the_garage)
-    == [:in_stock, :load, :speedometer, :projection, :inner_clearance, :arch_clearance, :budget]
+  expect Check.all.filter(is_up_to_the_garage) == [
+    :in_stock, :free, :load, :speedometer, :projection, :inner_clearance, :arch_clearance, :budget,
+  ]
 }
 
 test "a part with no pairings is told that it has nothing to pair with" {

@@ -8,8 +8,12 @@ pub const max_count = 999
 pub type Count = Int where 0 <= it <= max_count, "A count is from 0 to 999."
 pub type Price = Int where 0 <= it <= 999_999, "A price is from ¥0 to ¥999,999."
 
-// Some identical parts, and the price of one in yen, including tax.
-pub data Line<Part> { id: Int, part: Part, count: Count, price: Price }
+// Some identical parts, and the price of one in yen, including tax. The count includes those that
+// are held for customers.
+pub data Line<Part> { id: Int, part: Part, count: Count, price: Price, held: Count = 0 }
+
+// There would be a set of these, if none were held.
+pub fn Line.is_spoken_for<Part>(self) -> Bool { @count >= set_size and @count - @held < set_size }
 
 pub type Refusal = already_listed | not_listed | too_few | too_many
 
