@@ -4,7 +4,7 @@ import time { Date }
 import ./cars { Model }
 import ./limits { Limits }
 import ./parts { Tire, Wheel, name_key }
-import ./stock { Price }
+import ./stock { Price, set_size }
 
 pub const longest_plate = 20
 
@@ -26,6 +26,15 @@ pub data Terms {
 
 pub data Fitting { limits: Limits, was_held: Bool }
 pub type State = held | fitted(Fitting) | released
+
+// How many wheels, and how many tires, a job in this state is holding or has taken.
+pub fn State.parts_held(self) -> Int {
+  if self is :held { set_size } else { 0 }
+}
+
+pub fn State.parts_taken(self) -> Int {
+  if self is :fitted(_) { set_size } else { 0 }
+}
 
 // The date is that of the last change of state.
 pub data Job { number: Int, terms: Terms, state: State, date: Date }

@@ -1,6 +1,4 @@
-import ./helpers { friday, plain_terms, saturday }
-
-const fitted = State.fitted(Fitting { limits: Limits {}, was_held: false })
+import ./helpers { fitted, friday, plain_terms, saturday }
 
 test "only a hold needs a plate, and a refusal uses up no number" {
   var book = Book()

@@ -1,6 +1,7 @@
 // Parts with round numbers, for tests to vary one thing at a time.
 import time { Date }
-import ./book { Item, Plate, Terms }
+import ./book { Fitting, Item, Plate, State, Terms }
+import ./limits { Limits }
 import ./parts { Tire, Wheel }
 import ./stock { Count, Stock }
 
@@ -30,6 +31,8 @@ pub fn stock_of(wheels: [Wheel], tires: [Tire], count: Count = 4) -> Stock {
   for tire in tires { shelves.add_tire(tire, count, 10_000) }
   shelves
 }
+
+pub const fitted = State.fitted(Fitting { limits: Limits {}, was_held: false })
 
 pub const friday = Date { year: 2027, month: 1, day: 8 }
 pub const saturday = Date { year: 2027, month: 1, day: 9 }

@@ -1,5 +1,7 @@
-// The wheels and tires on the garage's shelves.
+// The wheels and tires on the garage's shelves, and the jobs that hold or have taken some of them.
 import json { Json }
+import time { Date }
+import ./book { Book, Item, Job, State, Terms, has_hold, keeps_terms }
 import ./parts { Keyed, Tire, Wheel }
 
 pub const set_size = 4
@@ -15,10 +17,11 @@ pub data Line<Part> { id: Int, part: Part, count: Count, price: Price, held: Cou
 // There would be a set of these, if none were held.
 pub fn Line.is_spoken_for<Part>(self) -> Bool { @count >= set_size and @count - @held < set_size }
 
-pub type Refusal = already_listed | not_listed | too_few | too_many
+pub type Refusal = already_listed | not_listed | too_few | too_many | held
 
 pub type Shelf<Part> { pub readonly lines: List<Line<Part>> = [], next_id: Int = 1 }
   claim every line in @lines { line.id < @next_id }
+  claim every line in @lines { line.held <= line.count }
   // allow(slow-guard): A garage has some hundreds of lines at most, and types each one in.
   claim every later in 0..@lines.size {
     every earlier in 0..later { @lines[earlier].id != @lines[later].id }
@@ -78,10 +81,13 @@ fn Shelf.position_of<Part>(self, id: Int) -> Size {
 }
 
 fn Shelf.remove<Part: Equal>(edit self, id: Int) {
-  claim succeeds == is_listed(old @lines, id)
-  claim @lines == (old @lines).filter(line => line.id != id)
+  claim succeeds == (any line in old @lines { line.id == id and line.held == 0 })
+  claim if fails { identical(self, old self) }
+  claim if succeeds { @lines == (old @lines).filter(line => line.id != id) }
 
-  _ = @lines.remove(@position_of(id))
+  at = @position_of(id)
+  if @lines[at].held > 0 { fail Refusal.held }
+  _ = @lines.remove(at)
 }
 
 fn Shelf.clear<Part>(edit self) {
@@ -91,11 +97,15 @@ fn Shelf.clear<Part>(edit self) {
 }
 
 fn Shelf.set_count<Part: Equal + Copy>(edit self, id: Int, count: Count) {
-  claim succeeds == is_listed(old @lines, id)
-  claim @lines
-    == (old @lines).map(line => if line.id == id { Line { ..line, count } } else { line })
+  claim succeeds == (any line in old @lines { line.id == id and line.held <= count })
+  claim if fails { identical(self, old self) }
+  claim if succeeds {
+    @lines == (old @lines).map(line => if line.id == id { Line { ..line, count } } else { line })
+  }
 
-  @lines[@position_of(id)].count = count
+  at = @position_of(id)
+  if count < @lines[at].held { fail Refusal.held }
+  @lines[at].count = count
 }
 
 fn Shelf.set_price<Part: Equal + Copy>(edit self, id: Int, price: Price) {
@@ -111,7 +121,29 @@ pub table Kind | plural: Str {
   tire         | "Tires"
 }
 
-pub type Stock { pub readonly wheels: Shelf<Wheel>, pub readonly tires: Shelf<Tire> }
+// The book is in here so that a job and its change to the shelves are saved in one write.
+pub type Stock {
+  pub readonly wheels: Shelf<Wheel>,
+  pub readonly tires: Shelf<Tire>,
+  pub readonly book: Book = Book(),
+}
+  // No part is promised twice. Each Held job's parts are listed, and have four held for it.
+  // allow(slow-guard): It's some hundreds of lines at most, for each job that's held.
+  claim every job in @book.jobs {
+    if job.state is :held {
+      has_item(@wheels.lines, job.terms.wheel) and has_item(@tires.lines, job.terms.tire)
+    }
+  }
+  // allow(slow-guard): As above.
+  claim every line in @wheels.lines {
+    line.held == 4 * @book.jobs.count(job => job.state is :held and job.terms.wheel.id == line.id)
+  }
+  // allow(slow-guard): As above.
+  claim every line in @tires.lines {
+    line.held == 4 * @book.jobs.count(job => job.state is :held and job.terms.tire.id == line.id)
+  }
+  claim every method { keeps_terms(old @book.jobs, @book.jobs) }
+
 pub Stock is Json
 
 pub fn Stock.new() -> Stock { Stock { wheels: Shelf {}, tires: Shelf {} } }
@@ -201,4 +233,60 @@ pub fn Stock.put_back_set(edit self, wheel_id: Int, tire_id: Int) {
 
   @wheels.lines[wheel].count += set_size
   @tires.lines[tire].count += set_size
+}
+
+// An id may come round again if storage is lost and the clock is set back, so the part has to
+// match.
+pub fn Line.is_of<Part: Equal>(self, item: Item<Part>) -> Bool {
+  @id == item.id and @part == item.part
+}
+
+fn has_item<Part: Equal>(lines: [Line<Part>], item: Item<Part>) -> Bool {
+  lines.any(line => line.is_of(item))
+}
+
+// What the line at this position is to be left with.
+data Recount { at: Size, count: Count, held: Count }
+
+fn Shelf.recount_for<Part: Equal>(self, item: Item<Part>, from: State, to: State) -> Recount {
+  at = @lines.find_where(line => line.is_of(item)) else fail Refusal.not_listed
+  count = @lines[at].count + from.parts_taken() - to.parts_taken()
+  held = @lines[at].held - from.parts_held() + to.parts_held()
+  if count > max_count { fail Refusal.too_many }
+  if count < held { fail Refusal.too_few }
+  Recount { at, count, held }
+}
+
+fn Shelf.apply<Part>(edit self, recount: Recount) {
+  proved require recount.at < @lines.size and recount.held <= recount.count
+
+  @lines[recount.at].count = recount.count
+  @lines[recount.at].held = recount.held
+}
+
+// Makes a job, and holds or takes its parts, or else changes nothing.
+pub fn Stock.add_job(edit self, terms: Terms, state: State, date: Date) -> Job {
+  claim if fails { identical(self, old self) }
+
+  // Until now the job has had no parts, like one that's released.
+  wheels = @wheels.recount_for(terms.wheel, :released, state)
+  tires = @tires.recount_for(terms.tire, :released, state)
+  job = @book.add(terms, state, date)
+  @wheels.apply(wheels)
+  @tires.apply(tires)
+  job
+}
+
+// Changes a job's state, and moves its parts to match, or else changes nothing.
+pub fn Stock.move_job(edit self, number: Int, state: State, date: Date) {
+  proved require 1 <= number <= @book.jobs.size
+  proved require if state is :held { not has_hold(@book.jobs, @book.jobs[number - 1].terms.plate) }
+  claim if fails { identical(self, old self) }
+
+  job = @book.jobs[number - 1]
+  wheels = @wheels.recount_for(job.terms.wheel, job.state, state)
+  tires = @tires.recount_for(job.terms.tire, job.state, state)
+  @book.set_state(number, state, date)
+  @wheels.apply(wheels)
+  @tires.apply(tires)
 }
