@@ -22,8 +22,8 @@ import ./storage_warnings { StorageWarnings }
 claim before toasts.show_with_button { shelves.take_out returned _ }
 claim before toasts.show_with_button { shelves.has_room_for returned true }
 
-claim before shelves.put_back(offer) {
-  shelves.take_out(offer, _) returned _ and toasts.show_with_button returned true
+claim before shelves.put_back(job) {
+  toasts.show_with_button returned true and any shelves.take_out returned fitted { fitted == job }
 }
 
 // A set is sold only by the limits that were read afresh for it.
@@ -39,8 +39,8 @@ claim before garage.reset_limits { dialog.confirm returned true }
 // There's no way around those, or around the functions that refuse to save over what can't be read.
 claim never uses sale.sell except [shelves.take_out]
 claim never uses sale.undo except [shelves.put_back]
-claim never uses stock.Stock.take_set except [sale.sell]
-claim never uses stock.Stock.put_back_set except [sale.undo]
+claim never uses stock.Stock.add_job except [sale.sell]
+claim never uses stock.Stock.move_job except [sale.undo]
 claim never uses stock.Stock.remove except [shelves.remove_line]
 claim never uses stock.Stock.clear except [shelves.replace_with_sample, sample.sample_stock]
 claim never uses shelves.save except [shelves.change_stock, shelves.replace_with_sample]

@@ -3,9 +3,11 @@ import json { Json }
 import storage
 import widgets/dialog
 import widgets/toasts
+import ./book { Plate }
 import ./cars { Model, car_of }
 import ./finalists
 import ./limits { Limits }
+import ./sale { Order }
 import ./search { Offer, OfferId, find_offers, pair_up }
 import ./shelves
 
@@ -55,7 +57,11 @@ fn newest_limits() -> Limits? {
   none
 }
 
-pub fn fit(offer: Offer) {
+fn order_for(offer: Offer, plate: Plate) -> Order {
+  Order { offer, model: @model, plate, placed_at: Clock.now() }
+}
+
+pub fn fit(offer: Offer, plate: Plate) {
   // A slot that holds on to an unsaved value doesn't hear of stricter limits from another tab.
   if @saved_limits.has_failed {
     toasts.show(
@@ -66,7 +72,7 @@ pub fn fit(offer: Offer) {
     return
   }
 
-  if newest_limits() is some(newest) { shelves.fit_set(offer, newest) }
+  if newest_limits() is some(newest) { shelves.fit_set(order_for(offer, plate), newest) }
 }
 
 // This edits the newest saved limits, so a tab that's behind doesn't write its old ones back.

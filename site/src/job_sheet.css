@@ -16,8 +16,13 @@ dd { margin: 0 }
 .bill b { font-weight: 400; font-variant-numeric: tabular-nums }
 .bill .total, .bill .total b { font-size: 1.1rem; font-weight: 700 }
 
-footer { display: flex; flex-wrap: wrap; align-items: center; gap: 0.5rem }
+footer, .controls { display: flex; flex-wrap: wrap; align-items: center; gap: 0.5rem }
 footer small { margin-inline-end: auto; color: var(--muted-foreground) }
+
+.controls { flex-basis: 100%; justify-content: end; min-width: 0 }
+.controls p { flex-basis: 100%; margin: 0 }
+.controls label { display: flex; flex: 1 1 16rem; align-items: center; gap: 0.5rem; margin: 0 }
+.controls input { flex: 1; min-width: 0; max-width: 20rem }
 
 @media screen and (max-width: 46rem) {
   .job-sheet[open] { padding-inline: 1rem }
@@ -26,7 +31,7 @@ footer small { margin-inline-end: auto; color: var(--muted-foreground) }
 
 @media print {
   .job-sheet[open] { width: 100% }
-  .job-sheet :global(button) { display: none }
+  .job-sheet :global(button), .controls { display: none }
 
   /* A drawing that's zoomed in on screen would lose its figures. */
   .job-sheet :global(:is(.zoomable-fit, .zoomable-picture)) { scale: none !important; translate: none !important; transition: none }

@@ -1,9 +1,11 @@
 // One set in full: both axles, its measurements and the bill. It can be printed.
 import fields
 import icons { Icon }
+import unicode
 import extra/data_table { column }
 import extra/zoomable { Zoomable }
 import widgets/dialog
+import ./book { Plate, PlateRefusal, longest_plate }
 import ./cars { Position }
 import ./cross_section { CrossSection }
 import ./figures { clearance, kilograms, yen }
@@ -21,11 +23,6 @@ var opened: OfferId? = none
 pub fn open(id: OfferId) { @opened = id }
 
 fn close() { @opened = none }
-
-// A second press finds the sheet closed, and takes nothing.
-fn fit(offer: Offer) {
-  if replace(edit @opened, none) is not none { garage.fit(offer) }
-}
 
 pub view JobSheet() {
   id = @opened else return
@@ -75,9 +72,51 @@ view Contents(offer: Offer) {
     <small class="on-paper">
       "Drawn to scale. The new wheel is solid and shaded, the original is dashed, and the fender line is dotted."
     </small>
-    <button on.click={Window.print()}><Icon name={icons.printer}/>"Print"</button>
-    <button class="primary" on.click={fit(offer)}>"Fit this set"</button>
+    <OfferControls offer={offer}/>
   </footer>
+}
+
+view OfferControls(offer: Offer) {
+  var typed = ""
+  var problem: Text? = none
+
+  fn order(place: fn(Plate) fails PlateRefusal) {
+    // A second press finds the sheet closed, and takes nothing.
+    if @opened is none { return }
+    plate = Plate.of(unicode.trim(@typed)) else {
+      @problem = "A plate has {longest_plate} characters at most."
+      return
+    }
+
+    place(plate) catch refusal {
+      @problem = match refusal {
+        :missing => "Enter the car's plate to hold this set."
+        :has_hold(number) =>
+          "That plate already has a set held, as job {number}. Fit or release it under Jobs."
+      }
+
+      return
+    }
+
+    close()
+  }
+
+  <div class="controls">
+    if @problem is some(message) { <p class="alert danger" role="alert">{message}</p> }
+    <label>
+      "Plate"
+      <input
+        maxlength={longest_plate}
+        autocomplete="off"
+        value={edit @typed}
+        on.input={@problem = none}
+      />
+    </label>
+    <button on.click={Window.print()}><Icon name={icons.printer}/>"Print"</button>
+    <button class="primary" on.click={order(plate => garage.fit(offer, plate))}>
+      "Fit this set"
+    </button>
+  </div>
 }
 
 data AxleRow { measure: Text, front: Text, rear: Text, limit: Text }

@@ -1,13 +1,22 @@
-// Selling a set. An offer may be older than the saved stock and limits, as it is in a tab that was
-// frozen, so it's tried again against those.
+// Selling a set. An offer or a job may be older than the saved stock and limits, as it is in a tab
+// that was frozen, so it's tried again against those.
+import time { Date }
+import ./book { Fitting, Item, Job, Plate, Terms, has_hold }
+import ./cars { Model, car_of }
 import ./fitment { Trial }
 import ./limits { Limits }
 import ./promises { is_acceptable }
 import ./search { Offer }
-import ./stock { Line, Refusal, Stock, is_four_fewer }
+import ./stock { Line, Refusal, Stock }
+
+// The set that a customer has chosen, and the car that it's for.
+pub data Order { offer: Offer, model: Model, plate: Plate, placed_at: Moment }
 
 // The set is in stock, but the limits or its price have changed.
 pub data RuledOut {}
+
+// The job isn't in the state that it was seen in, or its book has been lost.
+pub data MovedOn {}
 
 // An id may come round again if storage is lost and the clock is set back, so the part has to
 // match.
@@ -15,23 +24,74 @@ spec fn is_same_part<Part: Equal>(line: Line<Part>, offered: Line<Part>) -> Bool
   line.id == offered.id and line.part == offered.part
 }
 
-spec fn is_still_on_offer(offer: Offer, limits: Limits, stock: Stock) -> Bool {
+spec fn is_still_on_offer(order: Order, limits: Limits, stock: Stock) -> Bool {
   any wheel in stock.wheels.lines {
     any tire in stock.tires.lines {
-      is_same_part(wheel, offer.trial.wheel)
-        and is_same_part(tire, offer.trial.tire)
-        and is_acceptable(Trial { car: offer.trial.car, limits, wheel, tire })
+      is_same_part(wheel, order.offer.trial.wheel)
+        and is_same_part(tire, order.offer.trial.tire)
+        and is_acceptable(Trial { car: car_of(order.model), limits, wheel, tire })
     }
   }
 }
 
-spec fn has_room<Part: Equal>(lines: [Line<Part>], offered: Line<Part>) -> Bool {
-  any line in lines { is_same_part(line, offered) and line.count + 4 <= 999 }
+spec fn can_be_met(order: Order, limits: Limits, stock: Stock) -> Bool {
+  is_still_on_offer(order, limits, stock) and not has_hold(stock.book.jobs, order.plate)
 }
 
-spec fn is_one_set_fewer(after: Stock, before: Stock, offer: Offer) -> Bool {
-  is_four_fewer(after.wheels.lines, before.wheels.lines, offer.trial.wheel.id)
-    and is_four_fewer(after.tires.lines, before.tires.lines, offer.trial.tire.id)
+spec fn has_saved_price<Part: Equal>(
+  item: Item<Part>,
+  offered: Line<Part>,
+  lines: [Line<Part>],
+) -> Bool {
+  item.id == offered.id
+    and item.part == offered.part
+    and any line in lines { is_same_part(line, offered) and line.price == item.price }
+}
+
+spec fn is_new_job(job: Job, order: Order, before: Stock, after: Stock) -> Bool {
+  after.book.jobs == before.book.jobs + [job]
+    and job.terms.plate == order.plate
+    and job.terms.model == order.model
+    and has_saved_price(job.terms.wheel, order.offer.trial.wheel, before.wheels.lines)
+    and has_saved_price(job.terms.tire, order.offer.trial.tire, before.tires.lines)
+}
+
+// The book has this in place of the job with its number, and is otherwise the same.
+spec fn is_only_change(changed: Job, before: Stock, after: Stock) -> Bool {
+  after.book.jobs
+    == before.book.jobs.map(job => if job.number == changed.number { changed } else { job })
+}
+
+spec fn has_room<Part: Equal>(lines: [Line<Part>], item: Item<Part>) -> Bool {
+  any line in lines {
+    line.id == item.id and line.part == item.part and line.count + 4 <= 999
+  }
+}
+
+spec fn line_gains<Part: Equal>(
+  before: [Line<Part>],
+  after: [Line<Part>],
+  id: Int,
+  count: Int,
+  held: Int,
+) -> Bool {
+  after.size == before.size and every i, line in before {
+    after[i].id == line.id
+      and after[i].part == line.part
+      and after[i].price == line.price
+      and after[i].count == (if line.id == id { line.count + count } else { line.count })
+      and after[i].held == (if line.id == id { line.held + held } else { line.held })
+  }
+}
+
+// The job's two lines each gain this much, and nothing else on the shelves changes.
+spec fn lines_gain(job: Job, before: Stock, after: Stock, count: Int, held: Int) -> Bool {
+  line_gains(before.wheels.lines, after.wheels.lines, job.terms.wheel.id, count, held)
+    and line_gains(before.tires.lines, after.tires.lines, job.terms.tire.id, count, held)
+}
+
+spec fn is_same_job(job: Job, seen: Job) -> Bool {
+  job.number == seen.number and job.terms == seen.terms
 }
 
 fn newest<Part: Equal + Copy + Owned>(lines: [Line<Part>], offered: Line<Part>) -> Line<Part> {
@@ -39,43 +99,59 @@ fn newest<Part: Equal + Copy + Owned>(lines: [Line<Part>], offered: Line<Part>) 
     else fail Refusal.not_listed
 }
 
-pub fn sell(edit stock: Stock, offer: Offer, limits: Limits) {
-  claim succeeds == is_still_on_offer(offer, limits, old stock)
-  claim if succeeds {
-    is_one_set_fewer(stock, old stock, offer)
-  } else {
-    identical(stock, old stock)
-  }
-
-  wheel = newest(stock.wheels.lines, offer.trial.wheel)
-  tire = newest(stock.tires.lines, offer.trial.tire)
-  trial = Trial { car: offer.trial.car, limits, wheel, tire }
+fn terms_for(order: Order, limits: Limits, stock: Stock) -> Terms {
+  wheel = newest(stock.wheels.lines, order.offer.trial.wheel)
+  tire = newest(stock.tires.lines, order.offer.trial.tire)
+  trial = Trial { car: car_of(order.model), limits, wheel, tire }
   if not trial.passes(:in_stock) { fail Refusal.too_few }
+  if not trial.passes(:free) { fail Refusal.held }
   if not trial.fits() { fail RuledOut {} }
-  stock.take_set(wheel.id, tire.id)
+
+  Terms {
+    agreed_at: order.placed_at,
+    plate: order.plate,
+    model: order.model,
+    wheel: Item { id: wheel.id, part: wheel.part, price: wheel.price },
+    tire: Item { id: tire.id, part: tire.part, price: tire.price },
+  }
 }
 
-pub fn undo(edit stock: Stock, offer: Offer) {
-  claim succeeds
-    == (has_room(old stock.wheels.lines, offer.trial.wheel)
-      and has_room(old stock.tires.lines, offer.trial.tire))
+pub fn sell(edit stock: Stock, order: Order, limits: Limits, date: Date) -> Job {
+  claim succeeds == can_be_met(order, limits, old stock)
+  claim if fails { identical(stock, old stock) }
+  claim if succeeds { is_new_job(result, order, old stock, stock) }
   claim if succeeds {
-    is_one_set_fewer(old stock, stock, offer)
-  } else {
-    identical(stock, old stock)
+    result.state == :fitted(Fitting { limits, was_held: false }) and result.date == date
   }
 
-  wheel = newest(stock.wheels.lines, offer.trial.wheel)
-  tire = newest(stock.tires.lines, offer.trial.tire)
-  stock.put_back_set(wheel.id, tire.id)
+  claim if succeeds { lines_gain(result, old stock, stock, count: -4, held: 0) }
+
+  terms = terms_for(order, limits, stock)
+  stock.add_job(terms, :fitted(Fitting { limits, was_held: false }), date)
+}
+
+pub fn undo(edit stock: Stock, seen: Job, date: Date) {
+  claim succeeds
+    == (has_room(old stock.wheels.lines, seen.terms.wheel)
+      and has_room(old stock.tires.lines, seen.terms.tire)
+      and any job in old stock.book.jobs { is_same_job(job, seen) and job.state is :fitted(_) })
+  claim if fails { identical(stock, old stock) }
+  claim if succeeds {
+    is_only_change(Job { ..seen, state: :released, date }, old stock, stock)
+      and lines_gain(seen, old stock, stock, count: 4, held: 0)
+  }
+
+  job = stock.book.newest(seen) else fail MovedOn {}
+  if job.state is not :fitted(_) { fail MovedOn {} }
+  stock.move_job(job.number, :released, date)
 }
 
 // An Undo that follows a sale at once is never refused, and leaves every line as it was.
-pub fn is_undone_exactly(before: Stock, offer: Offer, limits: Limits) -> Bool {
+pub fn is_undone_exactly(before: Stock, order: Order, limits: Limits, date: Date) -> Bool {
   claim result
 
   var stock = copy before
-  sell(edit stock, offer, limits) catch _ { return true }
-  undo(edit stock, offer) catch _ { return false }
+  job = sell(edit stock, order, limits, date) catch _ { return true }
+  undo(edit stock, job, date) catch _ { return false }
   stock.wheels.lines == before.wheels.lines and stock.tires.lines == before.tires.lines
 }

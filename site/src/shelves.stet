@@ -1,14 +1,16 @@
 // The stock, which is saved in the browser and shared by every tab. Each change is made to the
 // newest saved stock, so a tab that's behind can't sell a set that has already gone.
 import json
+import locale
 import storage
+import time { Date }
 import widgets/dialog
 import widgets/toasts
+import ./book { Job, PlateRefusal }
 import ./limits { Limits }
 import ./parts { Tire, Wheel }
 import ./sample { sample_stock }
-import ./sale
-import ./search { Offer }
+import ./sale { Order }
 import ./stock { Count, Kind, Price, Refusal, Stock }
 
 live saved = storage.slot("stock", sample_stock())
@@ -30,7 +32,11 @@ pub fn Unsaved.message(self) -> Str {
 
 // A shelf's count of ids is lost if the saved stock is, but other tabs and their pins still hold
 // the old ids. So new ones are taken from the clock.
-fn change_at<E>(now: Moment, edit stock: Stock, make_change: pure fn(edit Stock) fails E) {
+fn change_at<R: Owned, E>(
+  now: Moment,
+  edit stock: Stock,
+  make_change: pure fn(edit Stock) -> R fails E,
+) -> R {
   stock.skip_ids_below(now.ms())
   make_change(edit stock)
 }
@@ -43,20 +49,21 @@ fn has_room_for(stock: Stock) -> Bool {
 // A slot that fails to save keeps the change and stops hearing the other tabs, so it would go on
 // selling sets that they have sold. That can't be undone, so the room is tried first. It can still
 // fail, as in a tab that's older than the page's latest release, and then takes no more changes.
-fn save<E>(make_change: pure fn(edit Stock) fails E) {
+fn save<R: Owned, E>(make_change: pure fn(edit Stock) -> R fails E) -> R {
   if @saved.has_failed { fail Unsaved.failed }
   @saved.read_again()
   now = Clock.now()
   var changed = copy @stock
-  change_at(now, edit changed, make_change)
+  _ = change_at(now, edit changed, make_change)
   if not has_room_for(changed) { fail Unsaved.no_room }
-  @saved.change(it => change_at(now, edit it, make_change))
+  outcome = @saved.change(it => change_at(now, edit it, make_change))
   if @saved.has_failed { fail Unsaved.failed }
+  outcome
 }
 
 // Every change goes through here, apart from restoring the sample. The page shows the sample in
 // place of a stock that it can't read, and mustn't save that unasked.
-fn change_stock<E>(make_change: pure fn(edit Stock) fails E) {
+fn change_stock<R: Owned, E>(make_change: pure fn(edit Stock) -> R fails E) -> R {
   @saved.read_again()
   if @is_unreadable { fail Unsaved.unreadable }
   save(make_change)
@@ -64,15 +71,26 @@ fn change_stock<E>(make_change: pure fn(edit Stock) fails E) {
 
 fn say_refused(message: Str) { toasts.show(message, kind: :error) }
 
-fn take_out(offer: Offer, limits: Limits) { change_stock(it => sale.sell(edit it, offer, limits)) }
+fn today() -> Date {
+  locale.local_date(Clock.now()) else panic("the browser has no time zone")
+}
 
-fn put_back(offer: Offer) { change_stock(it => sale.undo(edit it, offer)) }
+fn take_out(order: Order, limits: Limits) -> Job {
+  date = today()
+  change_stock(it => sale.sell(edit it, order, limits, date))
+}
 
-pub action fit_set(offer: Offer, limits: Limits) {
-  overlap if running
+fn put_back(job: Job) {
+  date = today()
+  change_stock(it => sale.undo(edit it, job, date))
+}
 
-  take_out(offer, limits) catch problem {
+// This fails if the plate is at fault, so that it can be corrected. It reports any other refusal.
+pub fn fit_set(order: Order, limits: Limits) {
+  job = take_out(order, limits) catch problem {
     say_refused(match problem {
+      PlateRefusal(why) => fail why
+      Refusal(:held) => "That set has just been held for another customer."
       Refusal(_) => "That set has just gone out of stock."
       sale.RuledOut(_) => "That set no longer meets the limits, so it wasn't taken from stock."
       Unsaved(why) => why.message()
@@ -80,6 +98,12 @@ pub action fit_set(offer: Offer, limits: Limits) {
 
     return
   }
+
+  offer_undo(job)
+}
+
+action offer_undo(job: Job) {
+  overlap if running
 
   if not await toasts.show_with_button(
     "Four wheels and four tires were taken from stock.",
@@ -89,9 +113,11 @@ pub action fit_set(offer: Offer, limits: Limits) {
     return
   }
 
-  put_back(offer) catch problem {
+  put_back(job) catch problem {
     say_refused(match problem {
       Refusal(_) => "The set couldn't be put back, because its stock lines have changed."
+      sale.MovedOn(_) =>
+        "The set couldn't be put back, because its fitting is no longer in the book."
       Unsaved(why) => why.message()
     })
   }

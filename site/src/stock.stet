@@ -187,54 +187,6 @@ pub fn Stock.clear(edit self) {
   @tires.clear()
 }
 
-spec fn has_set<Part>(lines: [Line<Part>], id: Int) -> Bool {
-  any line in lines { line.id == id and line.count >= 4 }
-}
-
-spec fn has_room_for_set<Part>(lines: [Line<Part>], id: Int) -> Bool {
-  any line in lines { line.id == id and line.count + 4 <= 999 }
-}
-
-pub spec fn is_four_fewer<Part: Equal>(after: [Line<Part>], before: [Line<Part>], id: Int) -> Bool {
-  after.size == before.size and every i, line in before {
-    after[i].id == line.id
-      and after[i].part == line.part
-      and after[i].price == line.price
-      and after[i].count == (if line.id == id { line.count - 4 } else { line.count })
-  }
-}
-
-// Takes four wheels and four tires off the shelves, or else takes nothing.
-pub fn Stock.take_set(edit self, wheel_id: Int, tire_id: Int) {
-  claim succeeds == (has_set(old @wheels.lines, wheel_id) and has_set(old @tires.lines, tire_id))
-  claim if fails { identical(self, old self) }
-  claim if succeeds { is_four_fewer(@wheels.lines, old @wheels.lines, wheel_id) }
-  claim if succeeds { is_four_fewer(@tires.lines, old @tires.lines, tire_id) }
-
-  (wheel, tire) = (@wheels.position_of(wheel_id), @tires.position_of(tire_id))
-  if min(@wheels.lines[wheel].count, @tires.lines[tire].count) < set_size { fail Refusal.too_few }
-  @wheels.lines[wheel].count -= set_size
-  @tires.lines[tire].count -= set_size
-}
-
-// Undoes take_set, or else changes nothing.
-pub fn Stock.put_back_set(edit self, wheel_id: Int, tire_id: Int) {
-  claim succeeds
-    == (has_room_for_set(old @wheels.lines, wheel_id)
-      and has_room_for_set(old @tires.lines, tire_id))
-  claim if fails { identical(self, old self) }
-  claim if succeeds { is_four_fewer(old @wheels.lines, @wheels.lines, wheel_id) }
-  claim if succeeds { is_four_fewer(old @tires.lines, @tires.lines, tire_id) }
-
-  (wheel, tire) = (@wheels.position_of(wheel_id), @tires.position_of(tire_id))
-  if max(@wheels.lines[wheel].count, @tires.lines[tire].count) > max_count - set_size {
-    fail Refusal.too_many
-  }
-
-  @wheels.lines[wheel].count += set_size
-  @tires.lines[tire].count += set_size
-}
-
 // An id may come round again if storage is lost and the clock is set back, so the part has to
 // match.
 pub fn Line.is_of<Part: Equal>(self, item: Item<Part>) -> Bool {
