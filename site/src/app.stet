@@ -7,6 +7,7 @@ import ./bench { Bench }
 import ./car_picker { CarPicker }
 import ./garage
 import ./job_sheet { JobSheet }
+import ./jobs_screen { JobsScreen }
 import ./limits_form { LimitsForm }
 import ./offer_table { OfferTable }
 import ./ruled_out { RuledOut }
@@ -54,6 +55,7 @@ table Screen | label: Str {
   finder     | "Finder"
   wheels     | "Wheel stock"
   tires      | "Tire stock"
+  jobs       | "Jobs"
 }
 
 view Page() {
@@ -82,11 +84,12 @@ view Page() {
   <main>
     <tabs.Panel id="screens" class="screen">
       <StorageWarnings/>
-      <CarPicker/>
+      if @screen is not :jobs { <CarPicker/> }
       match @screen {
         :finder => <Finder/>
         :wheels => <StockScreen kind={:wheel}/>
         :tires => <StockScreen kind={:tire}/>
+        :jobs => <JobsScreen/>
       }
     </tabs.Panel>
   </main>

@@ -24,8 +24,22 @@ pub data Terms {
   tire: Item<Tire>,
 }
 
+pub fn Terms.total(self) -> Int {
+  claim result == 4 * @wheel.price + 4 * @tire.price
+
+  set_size * (@wheel.price + @tire.price)
+}
+
 pub data Fitting { limits: Limits, was_held: Bool }
 pub type State = held | fitted(Fitting) | released
+
+pub fn State.label(self) -> Str {
+  match self {
+    :held => "Held"
+    :fitted(_) => "Fitted"
+    :released => "Released"
+  }
+}
 
 // How many wheels, and how many tires, a job in this state is holding or has taken.
 pub fn State.parts_held(self) -> Int {

@@ -1,5 +1,12 @@
 // Steps and questions that the page tests share.
-import test_tabs { BrowserTab, css, open_tab }
+import test_tabs { BrowserTab, css, open_blank_tab, open_tab }
+
+pub fn open_in_zone(zone: Str) -> BrowserTab {
+  tab = open_blank_tab()
+  tab.set_time_zone(zone)
+  tab.visit("/")
+  tab
+}
 
 pub fn enter(tab: BrowserTab, field: Str, text: Str) {
   tab.type(field, text)
@@ -42,6 +49,27 @@ pub fn behind_its_back(tab: BrowserTab, steps: fn(BrowserTab)) {
   }
 
   other.close()
+}
+
+// There are 5 of the Iwa wheel, 8 of the steel one and 12 of their tire.
+pub const iwa_wheel = "Iwa Trail 16×7.0J +35"
+pub const steel_wheel = "Hagane Steel 16×6.5J +40"
+pub const midori_tire = "Midori Eco 205/55R16 91"
+pub const iwa_set = "{iwa_wheel} with {midori_tire}"
+pub const steel_set = "{steel_wheel} with {midori_tire}"
+
+pub fn fit_for(tab: BrowserTab, set: Str, plate: Str) {
+  tab.click("Job sheet for {set}")
+  tab.type("Plate", plate)
+  tab.click("Fit this set")
+}
+
+// Each job's number, plate, total and state. It leaves the tab on the Finder.
+pub fn jobs_in(tab: BrowserTab) -> List<Text> {
+  tab.click("Jobs")
+  cells = tab.texts(css(".jobs tr:has(b) td:is(:nth-child(1), :nth-child(3), :nth-child(6), :nth-child(7))"))
+  tab.click("Finder")
+  cells.chunks(4).map(row => row.join(" "))
 }
 
 pub fn toasts_in(tab: BrowserTab) -> List<Text> { tab.texts(css("[data-kind]")) }

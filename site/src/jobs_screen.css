@@ -1,0 +1,3 @@
+input { max-width: 20rem }
+
+.plate, .part { white-space: normal; overflow-wrap: anywhere }

@@ -1,0 +1,106 @@
+// The book of jobs, newest first.
+import fields
+import time { Date }
+import extra/data_table { column }
+import ./book { Job }
+import ./figures { yen }
+import ./parts { name_key }
+import ./shelves
+
+data Row {
+  number: Int,
+  date: Date,
+  plate: Text,
+  plate_key: Text,
+  model: Text,
+  wheel: Text,
+  tire: Text,
+  total: Int,
+  state: Text,
+  is_held: Bool,
+  is_fitted: Bool,
+}
+
+Row is fields.Fields
+
+fn row_for(job: Job) -> Row {
+  (wheel, tire) = (job.terms.wheel.part, job.terms.tire.part)
+
+  Row {
+    number: job.number,
+    date: job.date,
+    plate: job.terms.plate,
+    plate_key: name_key(job.terms.plate),
+    model: job.terms.model.title,
+    wheel: "{wheel.name} {wheel.marking()}",
+    tire: "{tire.name} {tire.marking()}",
+    total: job.terms.total(),
+    state: job.state.label(),
+    is_held: job.state is :held,
+    is_fitted: job.state is :fitted(_),
+  }
+}
+
+fn columns() -> List<data_table.Column> {
+  [
+    column("number", "Job"),
+    column("date", "Date"),
+    column("plate", "Plate"),
+    column("model", "Model"),
+    column("wheel", "Set"),
+    column("total", "Total"),
+    column("state", "State", cell_class: "card-top"),
+  ]
+}
+
+pub view JobsScreen() {
+  var search = ""
+
+  // The table's own search goes word by word and ignores accents, which isn't how plates compare.
+  live wanted = name_key(@search)
+  live rows = shelves.stock.book.jobs.map(row_for)
+  live found = @rows.filter(row => row.plate_key.contains(@wanted))
+  live table = data_table.table(@found, row => "{row.number}", columns(), default_sort: "-number")
+
+  live why_empty = if shelves.is_unreadable {
+    "The jobs are saved with the stock, so they can't be listed."
+  } else if @rows.is_empty() {
+    "There are no jobs yet. Hold or fit a set from its job sheet in the Finder."
+  } else {
+    "No job has that in its plate."
+  }
+
+  <section class="panel jobs" aria-label="Book of jobs">
+    <hgroup>
+      <h2>"Book of jobs"</h2>
+      <p>"Every set that's been held or fitted, dated by its last change of state."</p>
+    </hgroup>
+    <input
+      type="search"
+      aria-label="Search by plate"
+      placeholder="Search by plate"
+      value={edit @search}
+      on.input={@table.show(@table.shown_query.with_page(1))}
+    />
+    <data_table.Table table={@table} label="List of jobs" empty={@why_empty}>
+      view cell(row, field) { <Cell row={row} field={field}/> }
+    </data_table.Table>
+    <data_table.Footer table={@table}/>
+  </section>
+}
+
+view Cell(row: Row, field: Str) {
+  match field {
+    "number" => <b>"{row.number}"</b>
+    "date" => "{row.date}"
+    "plate" => <span class="plate">
+      {if row.plate.is_empty() { "—" } else { row.plate }}
+    </span>
+    "model" => "{row.model}"
+    "wheel" => <span class="part"><span>{row.wheel}</span>" "<small>{row.tire}</small></span>
+    "total" => "{yen(row.total)}"
+    else => <span class="badge" class.warning={row.is_held} class.success={row.is_fitted}>
+      {row.state}
+    </span>
+  }
+}
