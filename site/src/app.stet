@@ -27,8 +27,12 @@ claim before shelves.put_back(job) {
   toasts.show_with_button returned true and any shelves.take_out returned fitted { fitted == job }
 }
 
-// A set is sold only by the limits that were read afresh for it.
+// A set is sold or held only by the limits that were read afresh for it.
 claim before shelves.take_out(_, limits) {
+  any garage.newest_limits() returned newest { newest == limits }
+}
+
+claim before shelves.set_aside(_, limits) {
   any garage.newest_limits() returned newest { newest == limits }
 }
 
@@ -39,8 +43,9 @@ claim before garage.reset_limits { dialog.confirm returned true }
 
 // There's no way around those, or around the functions that refuse to save over what can't be read.
 claim never uses sale.sell except [shelves.take_out]
+claim never uses sale.hold except [shelves.set_aside]
 claim never uses sale.undo except [shelves.put_back]
-claim never uses stock.Stock.add_job except [sale.sell]
+claim never uses stock.Stock.add_job except [sale.sell, sale.hold]
 claim never uses stock.Stock.move_job except [sale.undo]
 claim never uses stock.Stock.remove except [shelves.remove_line]
 claim never uses stock.Stock.clear except [shelves.replace_with_sample, sample.sample_stock]

@@ -61,7 +61,8 @@ fn order_for(offer: Offer, plate: Plate) -> Order {
   Order { offer, model: @model, plate, placed_at: Clock.now() }
 }
 
-pub fn fit(offer: Offer, plate: Plate) {
+// The limits to hold or fit a set by. If there are none that can be trusted, this says why.
+fn limits_to_sell_by() -> Limits? {
   // A slot that holds on to an unsaved value doesn't hear of stricter limits from another tab.
   if @saved_limits.has_failed {
     toasts.show(
@@ -69,10 +70,19 @@ pub fn fit(offer: Offer, plate: Plate) {
       kind: :error,
     )
 
-    return
+    return none
   }
 
-  if newest_limits() is some(newest) { shelves.fit_set(order_for(offer, plate), newest) }
+  newest_limits()
+}
+
+// These two fail if the plate is at fault.
+pub fn fit(offer: Offer, plate: Plate) {
+  if limits_to_sell_by() is some(newest) { shelves.fit_set(order_for(offer, plate), newest) }
+}
+
+pub fn hold(offer: Offer, plate: Plate) {
+  if limits_to_sell_by() is some(newest) { shelves.hold_set(order_for(offer, plate), newest) }
 }
 
 // This edits the newest saved limits, so a tab that's behind doesn't write its old ones back.

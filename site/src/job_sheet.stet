@@ -113,6 +113,7 @@ view OfferControls(offer: Offer) {
       />
     </label>
     <button on.click={Window.print()}><Icon name={icons.printer}/>"Print"</button>
+    <button on.click={order(plate => garage.hold(offer, plate))}>"Hold this set"</button>
     <button class="primary" on.click={order(plate => garage.fit(offer, plate))}>
       "Fit this set"
     </button>

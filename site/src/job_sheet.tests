@@ -1,5 +1,7 @@
 import test_tabs { css, open_tab }
-import ./steps { behind_its_back, enter, fill, start_wheel }
+import ./steps {
+  behind_its_back, enter, fill, hold_for, jobs_in, listed_prices, start_wheel, steel_set,
+}
 
 with test_tabs
 
@@ -37,7 +39,7 @@ test "the sheet has both axles, the measurements, and the bill" {
 test "the rim's limit is flush while the tire may stand out" {
   tab = open_tab("/")
   enter(tab, "Past the fender", "5")
-  expect steps.listed_prices(tab).size == 13
+  expect listed_prices(tab).size == 13
   tab.click("Job sheet for Iwa Trail 17×7.5J +38 with Kamisori Sport 225/45R17 94")
   expect tab.texts(css(".job-sheet tbody td"))[..8] == [
     "Projection", "0.5 mm outside", "3.5 mm outside", "5.0 mm outside",
@@ -48,7 +50,7 @@ test "the rim's limit is flush while the tire may stand out" {
 test "a fender limit below 0 is the rim's limit too" {
   tab = open_tab("/")
   enter(tab, "Past the fender", "-2")
-  expect steps.listed_prices(tab).size == 7
+  expect listed_prices(tab).size == 7
   tab.click("Job sheet for Hagane Steel 16×6.5J +40 with Midori Eco 205/55R16 91")
   expect tab.texts(css(".job-sheet .total")) == ["Full set, including tax ¥86,400"]
   expect tab.texts(css(".job-sheet tbody td"))[4..8]
@@ -97,7 +99,7 @@ test "the screen and the paper each have their own caption, and the same gaps" {
 
 test "each set's sheet is its own, though other sets share its wheel or its tire" {
   tab = open_tab("/")
-  (parts, prices) = (tab.texts(css(".offers .part > b")), steps.listed_prices(tab))
+  (parts, prices) = (tab.texts(css(".offers .part > b")), listed_prices(tab))
   expect prices.size == 12
   for row, price in prices {
     tab.click(css(".offers tbody tr:nth-child({row + 1}) .actions > :last-child"))
@@ -191,4 +193,29 @@ test "the plate's field takes 20 characters, starts blank on each sheet, and isn
   expect tab.is_visible("Plate") and tab.value("Plate") == ""
   tab.set_printing(true)
   expect not tab.is_visible("Plate")
+}
+
+test "a hold needs a plate that has no other, and a second hold takes the last steel set" {
+  tab = open_tab("/")
+  hold_for(tab, steel_set, "   ")
+  expect tab.texts(css(".job-sheet .alert")) == ["Enter the car's plate to hold this set."]
+  tab.type("Plate", "AB 12")
+  tab.click("Hold this set")
+  expect listed_prices(tab).size == 12 and tab.count(css(".job-sheet")) == 0
+
+  tab.click("Job sheet for {steel_set}")
+  for (plate, button) in [("ａｂ１２", "Hold this set"), ("ab12", "Fit this set")] {
+    tab.type("Plate", plate)
+    expect tab.count(css(".job-sheet .alert")) == 0
+    tab.click(button)
+    expect tab.texts(css(".job-sheet .alert"))
+      == ["That plate already has a set held, as job 1. Fit or release it under Jobs."]
+  }
+
+  tab.type("Plate", "CD 34")
+  tab.click("Hold this set")
+  expect jobs_in(tab) == ["2 CD 34 ¥86,400 Held", "1 AB 12 ¥86,400 Held"]
+  expect listed_prices(tab).size == 11
+  enter(tab, "Budget for the set", "100000")
+  expect tab.texts(css(".nothing-fits li")) == ["Held for another customer 1", "Over budget 11"]
 }

@@ -136,3 +136,17 @@ test "the garage's limits are reset only once that's confirmed" {
   tab.reload()
   expect tab.value("Gap to the strut") == "21"
 }
+
+test "no set is held by limits that can't be read, or that couldn't be saved" {
+  tab = open_tab("/")
+  if each(true, false) {
+    tab.store(:local, "limits", damaged_limits, is_heard: false)
+  } else {
+    tab.set_storage_full(true)
+    enter(tab, "Budget for the set", "100000")
+    tab.set_storage_full(false)
+  }
+
+  steps.hold_for(tab, steps.steel_set, "AB 12")
+  expect tab.stored(:local, "stock") is none
+}

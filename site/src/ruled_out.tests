@@ -66,3 +66,23 @@ test "a pairing that fails only by its rim isn't a near miss either" {
   expect tab.texts(css(".ruled-out li")) == ["Rim outside the bodywork 1"]
   expect tab.has_text(css(".nothing-fits"), "Changing any one limit wouldn't help.")
 }
+
+test "a held set is withdrawn for every car, and its pairings have their own count" {
+  tab = open_tab("/")
+  tab.click("Kujira")
+  expect listed_prices(tab).has("¥152,000")
+  tab.click("Nagare")
+  steps.hold_for(tab, steps.iwa_set, "品川 300 さ 12-34")
+  expect steps.toasts_in(tab) == ["Job 1 is held for 品川 300 さ 12-34, at ¥143,200. ×"]
+  expect steps.jobs_in(tab) == ["1 品川 300 さ 12-34 ¥143,200 Held"]
+  expect listed_prices(tab).size == 11
+  expect tab.texts(css(".ruled-out li"))[2..6] == [
+    "Fewer than four in stock 10",
+    "Held for another customer 5",
+    "Load rating too low 7",
+    "Speedometer too far off 24",
+  ]
+
+  tab.click("Kujira")
+  expect listed_prices(tab).size == 7 and not listed_prices(tab).has("¥152,000")
+}

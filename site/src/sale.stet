@@ -5,6 +5,7 @@ import ./book { Fitting, Item, Job, Plate, Terms, has_hold }
 import ./cars { Model, car_of }
 import ./fitment { Trial }
 import ./limits { Limits }
+import ./parts { name_key }
 import ./promises { is_acceptable }
 import ./search { Offer }
 import ./stock { Line, Refusal, Stock }
@@ -128,6 +129,17 @@ pub fn sell(edit stock: Stock, order: Order, limits: Limits, date: Date) -> Job 
 
   terms = terms_for(order, limits, stock)
   stock.add_job(terms, :fitted(Fitting { limits, was_held: false }), date)
+}
+
+pub fn hold(edit stock: Stock, order: Order, limits: Limits, date: Date) -> Job {
+  claim succeeds == (can_be_met(order, limits, old stock) and not name_key(order.plate).is_empty())
+  claim if fails { identical(stock, old stock) }
+  claim if succeeds { is_new_job(result, order, old stock, stock) }
+  claim if succeeds { result.state is :held and result.date == date }
+  claim if succeeds { lines_gain(result, old stock, stock, count: 0, held: 4) }
+
+  terms = terms_for(order, limits, stock)
+  stock.add_job(terms, :held, date)
 }
 
 pub fn undo(edit stock: Stock, seen: Job, date: Date) {

@@ -7,6 +7,7 @@ import time { Date }
 import widgets/dialog
 import widgets/toasts
 import ./book { Job, PlateRefusal }
+import ./figures { yen }
 import ./limits { Limits }
 import ./parts { Tire, Wheel }
 import ./sample { sample_stock }
@@ -85,9 +86,16 @@ fn put_back(job: Job) {
   change_stock(it => sale.undo(edit it, job, date))
 }
 
+fn set_aside(order: Order, limits: Limits) -> Job {
+  date = today()
+  change_stock(it => sale.hold(edit it, order, limits, date))
+}
+
 // This fails if the plate is at fault, so that it can be corrected. It reports any other refusal.
-pub fn fit_set(order: Order, limits: Limits) {
-  job = take_out(order, limits) catch problem {
+fn try_new_job(
+  make_job: fn() -> Job fails PlateRefusal | Refusal | sale.RuledOut | Unsaved,
+) -> Job? {
+  make_job() catch problem {
     say_refused(match problem {
       PlateRefusal(why) => fail why
       Refusal(:held) => "That set has just been held for another customer."
@@ -96,9 +104,20 @@ pub fn fit_set(order: Order, limits: Limits) {
       Unsaved(why) => why.message()
     })
 
-    return
+    return none
   }
+}
 
+pub fn hold_set(order: Order, limits: Limits) {
+  job = try_new_job(() => set_aside(order, limits)) else return
+  toasts.show(
+    "Job {job.number} is held for {job.terms.plate}, at {yen(job.terms.total())}.",
+    kind: :success,
+  )
+}
+
+pub fn fit_set(order: Order, limits: Limits) {
+  job = try_new_job(() => take_out(order, limits)) else return
   offer_undo(job)
 }
 

@@ -1,5 +1,8 @@
 import test_tabs { BrowserTab, css, open_tab, wait }
-import ./steps { behind_its_back, enter, listed_prices, start_tire, start_wheel, toasts_in }
+import ./steps {
+  behind_its_back, enter, hold_for, jobs_in, listed_prices, start_tire, start_wheel, steel_set,
+  toasts_in,
+}
 
 with test_tabs
 
@@ -131,12 +134,13 @@ const stock_warning = "The saved stock couldn't be read, so this is the sample s
 const nothing_changed = "Nothing was changed, because the saved stock can't be read. Restore the sample stock to replace it."
 
 test "a saved stock that can't be read is kept, with its warning, whatever is tried" {
-  change = each("fit", "count", "price", "remove")
+  change = each("fit", "hold", "count", "price", "remove")
   tab = open_tab("/")
   tab.store(:local, "stock", damaged, is_heard: each(true, false))
-  if change != "fit" { tab.click("Wheel stock") }
+  if change is not "fit" | "hold" { tab.click("Wheel stock") }
   match change {
     "fit" => fit(tab, steel)
+    "hold" => hold_for(tab, steel_set, "AB 12")
     "count" => enter(tab, "Count of Hagane Steel 16×6.5J +40", "5")
     "price" => enter(tab, "Price of Hagane Steel 16×6.5J +40", "5")
     else => {
@@ -212,13 +216,14 @@ test "two bays can't both fit the last set after one of them has failed to save"
   expect not first.is_visible(kaze)
 }
 
-type Change = fit | undo | count | price | remove | add_wheel | add_tire | restore
+type Change = fit | hold | undo | count | price | remove | add_wheel | add_tire | restore
 
 // Each of these changes the list of sets, once the Kaze set has been fitted.
 fn make(change: Change, tab: BrowserTab) {
-  if change is not :fit { tab.click("Wheel stock") }
+  if change is not :fit | :hold { tab.click("Wheel stock") }
   match change {
     :fit => fit(tab, "Job sheet for Sakura Ten 16×6.5J +48 with Midori Eco 205/55R16 91")
+    :hold => hold_for(tab, steps.iwa_set, "AB 12")
     :undo => tab.click("Undo")
     :count => enter(tab, "Count of Hagane Steel 16×6.5J +40", "3")
     :price => enter(tab, "Price of Hagane Steel 16×6.5J +40", "5")
@@ -290,4 +295,21 @@ test "a new line never gets an earlier line's id, even if the saved stock was lo
   later = new_ids_from(second, tab)
   expect not earlier.is_empty() and not later.is_empty()
   expect later.filter(id => earlier.has(id)) == []
+}
+
+test "a tab that's behind holds a set by the saved prices, plates and limits" {
+  tab = open_tab("/")
+  behind_its_back(tab, other => {
+    hold_for(other, steps.iwa_set, "AB 12")
+    other.click("Tire stock")
+    enter(other, "Price of Midori Eco 205/55R16 91", "14000")
+  })
+
+  hold_for(tab, steel_set, "ab12")
+  expect tab.has_text(css(".job-sheet"), "That plate already has a set held")
+  tab.press("escape")
+  hold_for(tab, steel_set, "CD 34")
+  behind_its_back(tab, other => enter(other, "Budget for the set", "90000"))
+  hold_for(tab, steel_set, "EF 56")
+  expect jobs_in(tab) == ["2 CD 34 ¥91,600 Held", "1 AB 12 ¥143,200 Held"]
 }

@@ -64,10 +64,18 @@ pub fn fit_for(tab: BrowserTab, set: Str, plate: Str) {
   tab.click("Fit this set")
 }
 
+pub fn hold_for(tab: BrowserTab, set: Str, plate: Str) {
+  tab.click("Job sheet for {set}")
+  tab.type("Plate", plate)
+  tab.click("Hold this set")
+}
+
 // Each job's number, plate, total and state. It leaves the tab on the Finder.
 pub fn jobs_in(tab: BrowserTab) -> List<Text> {
   tab.click("Jobs")
-  cells = tab.texts(css(".jobs tr:has(b) td:is(:nth-child(1), :nth-child(3), :nth-child(6), :nth-child(7))"))
+  cells = tab.texts(
+    css(".jobs tr:has(b) td:is(:nth-child(1), :nth-child(3), :nth-child(6), :nth-child(7))")
+  )
   tab.click("Finder")
   cells.chunks(4).map(row => row.join(" "))
 }
