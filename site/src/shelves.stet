@@ -6,13 +6,13 @@ import storage
 import time { Date }
 import widgets/dialog
 import widgets/toasts
-import ./book { Job, PlateRefusal }
+import ./book { Job, Plate, PlateRefusal }
 import ./figures { yen }
 import ./limits { Limits }
 import ./parts { Tire, Wheel }
 import ./sample { sample_stock }
 import ./sale { Order }
-import ./stock { Count, Kind, Price, Refusal, Stock }
+import ./stock { Count, Kind, Price, Refusal, Stock, set_size }
 
 live saved = storage.slot("stock", sample_stock())
 
@@ -142,9 +142,14 @@ action offer_undo(job: Job) {
   }
 }
 
-fn change_line(make_change: pure fn(edit Stock) fails Refusal) {
+fn why_held(plates: [Plate]) -> Text {
+  "Nothing was changed, because {set_size * plates.size} of these are held for {plates.join(", ")}."
+}
+
+fn change_line(kind: Kind, id: Int, make_change: pure fn(edit Stock) fails Refusal) {
   change_stock(make_change) catch problem {
     say_refused(match problem {
+      Refusal(:held) => why_held(@stock.plates_holding(kind, id))
       Refusal(_) => "That line has been removed in another tab."
       Unsaved(why) => why.message()
     })
@@ -152,11 +157,11 @@ fn change_line(make_change: pure fn(edit Stock) fails Refusal) {
 }
 
 pub fn set_count(kind: Kind, id: Int, count: Count) {
-  change_line(it => it.set_count(kind, id, count))
+  change_line(kind, id, it => it.set_count(kind, id, count))
 }
 
 pub fn set_price(kind: Kind, id: Int, price: Price) {
-  change_line(it => it.set_price(kind, id, price))
+  change_line(kind, id, it => it.set_price(kind, id, price))
 }
 
 pub action remove(kind: Kind, id: Int, title: Text) {
@@ -167,7 +172,7 @@ pub action remove(kind: Kind, id: Int, title: Text) {
   }
 }
 
-fn remove_line(kind: Kind, id: Int) { change_line(it => it.remove(kind, id)) }
+fn remove_line(kind: Kind, id: Int) { change_line(kind, id, it => it.remove(kind, id)) }
 
 // These two fail if the part is already listed, or the change can't be saved.
 pub fn add_wheel(wheel: Wheel, count: Count, price: Price) {

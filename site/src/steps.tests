@@ -70,6 +70,20 @@ pub fn hold_for(tab: BrowserTab, set: Str, plate: Str) {
   tab.click("Hold this set")
 }
 
+// The count of this wheel and of the Midori tire, and how many of each are held. It leaves the tab
+// on the Finder.
+pub fn shelved(tab: BrowserTab, wheel: Str) -> List<Text> {
+  var lines = List<Text>()
+  for (screen, part) in [("Wheel stock", wheel), ("Tire stock", midori_tire)] {
+    tab.click(screen)
+    held = tab.texts(css("tr:has([aria-label=\"Count of {part}\"]) .held"))[0]
+    lines.push("{tab.value("Count of {part}")} with {held} held")
+  }
+
+  tab.click("Finder")
+  lines
+}
+
 // Each job's number, plate, total and state. It leaves the tab on the Finder.
 pub fn jobs_in(tab: BrowserTab) -> List<Text> {
   tab.click("Jobs")

@@ -1,7 +1,7 @@
 // The wheels and tires on the garage's shelves, and the jobs that hold or have taken some of them.
 import json { Json }
 import time { Date }
-import ./book { Book, Item, Job, State, Terms, has_hold, keeps_terms }
+import ./book { Book, Item, Job, Plate, State, Terms, has_hold, keeps_terms }
 import ./parts { Keyed, Tire, Wheel }
 
 pub const set_size = 4
@@ -180,6 +180,16 @@ pub fn Stock.remove(edit self, kind: Kind, id: Int) {
     :wheel => @wheels.remove(id)
     :tire => @tires.remove(id)
   }
+}
+
+// The plates that some of this line is held for.
+pub fn Stock.plates_holding(self, kind: Kind, id: Int) -> List<Plate> {
+  holds = @book.holds().filter(job => match kind {
+    :wheel => job.terms.wheel.id == id
+    :tire => job.terms.tire.id == id
+  })
+
+  holds.map(job => job.terms.plate)
 }
 
 pub fn Stock.clear(edit self) {

@@ -20,6 +20,7 @@ data Row {
   spellings: Text = "",
   load: Int,
   count: Count,
+  held: Count,
   price: Price,
   outcome: rejections.Outcome,
 }
@@ -37,6 +38,7 @@ fn wheel_row(line: Line<Wheel>, trials: [Trial]) -> Row {
     spellings: "{wheel.spellings()} {wheel.bolts.label.replace("×", "x")}",
     load: wheel.max_load,
     count: line.count,
+    held: line.held,
     price: line.price,
     outcome: rejections.outcome(trials.filter(trial => trial.wheel.id == line.id)),
   }
@@ -52,6 +54,7 @@ fn tire_row(line: Line<Tire>, trials: [Trial]) -> Row {
     mounting: "{tire.narrowest_rim}J to {tire.widest_rim}J rims",
     load: tire.max_load(),
     count: line.count,
+    held: line.held,
     price: line.price,
     outcome: rejections.outcome(trials.filter(trial => trial.tire.id == line.id)),
   }
@@ -70,6 +73,7 @@ pub view StockScreen(kind: Kind) {
     column("outcome.sets", "For the {garage.model.title}", also_shows: ["outcome.words"]),
     column("load", "Load rating", searchable: false),
     column("count", "In stock", searchable: false),
+    column("held", "Held", searchable: false),
     column("price", "Yen each", searchable: false),
     data_table.actions_column("Actions"),
   ]
@@ -120,6 +124,7 @@ view Cell(kind: Kind, row: Row, field: Str) {
       value={row.count}
       on.change={shelves.set_count(kind, row.id, value)}
     />
+    "held" => <span class="held" class.muted={row.held == 0}>"{row.held}"</span>
     "price" => <input
       inputmode="numeric"
       aria-label="Price of {title}"

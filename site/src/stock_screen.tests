@@ -1,5 +1,7 @@
 import test_tabs { BrowserTab, css, open_tab, wait }
-import ./steps { enter, fill, listed_prices, start_wheel, toasts_in }
+import ./steps {
+  enter, fill, hold_for, iwa_set, listed_prices, shelved, start_wheel, steel_set, toasts_in,
+}
 
 with test_tabs
 
@@ -163,4 +165,32 @@ test "a removal that's confirmed after the stock was lost and restored takes no 
   tab.click(css("dialog .danger"))
   expect toasts_in(tab) == ["That line has been removed in another tab. ×"]
   expect tab.is_visible("1–25 of 32")
+}
+
+test "held parts stay in the count, and each line says how many are held" {
+  tab = open_tab("/")
+  hold_for(tab, iwa_set, "品川 300 さ 12-34")
+  expect shelved(tab, steps.iwa_wheel) == ["5 with 4 held", "12 with 4 held"]
+  expect shelved(tab, steel)[0] == "8 with 0 held"
+  tab.click("Wheel stock")
+  expect row_for(tab, "iwa 16×7.0J")[2] == "Held for another customer"
+}
+
+test "a count below what's held and a removal are refused, each naming its own line's plates" {
+  tab = open_shelf("Wheel stock")
+  steps.behind_its_back(tab, other => {
+    for plate in ["AB 12", "CD 34"] { hold_for(other, steel_set, plate) }
+    hold_for(other, iwa_set, "EF 56")
+  })
+
+  enter(tab, "Count of {steel}", "7")
+  expect tab.value("Count of {steel}") == "8"
+  tab.click("Tire stock")
+  tab.click("Remove Midori Eco 205/55R16 91")
+  tab.click(css("dialog .danger"))
+  expect toasts_in(tab) == [
+    "Nothing was changed, because 12 of these are held for AB 12, CD 34, EF 56. ×",
+    "Nothing was changed, because 8 of these are held for AB 12, CD 34. ×",
+  ]
+  expect shelved(tab, steel) == ["8 with 8 held", "12 with 12 held"]
 }
