@@ -12,7 +12,6 @@ import ./limits_form { LimitsForm }
 import ./offer_table { OfferTable }
 import ./ruled_out { RuledOut }
 import ./sale
-import ./sample
 import ./shelves
 import ./stock
 import ./stock_screen { StockScreen }
@@ -48,7 +47,7 @@ claim never uses sale.undo except [shelves.put_back]
 claim never uses stock.Stock.add_job except [sale.sell, sale.hold]
 claim never uses stock.Stock.move_job except [sale.undo]
 claim never uses stock.Stock.remove except [shelves.remove_line]
-claim never uses stock.Stock.clear except [shelves.replace_with_sample, sample.sample_stock]
+claim never uses stock.Stock.clear except [shelves.replace_with_sample]
 claim never uses shelves.save except [shelves.change_stock, shelves.replace_with_sample]
 
 claim never uses Storage.set except [

@@ -55,8 +55,9 @@ test "the search finds any part of a plate, compared as names are, and nothing e
   expect tab.has_text(css(".jobs"), "No job has that in its plate.")
 }
 
-test "a book that can't be read isn't called empty" {
+test "a book that can't be read is neither called empty nor listed as it last was" {
   tab = open_tab("/")
+  fit_for(tab, steel_set, "")
   tab.store(:local, "stock", "not a stock")
   tab.click("Jobs")
   expect tab.has_text(css(".jobs"), "The jobs are saved with the stock, so they can't be listed.")

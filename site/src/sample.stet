@@ -78,14 +78,13 @@ const tires: List<TireRow> = [
 
 pub fn sample_stock() -> Stock {
   var stock = Stock()
-  restock(edit stock)
+  fill(edit stock)
   stock
 }
 
-// The new lines get new ids, so that an old pin or an Undo can't mistake one for another part.
-pub fn restock(edit stock: Stock) {
-  stock.clear()
-
+// Fills empty shelves. The new lines get new ids, so that an old pin or an Undo can't mistake one
+// for another part.
+pub fn fill(edit stock: Stock) {
   for (name, diameter, width, offset, bolts, bore, max_load, count, price) in wheels {
     wheel = Wheel { name, diameter, width, offset, bolts, bore, max_load }
     stock.add_wheel(wheel, count, price) catch _ { panic("a sample wheel is listed twice") }

@@ -1,12 +1,12 @@
 // The stock, which is saved in the browser and shared by every tab. Each change is made to the
 // newest saved stock, so a tab that's behind can't sell a set that has already gone.
-import json
+import json { Json }
 import locale
 import storage
 import time { Date }
 import widgets/dialog
 import widgets/toasts
-import ./book { Job, Plate, PlateRefusal }
+import ./book { Book, Job, Plate, PlateRefusal }
 import ./figures { yen }
 import ./limits { Limits }
 import ./parts { Tire, Wheel }
@@ -14,9 +14,12 @@ import ./sample { sample_stock }
 import ./sale { Order }
 import ./stock { Count, Kind, Price, Refusal, Stock, set_size }
 
-live saved = storage.slot("stock", sample_stock())
+const stock_key = "stock"
 
-pub live stock = @saved.value
+live saved = storage.slot(stock_key, sample_stock())
+
+// A slot whose text can no longer be read keeps the last value that it had, which may be behind.
+pub live stock = if @is_unreadable { sample_stock() } else { @saved.value }
 pub live is_unreadable = @saved.is_unreadable
 
 pub fn read_again() { @saved.read_again() }
@@ -183,20 +186,55 @@ pub fn add_tire(tire: Tire, count: Count, price: Price) {
   change_stock(it => it.add_tire(tire, count, price))
 }
 
+// The saved stock without its shelves.
+data BookAlone { book: Book = Book() }
+BookAlone is Json
+
+// The newest saved book, which may be readable even if the shelves beside it aren't.
+fn readable_book() -> Book? {
+  @saved.read_again()
+  if not @is_unreadable { return @stock.book }
+  json.try_decode<BookAlone>(try Storage.get(:local, stock_key))?.book
+}
+
+fn what_restoring_does(holds: List<Job>?) -> Text {
+  to_the_book = match holds {
+    some([]) => "No set is held, and the book of jobs is kept."
+    some(jobs) =>
+      "{jobs.size.with_noun("hold", "holds")} will be released, and the book of jobs is kept."
+    none =>
+      "The book of jobs can't be read, so any holds are lost with it, and a new one is started."
+  }
+
+  "This replaces every wheel and tire, including those that you've added. {to_the_book}"
+}
+
 pub action restore_sample() {
   skip if running
 
-  detail = "This replaces every wheel and tire, including those that you've added."
-  if await dialog.confirm(
-    "Restore the sample stock?",
-    detail: detail,
-    accept: "Restore",
-    is_destructive: true,
-  ) {
-    replace_with_sample()
+  // Another tab may hold a set while the question is open, and then the yes wasn't about that one.
+  loop {
+    holds = readable_book()?.holds()
+    if not await dialog.confirm(
+      "Restore the sample stock?",
+      detail: what_restoring_does(holds),
+      accept: "Restore",
+      is_destructive: true,
+    ) {
+      return
+    }
+
+    if readable_book()?.holds() == holds { return replace_with_sample() }
   }
 }
 
 fn replace_with_sample() {
-  save(it => sample.restock(edit it)) catch why { say_refused(why.message()) }
+  date = today()
+  rescued = if @is_unreadable { some(readable_book() else Book()) } else { none }
+  save(it => {
+    it.clear(rescued, date)
+    sample.fill(edit it)
+  }) catch why {
+    say_refused(why.message())
+  }
 }

@@ -313,3 +313,52 @@ test "a tab that's behind holds a set by the saved prices, plates and limits" {
   hold_for(tab, steel_set, "EF 56")
   expect jobs_in(tab) == ["2 CD 34 ¥91,600 Held", "1 AB 12 ¥143,200 Held"]
 }
+
+fn ask_to_restore(tab: BrowserTab) {
+  tab.click("Wheel stock")
+  tab.click("Restore sample stock")
+}
+
+test "restoring counts the holds that a tab has missed, and asks again if another is made" {
+  (tab, other) = (open_tab("/"), open_tab("/"))
+  behind_its_back(tab, unseen => hold_for(unseen, steel_set, "AB 12"))
+  ask_to_restore(tab)
+  expect tab.has_text(css("dialog"), "1 hold will be released")
+  hold_for(other, steel_set, "CD 34")
+  tab.click("Restore")
+  expect tab.has_text(css("dialog"), "2 holds will be released")
+  expect jobs_in(other) == ["2 CD 34 ¥86,400 Held", "1 AB 12 ¥86,400 Held"]
+  tab.click("Restore")
+  expect jobs_in(other) == ["2 CD 34 ¥86,400 Released", "1 AB 12 ¥86,400 Released"]
+  expect listed_prices(other).size == 12
+}
+
+test "restoring keeps the newest book if that can be read, even if the shelves beside it can't" {
+  tab = open_tab("/")
+  fit(tab, kaze)
+  behind_its_back(tab, other => hold_for(other, steel_set, "AB 12"))
+  text = tab.stored(:local, "stock") else panic("nothing was saved")
+  tab.store(:local, "stock", text.replace(`"count":12`, `"count":-1`), is_heard: each(true, false))
+  ask_to_restore(tab)
+  expect tab.is_visible(stock_warning) and tab.has_text(css("dialog"), "1 hold will be released")
+  tab.click("Restore")
+  tab.reload()
+  hold_for(tab, steel_set, "AB 12")
+  expect jobs_in(tab) == ["3 AB 12 ¥86,400 Held", "2 AB 12 ¥86,400 Released", "1 — ¥211,200 Fitted"]
+}
+
+test "restoring says if the book can't be read, and an old Undo doesn't pass to the new job 1" {
+  (tab, other) = (open_tab("/"), open_tab("/"))
+  fit(tab, steel)
+  text = tab.stored(:local, "stock") else panic("nothing was saved")
+  tab.store(:local, "stock", text.replace(`"number":1`, `"number":"one"`))
+  ask_to_restore(other)
+  expect other.has_text(css("dialog"), "The book of jobs can't be read")
+  other.click("Restore")
+  expect jobs_in(other) == []
+  fit(other, steel)
+  tab.click("Undo")
+  expect toasts_in(tab)
+    == ["The set couldn't be put back, because its fitting is no longer in the book. ×"]
+  expect jobs_in(tab) == ["1 — ¥86,400 Fitted"] and counts_of_steel_set(tab) == ("4", "8")
+}

@@ -142,7 +142,7 @@ pub type Stock {
   claim every line in @tires.lines {
     line.held == 4 * @book.jobs.count(job => job.state is :held and job.terms.tire.id == line.id)
   }
-  claim every method { keeps_terms(old @book.jobs, @book.jobs) }
+  claim every method except [clear] { keeps_terms(old @book.jobs, @book.jobs) }
 
 pub Stock is Json
 
@@ -192,7 +192,17 @@ pub fn Stock.plates_holding(self, kind: Kind, id: Int) -> List<Plate> {
   holds.map(job => job.terms.plate)
 }
 
-pub fn Stock.clear(edit self) {
+// Releases every hold, and empties the shelves. If this stock is standing in for one that can't be
+// read, its book is first replaced by what was rescued from that.
+pub fn Stock.clear(edit self, rescued: Book?, date: Date) {
+  spec kept = if rescued is some(it) { it.jobs } else { old @book.jobs }
+  claim @wheels.lines.is_empty() and @tires.lines.is_empty()
+  claim @book.jobs.size == kept.size and every at, job in kept {
+    @book.jobs[at] == (if job.state is :held { Job { ..job, state: :released, date } } else { job })
+  }
+
+  if rescued is some(it) { @book = it }
+  @book.release_all(date)
   @wheels.clear()
   @tires.clear()
 }
