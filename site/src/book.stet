@@ -1,10 +1,11 @@
 // The book of jobs, which has every set that's been held or fitted.
 import json { Json }
 import time { Date }
-import ./cars { Model }
+import ./cars { Model, car_of }
+import ./fitment { Trial }
 import ./limits { Limits }
 import ./parts { Tire, Wheel, name_key }
-import ./stock { Price, set_size }
+import ./stock { Line, Price, set_size }
 
 pub const longest_plate = 20
 
@@ -28,6 +29,20 @@ pub fn Terms.total(self) -> Int {
   claim result == 4 * @wheel.price + 4 * @tire.price
 
   set_size * (@wheel.price + @tire.price)
+}
+
+fn Item.as_line<Part: Copy + Owned>(self) -> Line<Part> {
+  Line { id: @id, part: @part, count: set_size, price: @price }
+}
+
+// The job's own parts, tried on its own car. The price has been agreed, so no budget applies.
+pub fn Terms.trial(self, limits: Limits) -> Trial {
+  Trial {
+    car: car_of(@model),
+    limits: Limits { ..limits, budget: none },
+    wheel: @wheel.as_line(),
+    tire: @tire.as_line(),
+  }
 }
 
 pub data Fitting { limits: Limits, was_held: Bool }

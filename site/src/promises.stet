@@ -7,14 +7,16 @@ import ./geometry { Axle }
 import ./parts { LoadIndex, Tire, Wheel }
 
 pub spec fn is_acceptable(trial: Trial) -> Bool {
+  suits_the_car(trial) and is_whole_set(trial) and is_affordable(trial)
+}
+
+pub spec fn suits_the_car(trial: Trial) -> Bool {
   bolts_on(trial)
-    and is_whole_set(trial)
     and carries(trial, trial.car.front)
     and carries(trial, trial.car.rear)
     and clears(trial, trial.car.front)
     and clears(trial, trial.car.rear)
     and keeps_the_speedometer(trial)
-    and is_affordable(trial)
 }
 
 spec fn bolts_on(trial: Trial) -> Bool {

@@ -1,12 +1,12 @@
-// Selling a set. An offer or a job may be older than the saved stock and limits, as it is in a tab
-// that was frozen, so it's tried again against those.
+// Holding and selling a set. An offer or a job may be older than the saved stock and limits, as it
+// is in a tab that was frozen, so it's tried again against those.
 import time { Date }
-import ./book { Fitting, Item, Job, Plate, Terms, has_hold }
+import ./book { Fitting, Item, Job, Plate, State, Terms, has_hold }
 import ./cars { Model, car_of }
 import ./fitment { Trial }
 import ./limits { Limits }
 import ./parts { name_key }
-import ./promises { is_acceptable }
+import ./promises { is_acceptable, suits_the_car }
 import ./search { Offer }
 import ./stock { Line, Refusal, Stock }
 
@@ -95,6 +95,21 @@ spec fn is_same_job(job: Job, seen: Job) -> Bool {
   job.number == seen.number and job.terms == seen.terms
 }
 
+spec fn is_still_held(seen: Job, stock: Stock) -> Bool {
+  any job in stock.book.jobs { is_same_job(job, seen) and job.state is :held }
+}
+
+spec fn suits_its_car(terms: Terms, limits: Limits) -> Bool {
+  wheel = Line { id: 0, part: terms.wheel.part, count: 0, price: 0 }
+  tire = Line { id: 0, part: terms.tire.part, count: 0, price: 0 }
+  suits_the_car(Trial { car: car_of(terms.model), limits, wheel, tire })
+}
+
+spec fn state_after_undo(job: Job, stock: Stock) -> State {
+  was_held = job.state is :fitted(Fitting { was_held: true, .. })
+  if was_held and not has_hold(stock.book.jobs, job.terms.plate) { :held } else { :released }
+}
+
 fn newest<Part: Equal + Copy + Owned>(lines: [Line<Part>], offered: Line<Part>) -> Line<Part> {
   lines.first_where(line => line.id == offered.id and line.part == offered.part)
     else fail Refusal.not_listed
@@ -142,6 +157,39 @@ pub fn hold(edit stock: Stock, order: Order, limits: Limits, date: Date) -> Job 
   stock.add_job(terms, :held, date)
 }
 
+fn still_held(seen: Job, stock: Stock) -> Job {
+  job = stock.book.newest(seen) else fail MovedOn {}
+  if job.state is not :held { fail MovedOn {} }
+  job
+}
+
+pub fn fit_held(edit stock: Stock, seen: Job, limits: Limits, date: Date) {
+  spec fitted = Job { ..seen, state: :fitted(Fitting { limits, was_held: true }), date }
+
+  // Nothing that has happened to the shelves can cost a customer the set that's held for them.
+  claim succeeds == (is_still_held(seen, old stock) and suits_its_car(seen.terms, limits))
+  claim if fails { identical(stock, old stock) }
+  claim if succeeds { is_only_change(fitted, old stock, stock) }
+  claim if succeeds { lines_gain(seen, old stock, stock, count: -4, held: -4) }
+
+  job = still_held(seen, stock)
+  if not job.terms.trial(limits).fits() { fail RuledOut {} }
+  stock.move_job(job.number, :fitted(Fitting { limits, was_held: true }), date)
+}
+
+pub fn release(edit stock: Stock, seen: Job, date: Date) {
+  claim succeeds == is_still_held(seen, old stock)
+  claim if fails { identical(stock, old stock) }
+  claim if succeeds {
+    is_only_change(Job { ..seen, state: :released, date }, old stock, stock)
+  }
+
+  claim if succeeds { lines_gain(seen, old stock, stock, count: 0, held: -4) }
+
+  job = still_held(seen, stock)
+  stock.move_job(job.number, :released, date)
+}
+
 pub fn undo(edit stock: Stock, seen: Job, date: Date) {
   claim succeeds
     == (has_room(old stock.wheels.lines, seen.terms.wheel)
@@ -149,13 +197,16 @@ pub fn undo(edit stock: Stock, seen: Job, date: Date) {
       and any job in old stock.book.jobs { is_same_job(job, seen) and job.state is :fitted(_) })
   claim if fails { identical(stock, old stock) }
   claim if succeeds {
-    is_only_change(Job { ..seen, state: :released, date }, old stock, stock)
-      and lines_gain(seen, old stock, stock, count: 4, held: 0)
+    state = state_after_undo((old stock).book.jobs[seen.number - 1], old stock)
+    is_only_change(Job { ..seen, state, date }, old stock, stock)
   }
 
+  claim if succeeds { lines_gain(seen, old stock, stock, count: 4, held: 0) }
+
   job = stock.book.newest(seen) else fail MovedOn {}
-  if job.state is not :fitted(_) { fail MovedOn {} }
-  stock.move_job(job.number, :released, date)
+  :fitted(fitting) = job.state else fail MovedOn {}
+  is_held_again = fitting.was_held and stock.book.hold_for(job.terms.plate) is none
+  stock.move_job(job.number, if is_held_again { :held } else { :released }, date)
 }
 
 // An Undo that follows a sale at once is never refused, and leaves every line as it was.

@@ -54,3 +54,93 @@ test "a sale makes a job at the newest prices, and it can be undone only once" {
   expect stock.book.jobs == [Job { ..job, state: :released, date: helpers.saturday }]
   expect undo(edit stock, job, friday) fails MovedOn {}
 }
+
+test "a held job is fitted once, by every limit but the budget" {
+  var stock = plain_stock()
+  job = hold(edit stock, plain_order("AB 12"), Limits {}, friday)
+  expect fit_held(edit stock, job, Limits { min_inner_clearance: 19 }, friday) fails RuledOut {}
+  expect fit_held(edit stock, job, Limits { min_inner_clearance: 18, budget: 0 }, friday) succeeds
+  expect fit_held(edit stock, job, Limits {}, friday) fails MovedOn {}
+  expect release(edit stock, job, friday) fails MovedOn {}
+}
+
+test "Undo holds a set again, unless its plate has another hold by then" {
+  (plate, state, held) = each<(Plate, State, Int)>(("CD 34", :held, 8), ("ａｂ１２", :released, 4))
+  var stock = stock_of([plain_wheel], [plain_tire], count: 8)
+  job = hold(edit stock, plain_order("AB 12"), Limits {}, friday)
+  fit_held(edit stock, job, Limits {}, friday)
+  _ = hold(edit stock, plain_order(plate), Limits {}, friday)
+  undo(edit stock, job, friday)
+  expect stock.book.jobs[0].state == state
+  expect stock.tires.lines[0].count == 8 and stock.tires.lines[0].held == held
+}
+
+// A plain model of one set's jobs, from the ticket's words.
+table Customer | typed: Str | plate: Str {
+  nobody       | " "        | ""
+  first        | "AB 12"    | "ab12"
+  first_again  | "ａｂ１２" | "ab12"
+  second       | "CD 34"    | "cd34"
+}
+
+type Few = Int where 0 <= it <= 13
+type Step = hold(Customer) | sell(Customer) | fit(Few) | release(Few) | undo(Few) | recount(Few)
+type Stage = held | fitted_from_hold | fitted_at_once | released
+data Entry { plate: Text, stage: Stage }
+data Ledger { wheels: Int = 13, entries: List<Entry> = [] }
+
+fn Ledger.held(self) -> Int { 4 * @entries.count(entry => entry.stage is :held) }
+
+fn Ledger.has_hold(self, plate: Str) -> Bool { @entries.has(Entry { plate, stage: :held }) }
+
+fn Ledger.follow(edit self, step: Step) {
+  match step {
+    :hold(customer) | :sell(customer) => {
+      if @wheels - @held() < 4 or @has_hold(customer.plate) or step == :hold(:nobody) { return }
+      if step is :sell(_) { @wheels -= 4 }
+      stage = if step is :sell(_) { Stage.fitted_at_once } else { :held }
+      @entries.push(Entry { plate: customer.plate, stage })
+    }
+    :fit(pick) | :release(pick) | :undo(pick) => {
+      at = pick % @entries.size
+      (stage, gain) = match (step, @entries[at].stage) {
+        (:fit(_), :held) => (Stage.fitted_from_hold, -4)
+        (:release(_), :held) => (Stage.released, 0)
+        (:undo(_), :fitted_from_hold) if not @has_hold(@entries[at].plate) => (Stage.held, 4)
+        (:undo(_), :fitted_from_hold | :fitted_at_once) => (Stage.released, 4)
+        else => return
+      }
+
+      @entries[at].stage = stage
+      @wheels += gain
+    }
+    :recount(count) => if count >= @held() { @wheels = count }
+  }
+}
+
+fn take_step(edit stock: Stock, step: Step) {
+  jobs = copy stock.book.jobs
+  match step {
+    :hold(customer) => _ = hold(edit stock, plain_order(customer.typed), Limits {}, friday)
+    :sell(customer) => _ = sell(edit stock, plain_order(customer.typed), Limits {}, friday)
+    :fit(pick) => fit_held(edit stock, jobs[pick % jobs.size], Limits {}, friday)
+    :release(pick) => release(edit stock, jobs[pick % jobs.size], friday)
+    :undo(pick) => undo(edit stock, jobs[pick % jobs.size], friday)
+    :recount(count) => stock.set_count(:wheel, 1, count)
+  }
+}
+
+test "any run of holds, fittings, releases, Undos and recounts agrees with the model" (
+  steps: List<Step>,
+) {
+  var stock = stock_of([plain_wheel], [plain_tire], count: 999), ledger = Ledger {}
+  for step in [Step.recount(13), :hold(:first)] + steps {
+    take_step(edit stock, step) catch _ {}
+    ledger.follow(step)
+    expect stock.wheels.lines[0].count == ledger.wheels
+    expect stock.wheels.lines[0].held == ledger.held()
+      and stock.tires.lines[0].held == ledger.held()
+    expect stock.book.jobs.map(job => job.state.label().lower_ascii())
+      == ledger.entries.map(entry => "{entry.stage.name.cut('_').0}")
+  }
+}
