@@ -89,7 +89,7 @@ test "random use never breaks the page, or draws a finalist that fails" {
   set_time_limit(120s)
   tab = open_tab("/")
   always(
-    () => tab.count(css(".finalist-card .fails, .job-sheet .fails")) == 0,
+    () => tab.count(css(".finalist-card .fails, .job-sheet:not(:has(.failures)) .fails")) == 0,
     () => tab.run_random_steps(150),
   )
 }

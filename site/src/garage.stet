@@ -20,7 +20,7 @@ live saved_limits = storage.slot("limits", Limits {})
 
 pub live model = @bay.value.model
 pub live pins = @bay.value.pins
-pub live limits = @saved_limits.value
+pub live limits = if @are_limits_unreadable { Limits {} } else { @saved_limits.value }
 pub live are_limits_unreadable = @saved_limits.is_unreadable
 pub live car = car_of(@model)
 pub live trials = pair_up(@car, @limits, shelves.stock)

@@ -9,6 +9,10 @@ dl { display: grid; grid-template-columns: auto 1fr; align-content: center; gap:
 dt { margin: 0; color: var(--muted-foreground); font-weight: 400 }
 dd { margin: 0 }
 
+.heading { display: flex; flex-wrap: wrap; gap: 0.4rem 1.75rem }
+.heading dt { font-size: 0.8rem }
+.heading dd { font-weight: 600; overflow-wrap: anywhere }
+
 .bill { padding: 0.6rem 0.9rem; border-radius: var(--radius); background: var(--muted); list-style: none }
 .bill li { display: flex; justify-content: space-between; gap: 1rem; margin: 0; padding-block: 0.1rem }
 .bill span { overflow-wrap: anywhere }
@@ -20,6 +24,7 @@ footer, .controls { display: flex; flex-wrap: wrap; align-items: center; gap: 0.
 footer small { margin-inline-end: auto; color: var(--muted-foreground) }
 
 .controls { flex-basis: 100%; justify-content: end; min-width: 0 }
+.controls.for-job > :first-child { margin-inline-end: auto }
 .controls p { flex-basis: 100%; margin: 0 }
 .controls label { display: flex; flex: 1 1 16rem; align-items: center; gap: 0.5rem; margin: 0 }
 .controls input { flex: 1; min-width: 0; max-width: 20rem }

@@ -5,7 +5,7 @@ import unicode
 import extra/data_table { column }
 import extra/zoomable { Zoomable }
 import widgets/dialog
-import ./book { Plate, PlateRefusal, longest_plate }
+import ./book { Job, Plate, PlateRefusal, longest_plate }
 import ./cars { Position }
 import ./cross_section { CrossSection }
 import ./figures { clearance, kilograms, yen }
@@ -13,41 +13,110 @@ import ./fitment { Trial, required_load }
 import ./garage
 import ./geometry { mm, rolling_diameter }
 import ./measured { Measured }
+import ./rejections { reason }
 import ./search { Offer, OfferId }
+import ./shelves
 import ./stock { set_size }
 import ./storage_warnings { StorageWarnings }
+import ./limits { Limits }
 
-// Only the id is kept, so that the sheet follows any change that another tab makes.
-var opened: OfferId? = none
+// Either is looked up afresh, so that the sheet follows any change that another tab makes.
+type Subject = offer(OfferId) | job(Job)
 
-pub fn open(id: OfferId) { @opened = id }
+var opened: Subject? = none
+
+pub fn open(id: OfferId) { @opened = :offer(id) }
+
+pub fn open_job(job: Job) { @opened = :job(job) }
 
 fn close() { @opened = none }
 
 pub view JobSheet() {
-  id = @opened else return
+  subject = @opened else return
+  model = if subject is :job(job) { job.terms.model } else { garage.model }
 
   <dialog.Dialog class="job-sheet" aria-label="Job sheet" on.close={close()}>
     <header>
-      <h2>"Job sheet: {garage.model.title}"</h2>
+      <h2>"Job sheet: {model.title}"</h2>
       <button class="ghost icon" aria-label="Close" on.click={close()}>
         <Icon name={icons.x}/>
       </button>
     </header>
-    <StorageWarnings/>
-    if garage.offers.first_where(offer => offer.id() == id) is some(offer) {
-      <Contents offer={offer}/>
-    } else {
-      <p role="alert">
-        "This set is no longer on offer, because the stock or the limits have changed."
-      </p>
+    match subject {
+      :offer(id) => <ForOffer id={id}/>
+      :job(seen) => <ForJob seen={seen}/>
     }
   </dialog.Dialog>
 }
 
-view Contents(offer: Offer) {
-  trial = offer.trial
+view ForOffer(id: OfferId) {
+  <StorageWarnings/>
+  if garage.offers.first_where(offer => offer.id() == id) is some(offer) {
+    <Contents trial={offer.trial}><OfferControls offer={offer}/></Contents>
+  } else {
+    <p role="alert">
+      "This set is no longer on offer, because the stock or the limits have changed."
+    </p>
+  }
+}
 
+view ForJob(seen: Job) {
+  if shelves.stock.book.newest(seen) is some(job) {
+    match job.state {
+      :held => <ForHeldJob job={job}/>
+      :fitted(fitting) => {
+        <JobHeading job={job} limits={fitting.limits}/>
+        <Contents trial={job.terms.trial(fitting.limits)}>
+          <div class="controls for-job"><PrintButton/></div>
+        </Contents>
+      }
+      :released => <p role="alert">"Job {job.number} has been released, so it has no sheet."</p>
+    }
+  } else {
+    <p role="alert">"This job can't be shown, because its book has been lost or can't be read."</p>
+  }
+}
+
+view ForHeldJob(job: Job) {
+  trial = job.terms.trial(garage.limits)
+  failures = trial.failures().map(check => "{reason(check)}.")
+
+  <JobHeading job={job} limits={garage.limits}/>
+  <StorageWarnings/>
+  if not failures.is_empty() {
+    <p class="alert danger failures" role="alert">
+      "This set can't be fitted within the current limits. {failures.join(" ")}"
+    </p>
+  }
+  <Contents trial={trial}>
+    <div class="controls for-job">
+      <PrintButton/>
+    </div>
+  </Contents>
+}
+
+// It has the two limits that the table of clearances leaves out.
+view JobHeading(job: Job, limits: Limits) {
+  <dl class="heading">
+    <div><Fact name="Job" text="{job.number}"/></div>
+    <div><Fact name="Date" text="{job.date}"/></div>
+    <div>
+      <dt>"Plate"</dt>
+      <dd>
+        {if job.terms.plate.is_empty() { "—" } else { job.terms.plate }}
+      </dd>
+    </div>
+    <div><Fact name="State" text={job.state.label()}/></div>
+    <div><Fact name="Speedometer limit" text="±{limits.max_speed_change}%"/></div>
+    <div><Fact name="Load reserve" text="{limits.load_reserve}%"/></div>
+  </dl>
+}
+
+view PrintButton() {
+  <button on.click={Window.print()}><Icon name={icons.printer}/>"Print"</button>
+}
+
+view Contents(trial: Trial, children: view()) {
   <div class="halves">
     for position in Position.all {
       <Zoomable label="{position.label} axle drawing">
@@ -72,7 +141,7 @@ view Contents(offer: Offer) {
     <small class="on-paper">
       "Drawn to scale. The new wheel is solid and shaded, the original is dashed, and the fender line is dotted."
     </small>
-    <OfferControls offer={offer}/>
+    children()
   </footer>
 }
 
@@ -112,7 +181,7 @@ view OfferControls(offer: Offer) {
         on.input={@problem = none}
       />
     </label>
-    <button on.click={Window.print()}><Icon name={icons.printer}/>"Print"</button>
+    <PrintButton/>
     <button on.click={order(plate => garage.hold(offer, plate))}>"Hold this set"</button>
     <button class="primary" on.click={order(plate => garage.fit(offer, plate))}>
       "Fit this set"

@@ -1,6 +1,7 @@
 import test_tabs { css, open_tab }
 import ./steps {
-  behind_its_back, enter, fill, hold_for, jobs_in, listed_prices, start_wheel, steel_set,
+  behind_its_back, enter, fill, hold_for, iwa_set, jobs_in, listed_prices, open_in_book,
+  start_wheel, steel_set,
 }
 
 with test_tabs
@@ -218,4 +219,60 @@ test "a hold needs a plate that has no other, and a second hold takes the last s
   expect listed_prices(tab).size == 11
   enter(tab, "Budget for the set", "100000")
   expect tab.texts(css(".nothing-fits li")) == ["Held for another customer 1", "Over budget 11"]
+}
+
+test "a Held job's sheet has the current limits, and names each check that fails, on paper too" {
+  (tab, other) = (steps.open_in_zone("Asia/Tokyo"), open_tab("/"))
+  hold_for(tab, iwa_set, "AB 12")
+  open_in_book(tab, 1)
+  enter(other, "Budget for the set", "1")
+  expect tab.count(css(".job-sheet .alert")) == 0
+  enter(other, "Past the fender", "-2")
+  enter(other, "Load reserve", "20")
+  for is_printing in [false, true] {
+    tab.set_printing(is_printing)
+    expect tab.texts(css(".heading dd")) == ["1", "2027-03-01", "AB 12", "Held", "±3.0%", "20%"]
+    expect tab.texts(css(".job-sheet .alert")) == [
+      "This set can't be fitted within the current limits. Load rating too low. Too far out at the fender.",
+    ]
+    expect tab.texts(css(".job-sheet tbody td"))[..4]
+      == ["Projection", "4.0 mm inside", "1.0 mm inside", "2.0 mm inside"]
+  }
+
+  tab.store(:local, "limits", "damaged")
+  expect tab.texts(css(".job-sheet .alert"))
+    == ["The saved limits couldn't be read, so these are the usual ones."]
+}
+
+test "a Fitted job's sheet stays as it was, whatever is changed or removed later" {
+  wheel = "Sakura Ten 16×6.5J +48"
+  tab = steps.open_in_zone("Asia/Tokyo")
+  steps.fit_for(tab, "{wheel} with {steps.midori_tire}", "")
+  enter(tab, "Gap to the strut", "20")
+  tab.click("Wheel stock")
+  tab.click("Remove {wheel}")
+  tab.click(css("dialog .danger"))
+  tab.click("Kujira")
+  tab.reload()
+  open_in_book(tab, 1)
+  expect tab.texts(css(".job-sheet h2")) == ["Job sheet: Nagare"]
+  expect tab.texts(css(".job-sheet .total")) == ["Full set, including tax ¥128,000"]
+  expect tab.texts(css(".job-sheet tbody td"))[8..12]
+    == ["To strut", "15.5 mm", "21.5 mm", "5.0 mm"]
+  expect tab.count(css(".job-sheet :is(.fails, .alert)")) == 0
+
+  tab.store(:local, "limits", "damaged")
+  tab.set_printing(true)
+  expect tab.texts(css(".heading dd")) == ["1", "2027-03-01", "—", "Fitted", "±3.0%", "5%"]
+  expect tab.count(css(".job-sheet .alert")) == 0 and not tab.is_visible(css(".jobs"))
+}
+
+test "a job's sheet is withdrawn if its book is lost, though a new one has the same job 1" {
+  (tab, other) = (open_tab("/"), open_tab("/"))
+  hold_for(tab, iwa_set, "AB 12")
+  open_in_book(tab, 1)
+  other.store(:local, "stock", none)
+  test_tabs.wait(1s)
+  hold_for(other, iwa_set, "AB 12")
+  expect tab.has_text(css(".job-sheet"), "its book has been lost") and tab.count(css(".bill")) == 0
 }

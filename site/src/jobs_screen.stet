@@ -1,9 +1,11 @@
 // The book of jobs, newest first.
 import fields
+import icons { Icon }
 import time { Date }
 import extra/data_table { column }
 import ./book { Job }
 import ./figures { yen }
+import ./job_sheet
 import ./parts { name_key }
 import ./shelves
 
@@ -50,6 +52,7 @@ fn columns() -> List<data_table.Column> {
     column("wheel", "Set"),
     column("total", "Total"),
     column("state", "State", cell_class: "card-top"),
+    data_table.actions_column("Actions"),
   ]
 }
 
@@ -99,8 +102,20 @@ view Cell(row: Row, field: Str) {
     "model" => "{row.model}"
     "wheel" => <span class="part"><span>{row.wheel}</span>" "<small>{row.tire}</small></span>
     "total" => "{yen(row.total)}"
-    else => <span class="badge" class.warning={row.is_held} class.success={row.is_fitted}>
+    "state" => <span class="badge" class.warning={row.is_held} class.success={row.is_fitted}>
       {row.state}
     </span>
+    else => if row.is_held or row.is_fitted {
+      <button
+        class="ghost icon small"
+        aria-label="Open job {row.number}"
+        data-tip="Job sheet"
+        on.click={open(row.number)}
+      >
+        <Icon name={icons.file_text}/>
+      </button>
+    }
   }
 }
+
+fn open(number: Int) { job_sheet.open_job(shelves.stock.book.jobs[number - 1]) }

@@ -32,7 +32,9 @@ test "a job is dated by the local day of its last change of state" {
   wait(6s)
   tab.click("Jobs")
   expect tab.texts(css(".jobs td:nth-child(2)")) == ["2027-03-01"]
+  expect tab.is_visible("Open job 1")
   tab.click("Undo")
+  expect not tab.is_visible("Open job 1")
   expect tab.texts(css(".jobs td:nth-child(2)")) == ["2027-03-02"]
   expect jobs_in(tab) == ["1 — ¥143,200 Released"]
 }

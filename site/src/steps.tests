@@ -70,6 +70,11 @@ pub fn hold_for(tab: BrowserTab, set: Str, plate: Str) {
   tab.click("Hold this set")
 }
 
+pub fn open_in_book(tab: BrowserTab, number: Int) {
+  tab.click("Jobs")
+  tab.click("Open job {number}")
+}
+
 // The count of this wheel and of the Midori tire, and how many of each are held. It leaves the tab
 // on the Finder.
 pub fn shelved(tab: BrowserTab, wheel: Str) -> List<Text> {
