@@ -19,11 +19,13 @@ import ./storage_warnings { StorageWarnings }
 
 // These cover every handler on the page. Undo is offered only once a set has been taken, with room
 // to save that, and a set is put back only if that same set was taken, and Undo was pressed.
-claim before toasts.show_with_button { shelves.take_out returned _ }
+claim before toasts.show_with_button { shelves.take_out returned _ or shelves.take_held returned _ }
 claim before toasts.show_with_button { shelves.has_room_for returned true }
 
+claim before shelves.put_back { toasts.show_with_button returned true }
+
 claim before shelves.put_back(job) {
-  toasts.show_with_button returned true and any shelves.take_out returned fitted { fitted == job }
+  shelves.take_held(job, _) returned _ or any shelves.take_out returned fitted { fitted == job }
 }
 
 // A set is sold or held only by the limits that were read afresh for it.
@@ -35,14 +37,21 @@ claim before shelves.set_aside(_, limits) {
   any garage.newest_limits() returned newest { newest == limits }
 }
 
-// Lines are removed, and the stock or the limits replaced, only after a yes.
+claim before shelves.take_held(_, limits) {
+  any garage.newest_limits() returned newest { newest == limits }
+}
+
+// Lines are removed, holds released, and the stock or the limits replaced, only after a yes.
 claim before shelves.remove_line { dialog.confirm returned true }
+claim before shelves.release_job { dialog.confirm returned true }
 claim before shelves.replace_with_sample { dialog.confirm returned true }
 claim before garage.reset_limits { dialog.confirm returned true }
 
 // There's no way around those, or around the functions that refuse to save over what can't be read.
 claim never uses sale.sell except [shelves.take_out]
 claim never uses sale.hold except [shelves.set_aside]
+claim never uses sale.fit_held except [shelves.take_held]
+claim never uses sale.release except [shelves.release_job]
 claim never uses sale.undo except [shelves.put_back]
 claim never uses stock.Stock.add_job except [sale.sell, sale.hold]
 claim never uses stock.Stock.move_job except [sale.fit_held, sale.release, sale.undo]

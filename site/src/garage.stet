@@ -3,7 +3,7 @@ import json { Json }
 import storage
 import widgets/dialog
 import widgets/toasts
-import ./book { Plate }
+import ./book { Job, Plate }
 import ./cars { Model, car_of }
 import ./finalists
 import ./limits { Limits }
@@ -83,6 +83,10 @@ pub fn fit(offer: Offer, plate: Plate) {
 
 pub fn hold(offer: Offer, plate: Plate) {
   if limits_to_sell_by() is some(newest) { shelves.hold_set(order_for(offer, plate), newest) }
+}
+
+pub fn fit_job(job: Job) {
+  if limits_to_sell_by() is some(newest) { shelves.fit_job(job, newest) }
 }
 
 // This edits the newest saved limits, so a tab that's behind doesn't write its old ones back.

@@ -31,6 +31,12 @@ pub fn open_job(job: Job) { @opened = :job(job) }
 
 fn close() { @opened = none }
 
+action release(job: Job) {
+  skip if running
+
+  if await shelves.ask_to_release(job) { close() }
+}
+
 pub view JobSheet() {
   subject = @opened else return
   model = if subject is :job(job) { job.terms.model } else { garage.model }
@@ -91,6 +97,8 @@ view ForHeldJob(job: Job) {
   <Contents trial={trial}>
     <div class="controls for-job">
       <PrintButton/>
+      <button on.click={release(job)}>"Release this set"</button>
+      <button class="primary" on.click={garage.fit_job(job)}>"Fit this set"</button>
     </div>
   </Contents>
 }

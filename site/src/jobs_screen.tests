@@ -1,7 +1,10 @@
 import json
 import test_tabs { css, open_tab, wait }
 import ./helpers { friday, plain_terms, plain_tire, plain_wheel, stock_of }
-import ./steps { fit_for, iwa_set, jobs_in, steel_set }
+import ./steps {
+  behind_its_back, enter, fit_for, hold_for, iwa_set, iwa_wheel, jobs_in, listed_prices,
+  open_in_book, shelved, steel_set, steel_wheel, toasts_in,
+}
 
 with test_tabs
 
@@ -63,4 +66,127 @@ test "a book that can't be read is neither called empty nor listed as it last wa
   tab.store(:local, "stock", "not a stock")
   tab.click("Jobs")
   expect tab.has_text(css(".jobs"), "The jobs are saved with the stock, so they can't be listed.")
+}
+
+test "a job is released after a yes, restoring releases the rest, and the numbers go on" {
+  set_time_limit(120s)
+  tab = open_tab("/")
+  for plate in ["AB 12", "CD 34"] { hold_for(tab, steel_set, plate) }
+  open_in_book(tab, 1)
+  for answer in ["Cancel", "Release"] {
+    tab.click("Release this set")
+    tab.click(answer)
+  }
+
+  expect jobs_in(tab) == ["2 CD 34 ¥86,400 Held", "1 AB 12 ¥86,400 Released"]
+  expect listed_prices(tab).size == 12
+  tab.click("Wheel stock")
+  enter(tab, "Count of {steel_wheel}", "7")
+  expect shelved(tab, steel_wheel) == ["7 with 4 held", "12 with 4 held"]
+  expect listed_prices(tab).size == 11
+
+  tab.click("Wheel stock")
+  tab.click("Restore sample stock")
+  expect tab.has_text(css("dialog"), "1 hold will be released")
+  tab.click("Restore")
+  expect jobs_in(tab) == ["2 CD 34 ¥86,400 Released", "1 AB 12 ¥86,400 Released"]
+  expect listed_prices(tab).size == 12
+  hold_for(tab, steel_set, "CD 34")
+  expect jobs_in(tab).first() == "3 CD 34 ¥86,400 Held"
+}
+
+test "a Held job is fitted to its own car at its own price, and Undo holds it again" {
+  tab = open_tab("/")
+  hold_for(tab, iwa_set, "AB 12")
+  enter(tab, "Budget for the set", "100000")
+  tab.click("Wheel stock")
+  enter(tab, "Price of {iwa_wheel}", "30000")
+  tab.click("Mame 660")
+  open_in_book(tab, 1)
+  expect tab.texts(css(".job-sheet :is(h2, .total)"))
+    == ["Job sheet: Nagare", "Full set, including tax ¥143,200"]
+  tab.click("Fit this set")
+  expect tab.texts(css(".heading dd"))[3] == "Fitted" and not tab.is_visible("Fit this set")
+  tab.click("Close")
+  expect jobs_in(tab) == ["1 AB 12 ¥143,200 Fitted"]
+  expect shelved(tab, iwa_wheel) == ["1 with 0 held", "8 with 0 held"]
+  tab.click("Undo")
+  expect jobs_in(tab) == ["1 AB 12 ¥143,200 Held"]
+  expect shelved(tab, iwa_wheel) == ["5 with 4 held", "12 with 4 held"]
+}
+
+test "a Held job is fitted only within the saved limits, even if the tab has missed them" {
+  tab = open_tab("/")
+  hold_for(tab, iwa_set, "AB 12")
+  open_in_book(tab, 1)
+  behind_its_back(tab, other => enter(other, "Past the fender", "-2"))
+  tab.click("Fit this set")
+  expect toasts_in(tab).has("That set doesn't meet the current limits, so job 1 is still held. ×")
+  expect tab.texts(css(".failures"))
+    == ["This set can't be fitted within the current limits. Too far out at the fender."]
+  tab.click("Close")
+  expect jobs_in(tab) == ["1 AB 12 ¥143,200 Held"]
+
+  enter(tab, "Past the fender", "-1")
+  open_in_book(tab, 1)
+  tab.click("Fit this set")
+  expect tab.texts(css(".heading dd"))[3] == "Fitted"
+  expect tab.texts(css(".job-sheet tbody td"))[3] == "1.0 mm inside"
+}
+
+test "a tab that missed a hold can neither fit that set nor hold it" {
+  second = open_tab("/")
+  second.click("Job sheet for {iwa_set}")
+  behind_its_back(second, first => hold_for(first, iwa_set, "AB 12"))
+  second.type("Plate", "CD 34")
+  second.click(each("Fit this set", "Hold this set"))
+  expect toasts_in(second) == ["That set has just been held for another customer. ×"]
+  expect jobs_in(second) == ["1 AB 12 ¥143,200 Held"]
+}
+
+test "a tab that missed a job's fitting can neither fit it nor release it" {
+  second = open_tab("/")
+  hold_for(second, iwa_set, "AB 12")
+  open_in_book(second, 1)
+  behind_its_back(second, first => {
+    open_in_book(first, 1)
+    first.click("Fit this set")
+  })
+
+  wait(1m)
+  for button in each<List<Text>>(["Fit this set"], ["Release this set", "Release"]) {
+    second.click(button)
+  }
+
+  expect toasts_in(second) == ["Nothing was changed, because job 1 is no longer held. ×"]
+  second.click("Close")
+  expect jobs_in(second) == ["1 AB 12 ¥143,200 Fitted"]
+  expect shelved(second, iwa_wheel) == ["1 with 0 held", "8 with 0 held"]
+}
+
+test "an open sheet is withdrawn when another tab releases its job" {
+  (tab, other) = (open_tab("/"), open_tab("/"))
+  hold_for(tab, iwa_set, "AB 12")
+  for it in [tab, other] { open_in_book(it, 1) }
+  for button in ["Release this set", "Release"] { other.click(button) }
+  expect tab.is_visible("Job 1 has been released, so it has no sheet.")
+    and tab.count(css(".bill")) == 0
+}
+
+test "an undone fitting frees its plate, and a job stays Held if its change can't be saved" {
+  tab = open_tab("/")
+  fit_for(tab, steel_set, "AB 12")
+  tab.click("Undo")
+  expect shelved(tab, steel_wheel) == ["8 with 0 held", "12 with 0 held"]
+  hold_for(tab, steel_set, "AB 12")
+  open_in_book(tab, 2)
+  tab.set_storage_full(true)
+  for button in each<List<Text>>(["Fit this set"], ["Release this set", "Release"]) {
+    tab.click(button)
+  }
+
+  expect tab.has_text(css("body"), "storage is full") and not tab.is_visible("Undo")
+  tab.reload()
+  expect jobs_in(tab) == ["2 AB 12 ¥86,400 Held", "1 AB 12 ¥86,400 Released"]
+  expect shelved(tab, steel_wheel) == ["8 with 4 held", "12 with 4 held"]
 }

@@ -94,6 +94,16 @@ fn set_aside(order: Order, limits: Limits) -> Job {
   change_stock(it => sale.hold(edit it, order, limits, date))
 }
 
+fn take_held(job: Job, limits: Limits) {
+  date = today()
+  change_stock(it => sale.fit_held(edit it, job, limits, date))
+}
+
+fn release_job(job: Job) {
+  date = today()
+  change_stock(it => sale.release(edit it, job, date))
+}
+
 // This fails if the plate is at fault, so that it can be corrected. It reports any other refusal.
 fn try_new_job(
   make_job: fn() -> Job fails PlateRefusal | Refusal | sale.RuledOut | Unsaved,
@@ -122,6 +132,48 @@ pub fn hold_set(order: Order, limits: Limits) {
 pub fn fit_set(order: Order, limits: Limits) {
   job = try_new_job(() => take_out(order, limits)) else return
   offer_undo(job)
+}
+
+fn no_longer_held(job: Job) -> Text {
+  "Nothing was changed, because job {job.number} is no longer held."
+}
+
+pub fn fit_job(job: Job, limits: Limits) {
+  take_held(job, limits) catch problem {
+    say_refused(match problem {
+      sale.MovedOn(_) | Refusal(_) => no_longer_held(job)
+      sale.RuledOut(_) =>
+        "That set doesn't meet the current limits, so job {job.number} is still held."
+      Unsaved(why) => why.message()
+    })
+
+    return
+  }
+
+  offer_undo(job)
+}
+
+// Returns whether the job was released.
+pub fn ask_to_release(job: Job) -> Bool {
+  if not await dialog.confirm(
+    "Release job {job.number}?",
+    detail: "The set that's held for {job.terms.plate} will be free for any customer.",
+    accept: "Release",
+    is_destructive: true,
+  ) {
+    return false
+  }
+
+  release_job(job) catch problem {
+    say_refused(match problem {
+      sale.MovedOn(_) | Refusal(_) => no_longer_held(job)
+      Unsaved(why) => why.message()
+    })
+
+    return false
+  }
+
+  true
 }
 
 action offer_undo(job: Job) {
