@@ -199,9 +199,8 @@ pub fn undo(edit stock: Stock, seen: Job, date: Date) {
   claim if succeeds {
     state = state_after_undo((old stock).book.jobs[seen.number - 1], old stock)
     is_only_change(Job { ..seen, state, date }, old stock, stock)
+      and lines_gain(seen, old stock, stock, count: 4, held: if state is :held { 4 } else { 0 })
   }
-
-  claim if succeeds { lines_gain(seen, old stock, stock, count: 4, held: 0) }
 
   job = stock.book.newest(seen) else fail MovedOn {}
   :fitted(fitting) = job.state else fail MovedOn {}
