@@ -1,6 +1,7 @@
 #!/usr/bin/env node
 // Lays job sheets out for A4, and checks that they can be read and don't waste ink.
 import { withPage } from "./support/chromium.mjs";
+import { fitted, stockWithJobs } from "./support/jobs.mjs";
 
 // A4 inside Chromium's usual margins, in pixels.
 const a4 = { width: 718, height: 1046 };
@@ -119,6 +120,9 @@ function longestStock() {
   };
 }
 
+const strictestLimits =
+  { max_projection: -20, min_inner_clearance: 40, min_arch_clearance: 40, max_speed_change: 0, load_reserve: 50 };
+
 const cars = ["Mame 660", "Tsubame", "Hayate GT", "Nagare", "Kujira", "Kamoshika"];
 const cases = [
   { title: "usual limits", cars: ["Nagare"] },
@@ -164,6 +168,23 @@ await withPage(process.env.SITE, async page => {
         }
         await click(`.job-sheet [aria-label="Close"]`);
       }
+    }
+  }
+
+  // A job's own sheet is longer. The Held one fails every limit that it can, and names them all.
+  await page.run(saved => {
+    for (const key in saved) localStorage.setItem(key, JSON.stringify(saved[key]));
+  }, { stock: stockWithJobs(["held", fitted]), limits: strictestLimits });
+  for (const number of [1, 2]) {
+    await page.send("Emulation.setEmulatedMedia", { media: "screen" });
+    await page.open();
+    await click(`[role="tab"]`, 3);
+    await click(`[aria-label="Open job ${number}"]`);
+    await page.send("Emulation.setEmulatedMedia", { media: "print" });
+    const faults = [...await page.run(misplacedText), ...await page.run(unclearLines)];
+    for (const fault of new Set([...faults, ...await wastedInk(page), ...await extraPages(page)])) {
+      console.error(`job ${number}: ${fault}`);
+      process.exitCode = 1;
     }
   }
 });
