@@ -172,6 +172,7 @@ view OfferControls(offer: Offer) {
           "That plate already has a set held, as job {number}. Fit or release it under Jobs."
       }
 
+      Window.focus("plate")
       return
     }
 
@@ -183,6 +184,7 @@ view OfferControls(offer: Offer) {
     <label>
       "Plate"
       <input
+        id="plate"
         maxlength={longest_plate}
         autocomplete="off"
         value={edit @typed}

@@ -200,6 +200,7 @@ test "a hold needs a plate that has no other, and a second hold takes the last s
   tab = open_tab("/")
   hold_for(tab, steel_set, "   ")
   expect tab.texts(css(".job-sheet .alert")) == ["Enter the car's plate to hold this set."]
+  expect tab.is_focused("Plate")
   tab.type("Plate", "AB 12")
   tab.click("Hold this set")
   expect listed_prices(tab).size == 12 and tab.count(css(".job-sheet")) == 0
