@@ -190,3 +190,15 @@ test "an undone fitting frees its plate, and a job stays Held if its change can'
   expect jobs_in(tab) == ["2 AB 12 ¥86,400 Held", "1 AB 12 ¥86,400 Released"]
   expect shelved(tab, steel_wheel) == ["8 with 4 held", "12 with 4 held"]
 }
+
+test "the book and a job's sheet fit a phone and a tablet, with the longest plate" {
+  set_time_limit(120s)
+  tab = open_tab("/")
+  hold_for(tab, iwa_set, "W".repeat(20))
+  for width in [360, 800] {
+    tab.resize(width, 800)
+    open_in_book(tab, 1)
+    expect not tab.overflows_horizontally(css("html, .job-sheet, .jobs :has(> table)"))
+    tab.click("Close")
+  }
+}
