@@ -180,7 +180,7 @@ action offer_undo(job: Job) {
   overlap if running
 
   if not await toasts.show_with_button(
-    "Four wheels and four tires were taken from stock.",
+    "Job {job.number} is fitted. Four wheels and four tires were taken from stock.",
     "Undo",
     kind: :success,
   ) {

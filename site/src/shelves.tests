@@ -68,7 +68,8 @@ test "a tab that's behind fits a set that's still there, and keeps the change th
   tab = open_tab("/")
   behind_its_back(tab, other => fit(other, kaze))
   fit(tab, steel)
-  expect toasts_in(tab) == ["Four wheels and four tires were taken from stock. Undo ×"]
+  expect toasts_in(tab)
+    == ["Job 2 is fitted. Four wheels and four tires were taken from stock. Undo ×"]
   expect counts_of_steel_set(tab) == ("4", "8")
   expect listed_prices(tab).size == 9
 }
