@@ -16,7 +16,10 @@
   --fails: #ff8478;
 }
 
-body { background: light-dark(#f3f5f9, #0a0f18) }
+/* The body ends with its contents, but the root's background fills the window. */
+@media screen {
+  html, body { background: light-dark(#f3f5f9, #0a0f18) }
+}
 
 .masthead { background: var(--blueprint); color: var(--chalk) }
 
@@ -70,6 +73,5 @@ hgroup p { margin: 0.1rem 0 0; color: var(--muted-foreground); font-size: 0.875r
 
 @media print {
   .on-screen { display: none }
-  body:has(.job-sheet) { background: none }
   body:has(.job-sheet) :is(.masthead, main) { display: none }
 }
