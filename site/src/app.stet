@@ -54,7 +54,7 @@ claim never uses sale.fit_held except [shelves.take_held]
 claim never uses sale.release except [shelves.release_job]
 claim never uses sale.undo except [shelves.put_back]
 claim never uses stock.Stock.add_job except [sale.sell, sale.hold]
-claim never uses stock.Stock.move_job except [sale.fit_held, sale.release, sale.undo]
+claim never uses stock.Stock.move_job except [sale.fit_held, sale.release, sale.hold_again, sale.undo]
 claim never uses stock.Stock.remove except [shelves.remove_line]
 claim never uses stock.Stock.clear except [shelves.replace_with_sample]
 claim never uses shelves.save except [shelves.change_stock, shelves.replace_with_sample]

@@ -118,6 +118,12 @@ pub fn Book.newest(self, seen: Job) -> Job? {
   @jobs.first_where(job => job.number == seen.number and job.terms == seen.terms)
 }
 
+// Fails unless a job for this plate may be held, or fitted without a hold.
+pub fn Book.check_plate(self, plate: Plate, state: State) {
+  if state is :held and name_key(plate).is_empty() { fail PlateRefusal.missing }
+  if @hold_for(plate) is some(hold) { fail PlateRefusal.has_hold(hold.number) }
+}
+
 pub fn Book.add(edit self, terms: Terms, state: State, date: Date) -> Job {
   claim fails
     == (has_hold(old @jobs, terms.plate) or (state is :held and name_key(terms.plate).is_empty()))
@@ -126,8 +132,7 @@ pub fn Book.add(edit self, terms: Terms, state: State, date: Date) -> Job {
     result == Job { number: @jobs.size, terms, state, date } and @jobs == old @jobs + [result]
   }
 
-  if state is :held and name_key(terms.plate).is_empty() { fail PlateRefusal.missing }
-  if @hold_for(terms.plate) is some(hold) { fail PlateRefusal.has_hold(hold.number) }
+  @check_plate(terms.plate, state)
   job = Job { number: @jobs.size + 1, terms, state, date }
   @jobs.push(job)
   job

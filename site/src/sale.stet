@@ -99,6 +99,16 @@ spec fn is_still_held(seen: Job, stock: Stock) -> Bool {
   any job in stock.book.jobs { is_same_job(job, seen) and job.state is :held }
 }
 
+spec fn is_still_released(seen: Job, stock: Stock) -> Bool {
+  any job in stock.book.jobs { is_same_job(job, seen) and job.state is :released }
+}
+
+spec fn has_four_free<Part: Equal>(lines: [Line<Part>], item: Item<Part>) -> Bool {
+  any line in lines {
+    line.id == item.id and line.part == item.part and line.count >= line.held + 4
+  }
+}
+
 spec fn suits_its_car(terms: Terms, limits: Limits) -> Bool {
   wheel = Line { id: 0, part: terms.wheel.part, count: 0, price: 0 }
   tire = Line { id: 0, part: terms.tire.part, count: 0, price: 0 }
@@ -188,6 +198,27 @@ pub fn release(edit stock: Stock, seen: Job, date: Date) {
 
   job = still_held(seen, stock)
   stock.move_job(job.number, :released, date)
+}
+
+// The price has been agreed, and the limits are checked when the job is fitted.
+pub fn hold_again(edit stock: Stock, seen: Job, date: Date) {
+  claim succeeds
+    == (is_still_released(seen, old stock)
+      and not name_key(seen.terms.plate).is_empty()
+      and not has_hold(old stock.book.jobs, seen.terms.plate)
+      and has_four_free(old stock.wheels.lines, seen.terms.wheel)
+      and has_four_free(old stock.tires.lines, seen.terms.tire))
+  claim if fails { identical(stock, old stock) }
+  claim if succeeds {
+    is_only_change(Job { ..seen, state: :held, date }, old stock, stock)
+  }
+
+  claim if succeeds { lines_gain(seen, old stock, stock, count: 0, held: 4) }
+
+  job = stock.book.newest(seen) else fail MovedOn {}
+  if job.state is not :released { fail MovedOn {} }
+  stock.book.check_plate(job.terms.plate, :held)
+  stock.move_job(job.number, :held, date)
 }
 
 pub fn undo(edit stock: Stock, seen: Job, date: Date) {

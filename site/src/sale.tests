@@ -1,5 +1,7 @@
 import json
-import ./helpers { friday, plain_tire, plain_wheel, stock_of }
+import ./book { PlateRefusal }
+import ./helpers { friday, plain_tire, plain_wheel, saturday, stock_of }
+import ./stock { Kind }
 import ./parts { Tire, Wheel }
 import ./search { find_offers }
 
@@ -50,8 +52,8 @@ test "a sale makes a job at the newest prices, and it can be undone only once" {
   stock.set_price(:wheel, 1, 21_000)
   job = sell(edit stock, plain_order("AB 12"), Limits {}, friday)
   expect (job.number, job.terms.wheel.price, job.terms.tire.price) == (1, 21_000, 10_000)
-  undo(edit stock, job, helpers.saturday)
-  expect stock.book.jobs == [Job { ..job, state: :released, date: helpers.saturday }]
+  undo(edit stock, job, saturday)
+  expect stock.book.jobs == [Job { ..job, state: :released, date: saturday }]
   expect undo(edit stock, job, friday) fails MovedOn {}
 }
 
@@ -75,6 +77,49 @@ test "Undo holds a set again, unless its plate has another hold by then" {
   expect stock.tires.lines[0].count == 8 and stock.tires.lines[0].held == held
 }
 
+fn released_job(edit stock: Stock) -> Job {
+  job = hold(edit stock, plain_order("AB 12"), Limits {}, friday)
+  release(edit stock, job, friday)
+  job
+}
+
+test "a released job is held again once, at its own prices and with the new date" {
+  var stock = plain_stock()
+  job = released_job(edit stock)
+  stock.set_price(:wheel, 1, 30_000)
+  hold_again(edit stock, job, saturday)
+  expect stock.book.jobs == [Job { ..job, state: :held, date: saturday }]
+  expect stock.wheels.lines == [Line { id: 1, part: plain_wheel, count: 5, price: 30_000, held: 4 }]
+  expect hold_again(edit stock, job, saturday) fails MovedOn {}
+}
+
+test "a job is held again only with four of each part free" {
+  var stock = plain_stock()
+  job = released_job(edit stock)
+  kind = each(Kind.all)
+  stock.set_count(kind, 1, 3)
+  expect hold_again(edit stock, job, friday) fails Refusal.too_few
+  stock.set_count(kind, 1, 7)
+  other = hold(edit stock, plain_order("CD 34"), Limits {}, friday)
+  expect hold_again(edit stock, job, friday) fails Refusal.too_few
+  release(edit stock, other, friday)
+  stock.set_count(kind, 1, 4)
+  expect hold_again(edit stock, job, friday) succeeds
+  release(edit stock, job, friday)
+  stock.remove(kind, 1)
+  expect hold_again(edit stock, job, friday) fails Refusal.not_listed
+}
+
+test "a job isn't held again without a plate, or if its plate has a hold" {
+  var stock = stock_of([plain_wheel], [plain_tire], count: 8)
+  job = released_job(edit stock)
+  nameless = sell(edit stock, plain_order(" "), Limits {}, friday)
+  undo(edit stock, nameless, friday)
+  expect hold_again(edit stock, nameless, friday) fails PlateRefusal.missing
+  _ = hold(edit stock, plain_order("ａｂ１２"), Limits {}, friday)
+  expect hold_again(edit stock, job, friday) fails PlateRefusal.has_hold(3)
+}
+
 // A plain model of one set's jobs, from the ticket's words.
 table Customer | typed: Str | plate: Str {
   nobody       | " "        | ""
@@ -84,7 +129,16 @@ table Customer | typed: Str | plate: Str {
 }
 
 type Few = Int where 0 <= it <= 13
-type Step = hold(Customer) | sell(Customer) | fit(Few) | release(Few) | undo(Few) | recount(Few)
+
+type Step =
+  | hold(Customer)
+  | sell(Customer)
+  | fit(Few)
+  | release(Few)
+  | hold_again(Few)
+  | undo(Few)
+  | recount(Few)
+
 type Stage = held | fitted_from_hold | fitted_at_once | released
 data Entry { plate: Text, stage: Stage }
 data Ledger { wheels: Int = 13, entries: List<Entry> = [] }
@@ -114,6 +168,11 @@ fn Ledger.follow(edit self, step: Step) {
       @entries[at].stage = stage
       @wheels += gain
     }
+    :hold_again(pick) => {
+      at = pick % @entries.size
+      if @entries[at].stage is not :released or @entries[at].plate == "" { return }
+      if @wheels - @held() >= 4 and not @has_hold(@entries[at].plate) { @entries[at].stage = :held }
+    }
     :recount(count) => if count >= @held() { @wheels = count }
   }
 }
@@ -125,6 +184,7 @@ fn take_step(edit stock: Stock, step: Step) {
     :sell(customer) => _ = sell(edit stock, plain_order(customer.typed), Limits {}, friday)
     :fit(pick) => fit_held(edit stock, jobs[pick % jobs.size], Limits {}, friday)
     :release(pick) => release(edit stock, jobs[pick % jobs.size], friday)
+    :hold_again(pick) => hold_again(edit stock, jobs[pick % jobs.size], friday)
     :undo(pick) => undo(edit stock, jobs[pick % jobs.size], friday)
     :recount(count) => stock.set_count(:wheel, 1, count)
   }
