@@ -28,7 +28,7 @@ claim before shelves.put_back(job) {
   shelves.take_held(job, _) returned _ or any shelves.take_out returned fitted { fitted == job }
 }
 
-// A set is sold or held only by the limits that were read afresh for it.
+// A set is sold or first held only by the limits that were read afresh for it.
 claim before shelves.take_out(_, limits) {
   any garage.newest_limits() returned newest { newest == limits }
 }
@@ -50,11 +50,19 @@ claim before garage.reset_limits { dialog.confirm returned true }
 // There's no way around those, or around the functions that refuse to save over what can't be read.
 claim never uses sale.sell except [shelves.take_out]
 claim never uses sale.hold except [shelves.set_aside]
+claim never uses sale.hold_again except [shelves.set_aside_again]
 claim never uses sale.fit_held except [shelves.take_held]
 claim never uses sale.release except [shelves.release_job]
 claim never uses sale.undo except [shelves.put_back]
 claim never uses stock.Stock.add_job except [sale.sell, sale.hold]
-claim never uses stock.Stock.move_job except [sale.fit_held, sale.release, sale.hold_again, sale.undo]
+
+claim never uses stock.Stock.move_job except [
+  sale.fit_held,
+  sale.release,
+  sale.hold_again,
+  sale.undo,
+]
+
 claim never uses stock.Stock.remove except [shelves.remove_line]
 claim never uses stock.Stock.clear except [shelves.replace_with_sample]
 claim never uses shelves.save except [shelves.change_stock, shelves.replace_with_sample]

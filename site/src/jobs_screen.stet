@@ -52,7 +52,7 @@ fn columns() -> List<data_table.Column> {
     column("wheel", "Set"),
     column("total", "Total"),
     column("state", "State", cell_class: "card-top"),
-    data_table.actions_column("Actions"),
+    data_table.actions_column("Actions", width: 112),
   ]
 }
 
@@ -110,12 +110,20 @@ view Cell(row: Row, field: Str) {
         class="ghost icon small"
         aria-label="Open job {row.number}"
         data-tip="Job sheet"
-        on.click={open(row.number)}
+        on.click={job_sheet.open_job(job_in(row))}
       >
         <Icon name={icons.file_text}/>
+      </button>
+    } else if not row.plate_key.is_empty() {
+      <button
+        class="small"
+        aria-label="Hold again, job {row.number}"
+        on.click={shelves.hold_again(job_in(row))}
+      >
+        "Hold again"
       </button>
     }
   }
 }
 
-fn open(number: Int) { job_sheet.open_job(shelves.stock.book.jobs[number - 1]) }
+fn job_in(row: Row) -> Job { shelves.stock.book.jobs[row.number - 1] }

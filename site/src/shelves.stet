@@ -99,6 +99,11 @@ fn take_held(job: Job, limits: Limits) {
   change_stock(it => sale.fit_held(edit it, job, limits, date))
 }
 
+fn set_aside_again(job: Job) {
+  date = today()
+  change_stock(it => sale.hold_again(edit it, job, date))
+}
+
 fn release_job(job: Job) {
   date = today()
   change_stock(it => sale.release(edit it, job, date))
@@ -121,12 +126,34 @@ fn try_new_job(
   }
 }
 
-pub fn hold_set(order: Order, limits: Limits) {
-  job = try_new_job(() => set_aside(order, limits)) else return
+fn say_held(job: Job) {
   toasts.show(
     "Job {job.number} is held for {job.terms.plate}, at {yen(job.terms.total())}.",
     kind: :success,
   )
+}
+
+pub fn hold_set(order: Order, limits: Limits) {
+  job = try_new_job(() => set_aside(order, limits)) else return
+  say_held(job)
+}
+
+pub fn hold_again(job: Job) {
+  refused = "Job {job.number} can't be held again"
+  set_aside_again(job) catch problem {
+    say_refused(match problem {
+      PlateRefusal(:has_hold(number)) =>
+        "{refused}, because its plate already has a set held, as job {number}."
+      PlateRefusal(:missing) => "{refused}, because it has no plate."
+      Refusal(_) => "{refused}, because fewer than four of its wheels or tires are free in stock."
+      sale.MovedOn(_) => "Nothing was changed, because job {job.number} is no longer released."
+      Unsaved(why) => why.message()
+    })
+
+    return
+  }
+
+  say_held(job)
 }
 
 pub fn fit_set(order: Order, limits: Limits) {
