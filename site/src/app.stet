@@ -63,6 +63,7 @@ claim never uses stock.Stock.move_job except [
   sale.undo,
 ]
 
+claim never uses stock.Stock.find_parts except [sale.hold_again]
 claim never uses stock.Stock.remove except [shelves.remove_line]
 claim never uses stock.Stock.clear except [shelves.replace_with_sample]
 claim never uses shelves.save except [shelves.change_stock, shelves.replace_with_sample]

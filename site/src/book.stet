@@ -12,7 +12,8 @@ pub const longest_plate = 20
 // It's blank for a set that was fitted without one.
 pub type Plate = Text where it.char_count() <= longest_plate
 
-// Four of a part, from the stock line with this id, and the price of one when the job was made.
+// Four of a part, from the stock line with this id, and the price of one when the job was made. The
+// id changes only if the job is held again from a line that has replaced that one.
 pub data Item<Part> { id: Int, part: Part, price: Price }
 
 // What was agreed with the customer. The time tells two jobs apart if a book is lost, and a new one
@@ -29,6 +30,21 @@ pub fn Terms.total(self) -> Int {
   claim result == 4 * @wheel.price + 4 * @tire.price
 
   set_size * (@wheel.price + @tire.price)
+}
+
+// Whether these are the same agreement, whichever stock lines its parts come from.
+pub spec fn is_same_deal(a: Terms, b: Terms) -> Bool {
+  a.agreed_at == b.agreed_at
+    and a.plate == b.plate
+    and a.model == b.model
+    and a.wheel.part == b.wheel.part
+    and a.wheel.price == b.wheel.price
+    and a.tire.part == b.tire.part
+    and a.tire.price == b.tire.price
+}
+
+fn Terms.on_lines(self, wheel_id: Int, tire_id: Int) -> Terms {
+  Terms { ..self, wheel: Item { ..@wheel, id: wheel_id }, tire: Item { ..@tire, id: tire_id } }
 }
 
 fn Item.as_line<Part: Copy + Owned>(self) -> Line<Part> {
@@ -73,13 +89,21 @@ pub type PlateRefusal = missing | has_hold(job_number: Int)
 pub type Book { pub readonly jobs: List<Job> = [] }
   claim every at, job in @jobs { job.number == at + 1 }
   // No job is ever removed, and none has its plate, its model, its parts or its prices changed.
-  claim every method { keeps_terms(old @jobs, @jobs) }
+  claim every method { keeps_deals(old @jobs, @jobs) }
+  claim every method except [set_lines] { keeps_terms(old @jobs, @jobs) }
   claim every method {
     if has_one_hold_a_plate(old @jobs) { has_one_hold_a_plate(@jobs) }
   }
 
 pub Book is Json
 
+pub spec fn keeps_deals(before: [Job], after: [Job]) -> Bool {
+  after.size >= before.size and every at, job in before {
+    after[at].number == job.number and is_same_deal(after[at].terms, job.terms)
+  }
+}
+
+// The jobs also keep their stock lines.
 pub spec fn keeps_terms(before: [Job], after: [Job]) -> Bool {
   after.size >= before.size and every at, job in before {
     after[at].number == job.number and after[at].terms == job.terms
@@ -115,7 +139,10 @@ pub fn Book.hold_for(self, plate: Str) -> Job? {
 
 // How a job that was seen earlier stands now. It's none if that job was in another book.
 pub fn Book.newest(self, seen: Job) -> Job? {
-  @jobs.first_where(job => job.number == seen.number and job.terms == seen.terms)
+  @jobs.first_where(
+    job => job.number == seen.number
+      and job.terms == seen.terms.on_lines(job.terms.wheel.id, job.terms.tire.id)
+  )
 }
 
 // Fails unless a job for this plate may be held, or fitted without a hold.
@@ -146,6 +173,13 @@ pub fn Book.set_state(edit self, number: Int, state: State, date: Date) {
 
   @jobs[number - 1].state = state
   @jobs[number - 1].date = date
+}
+
+pub fn Book.set_lines(edit self, number: Int, wheel_id: Int, tire_id: Int) {
+  proved require 1 <= number <= @jobs.size
+
+  @jobs[number - 1].terms.wheel.id = wheel_id
+  @jobs[number - 1].terms.tire.id = tire_id
 }
 
 pub fn Book.release_all(edit self, date: Date) {

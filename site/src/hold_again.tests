@@ -119,6 +119,24 @@ test "only a job with a plate can be held again, and then Undo holds it, however
   expect shelved(tab, steel_wheel) == ["8 with 4 held", "12 with 4 held"]
 }
 
+test "a job that a restore released is held again from the new lines, and its open sheet follows" {
+  (tab, other) = (open_tab("/"), open_tab("/"))
+  tab.click("Wheel stock")
+  enter(tab, "Price of {iwa_wheel}", "30000")
+  tab.click("Finder")
+  hold_for(tab, iwa_set, "AB 12")
+  open_in_book(other, 1)
+  for button in ["Wheel stock", "Restore sample stock", "Restore"] { tab.click(button) }
+  hold_again(tab, 1)
+  expect jobs_in(tab) == ["1 AB 12 ¥170,800 Held"]
+  expect shelved(tab, iwa_wheel) == ["5 with 4 held", "12 with 4 held"]
+  other.click("Fit this set")
+  expect shelved(tab, iwa_wheel) == ["1 with 0 held", "8 with 0 held"]
+  for button in ["Close", "Undo"] { other.click(button) }
+  tab.reload()
+  expect shelved(tab, iwa_wheel) == ["5 with 4 held", "12 with 4 held"]
+}
+
 test "a job isn't held again if that can't be saved" {
   tab = open_with_released_job()
   tab.set_storage_full(true)

@@ -1,7 +1,7 @@
 // Holding and selling a set. An offer or a job may be older than the saved stock and limits, as it
 // is in a tab that was frozen, so it's tried again against those.
 import time { Date }
-import ./book { Fitting, Item, Job, Plate, State, Terms, has_hold }
+import ./book { Fitting, Item, Job, Plate, State, Terms, has_hold, is_same_deal }
 import ./cars { Model, car_of }
 import ./fitment { Trial }
 import ./limits { Limits }
@@ -92,7 +92,7 @@ spec fn lines_gain(job: Job, before: Stock, after: Stock, count: Int, held: Int)
 }
 
 spec fn is_same_job(job: Job, seen: Job) -> Bool {
-  job.number == seen.number and job.terms == seen.terms
+  job.number == seen.number and is_same_deal(job.terms, seen.terms)
 }
 
 spec fn is_still_held(seen: Job, stock: Stock) -> Bool {
@@ -104,9 +104,7 @@ spec fn is_still_released(seen: Job, stock: Stock) -> Bool {
 }
 
 spec fn has_four_free<Part: Equal>(lines: [Line<Part>], item: Item<Part>) -> Bool {
-  any line in lines {
-    line.id == item.id and line.part == item.part and line.count >= line.held + 4
-  }
+  any line in lines { line.part == item.part and line.count >= line.held + 4 }
 }
 
 spec fn suits_its_car(terms: Terms, limits: Limits) -> Bool {
@@ -174,13 +172,15 @@ fn still_held(seen: Job, stock: Stock) -> Job {
 }
 
 pub fn fit_held(edit stock: Stock, seen: Job, limits: Limits, date: Date) {
-  spec fitted = Job { ..seen, state: :fitted(Fitting { limits, was_held: true }), date }
-
   // Nothing that has happened to the shelves can cost a customer the set that's held for them.
   claim succeeds == (is_still_held(seen, old stock) and suits_its_car(seen.terms, limits))
   claim if fails { identical(stock, old stock) }
-  claim if succeeds { is_only_change(fitted, old stock, stock) }
-  claim if succeeds { lines_gain(seen, old stock, stock, count: -4, held: -4) }
+  claim if succeeds {
+    saved = (old stock).book.jobs[seen.number - 1]
+    fitted = Job { ..saved, state: :fitted(Fitting { limits, was_held: true }), date }
+    is_only_change(fitted, old stock, stock)
+      and lines_gain(saved, old stock, stock, count: -4, held: -4)
+  }
 
   job = still_held(seen, stock)
   if not job.terms.trial(limits).fits() { fail RuledOut {} }
@@ -191,10 +191,10 @@ pub fn release(edit stock: Stock, seen: Job, date: Date) {
   claim succeeds == is_still_held(seen, old stock)
   claim if fails { identical(stock, old stock) }
   claim if succeeds {
-    is_only_change(Job { ..seen, state: :released, date }, old stock, stock)
+    saved = (old stock).book.jobs[seen.number - 1]
+    is_only_change(Job { ..saved, state: :released, date }, old stock, stock)
+      and lines_gain(saved, old stock, stock, count: 0, held: -4)
   }
-
-  claim if succeeds { lines_gain(seen, old stock, stock, count: 0, held: -4) }
 
   job = still_held(seen, stock)
   stock.move_job(job.number, :released, date)
@@ -210,27 +210,35 @@ pub fn hold_again(edit stock: Stock, seen: Job, date: Date) {
       and has_four_free(old stock.tires.lines, seen.terms.tire))
   claim if fails { identical(stock, old stock) }
   claim if succeeds {
-    is_only_change(Job { ..seen, state: :held, date }, old stock, stock)
+    held = stock.book.jobs[seen.number - 1]
+    is_same_job(held, seen)
+      and held.state is :held
+      and held.date == date
+      and is_only_change(held, old stock, stock)
+      and lines_gain(held, old stock, stock, count: 0, held: 4)
   }
-
-  claim if succeeds { lines_gain(seen, old stock, stock, count: 0, held: 4) }
 
   job = stock.book.newest(seen) else fail MovedOn {}
   if job.state is not :released { fail MovedOn {} }
   stock.book.check_plate(job.terms.plate, :held)
+  stock.find_parts(job.number)
   stock.move_job(job.number, :held, date)
 }
 
 pub fn undo(edit stock: Stock, seen: Job, date: Date) {
-  claim succeeds
-    == (has_room(old stock.wheels.lines, seen.terms.wheel)
-      and has_room(old stock.tires.lines, seen.terms.tire)
-      and any job in old stock.book.jobs { is_same_job(job, seen) and job.state is :fitted(_) })
+  claim succeeds == (any job in old stock.book.jobs {
+    is_same_job(job, seen)
+      and job.state is :fitted(_)
+      and has_room(old stock.wheels.lines, job.terms.wheel)
+      and has_room(old stock.tires.lines, job.terms.tire)
+  })
+
   claim if fails { identical(stock, old stock) }
   claim if succeeds {
-    state = state_after_undo((old stock).book.jobs[seen.number - 1], old stock)
-    is_only_change(Job { ..seen, state, date }, old stock, stock)
-      and lines_gain(seen, old stock, stock, count: 4, held: if state is :held { 4 } else { 0 })
+    saved = (old stock).book.jobs[seen.number - 1]
+    state = state_after_undo(saved, old stock)
+    is_only_change(Job { ..saved, state, date }, old stock, stock)
+      and lines_gain(saved, old stock, stock, count: 4, held: if state is :held { 4 } else { 0 })
   }
 
   job = stock.book.newest(seen) else fail MovedOn {}

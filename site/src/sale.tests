@@ -107,7 +107,25 @@ test "a job is held again only with four of each part free" {
   expect hold_again(edit stock, job, friday) succeeds
   release(edit stock, job, friday)
   stock.remove(kind, 1)
-  expect hold_again(edit stock, job, friday) fails Refusal.not_listed
+  expect hold_again(edit stock, job, friday) fails Refusal.too_few
+}
+
+test "a job is held again from a new line of the identical part, and from no other" {
+  var stock = plain_stock()
+  job = released_job(edit stock)
+  stock.remove(:wheel, 1)
+  stock.add_wheel(Wheel { ..plain_wheel, offset: 44 }, 8, 1)
+  expect hold_again(edit stock, job, friday) fails Refusal.too_few
+  stock.add_wheel(plain_wheel, 6, 1)
+  hold_again(edit stock, job, friday)
+  expect stock.wheels.lines.map(line => (line.count, line.held)) == [(8, 0), (6, 4)]
+  expect stock.book.jobs[0].terms.total() == 120_000
+
+  // It's still the job that was seen on the old line.
+  fit_held(edit stock, job, Limits {}, friday)
+  expect stock.wheels.lines.map(line => (line.count, line.held)) == [(8, 0), (2, 0)]
+  undo(edit stock, job, friday)
+  expect stock.wheels.lines.map(line => (line.count, line.held)) == [(8, 0), (6, 4)]
 }
 
 test "a job isn't held again without a plate, or if its plate has a hold" {

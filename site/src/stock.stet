@@ -1,7 +1,7 @@
 // The wheels and tires on the garage's shelves, and the jobs that hold or have taken some of them.
 import json { Json }
 import time { Date }
-import ./book { Book, Item, Job, Plate, State, Terms, has_hold, keeps_terms }
+import ./book { Book, Item, Job, Plate, State, Terms, has_hold, keeps_deals, keeps_terms }
 import ./parts { Keyed, Tire, Wheel }
 
 pub const set_size = 4
@@ -142,7 +142,8 @@ pub type Stock {
   claim every line in @tires.lines {
     line.held == 4 * @book.jobs.count(job => job.state is :held and job.terms.tire.id == line.id)
   }
-  claim every method except [clear] { keeps_terms(old @book.jobs, @book.jobs) }
+  claim every method except [clear] { keeps_deals(old @book.jobs, @book.jobs) }
+  claim every method except [clear, find_parts] { keeps_terms(old @book.jobs, @book.jobs) }
 
 pub Stock is Json
 
@@ -247,6 +248,23 @@ pub fn Stock.add_job(edit self, terms: Terms, state: State, date: Date) -> Job {
   @wheels.apply(wheels)
   @tires.apply(tires)
   job
+}
+
+fn Shelf.line_with_free_set<Part: Equal>(self, part: Part) -> Int {
+  @lines.first_where(line => line.part == part and line.count - line.held >= set_size)?.id
+    else fail Refusal.too_few
+}
+
+// Points a Released job at lines that have four of its parts free, or else changes nothing. Its own
+// may have been replaced since, as they all are by a restore.
+pub fn Stock.find_parts(edit self, number: Int) {
+  proved require 1 <= number <= @book.jobs.size
+  proved require @book.jobs[number - 1].state is :released
+  claim if fails { identical(self, old self) }
+
+  wheel_id = @wheels.line_with_free_set(@book.jobs[number - 1].terms.wheel.part)
+  tire_id = @tires.line_with_free_set(@book.jobs[number - 1].terms.tire.part)
+  @book.set_lines(number, wheel_id, tire_id)
 }
 
 // Changes a job's state, and moves its parts to match, or else changes nothing.
