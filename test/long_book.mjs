@@ -40,4 +40,7 @@ await withPage(process.env.SITE, async page => {
   await step("open", () => click("Open job 1234"), ".heading dd", "1234");
   await step("fit", () => click("Fit this set"), state, "Fitted");
   await step("undo", () => click("Undo"), state, "Held");
+  await click("Release this set");
+  await step("release", () => page.run(() => document.querySelector("dialog .danger").click()), state, "Released");
+  await step("hold again", () => click("Hold again"), state, "Held");
 });
