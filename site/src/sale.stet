@@ -215,14 +215,21 @@ pub fn hold_again(edit stock: Stock, seen: Job, date: Date) {
       and held.state is :held
       and held.date == date
       and is_only_change(held, old stock, stock)
-      and lines_gain(held, old stock, stock, count: 0, held: 4)
+  }
+
+  claim if succeeds {
+    lines_gain(stock.book.jobs[seen.number - 1], old stock, stock, count: 0, held: 4)
   }
 
   job = stock.book.newest(seen) else fail MovedOn {}
   if job.state is not :released { fail MovedOn {} }
   stock.book.check_plate(job.terms.plate, :held)
   stock.find_parts(job.number)
+  spec terms = stock.book.jobs[job.number - 1].terms
   stock.move_job(job.number, :held, date)
+  prove stock.book.jobs[seen.number - 1].terms == terms
+  prove line_gains((old stock).wheels.lines, stock.wheels.lines, terms.wheel.id, 0, 4)
+  prove line_gains((old stock).tires.lines, stock.tires.lines, terms.tire.id, 0, 4)
 }
 
 pub fn undo(edit stock: Stock, seen: Job, date: Date) {

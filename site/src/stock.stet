@@ -250,9 +250,12 @@ pub fn Stock.add_job(edit self, terms: Terms, state: State, date: Date) -> Job {
   job
 }
 
+fn has_free_set<Part: Equal>(line: Line<Part>, part: Part) -> Bool {
+  line.part == part and line.count - line.held >= set_size
+}
+
 fn Shelf.line_with_free_set<Part: Equal>(self, part: Part) -> Int {
-  @lines.first_where(line => line.part == part and line.count - line.held >= set_size)?.id
-    else fail Refusal.too_few
+  @lines.first_where(line => has_free_set(line, part))?.id else fail Refusal.too_few
 }
 
 // Points a Released job at lines that have four of its parts free, or else changes nothing. Its own
@@ -260,7 +263,25 @@ fn Shelf.line_with_free_set<Part: Equal>(self, part: Part) -> Int {
 pub fn Stock.find_parts(edit self, number: Int) {
   proved require 1 <= number <= @book.jobs.size
   proved require @book.jobs[number - 1].state is :released
+  spec was = old @book.jobs[number - 1]
+  claim succeeds
+    == ((any line in old @wheels.lines { has_free_set(line, was.terms.wheel.part) })
+      and (any line in old @tires.lines { has_free_set(line, was.terms.tire.part) }))
   claim if fails { identical(self, old self) }
+  claim identical(@wheels, old @wheels) and identical(@tires, old @tires)
+  claim @book.jobs.size == old @book.jobs.size and every at, job in old @book.jobs {
+    if at == number - 1 { @book.jobs[at].state == job.state } else { @book.jobs[at] == job }
+  }
+
+  claim if succeeds {
+    terms = @book.jobs[number - 1].terms
+    (any line in @wheels.lines {
+      line.id == terms.wheel.id and has_free_set(line, terms.wheel.part)
+    })
+      and (any line in @tires.lines {
+        line.id == terms.tire.id and has_free_set(line, terms.tire.part)
+      })
+  }
 
   wheel_id = @wheels.line_with_free_set(@book.jobs[number - 1].terms.wheel.part)
   tire_id = @tires.line_with_free_set(@book.jobs[number - 1].terms.tire.part)
