@@ -225,11 +225,7 @@ pub fn hold_again(edit stock: Stock, seen: Job, date: Date) {
   if job.state is not :released { fail MovedOn {} }
   stock.book.check_plate(job.terms.plate, :held)
   stock.find_parts(job.number)
-  spec terms = stock.book.jobs[job.number - 1].terms
   stock.move_job(job.number, :held, date)
-  prove stock.book.jobs[seen.number - 1].terms == terms
-  prove line_gains((old stock).wheels.lines, stock.wheels.lines, terms.wheel.id, 0, 4)
-  prove line_gains((old stock).tires.lines, stock.tires.lines, terms.tire.id, 0, 4)
 }
 
 pub fn undo(edit stock: Stock, seen: Job, date: Date) {

@@ -254,6 +254,10 @@ fn has_free_set<Part: Equal>(line: Line<Part>, part: Part) -> Bool {
   line.part == part and line.count - line.held >= set_size
 }
 
+spec fn is_free_on_its_line<Part: Equal>(lines: [Line<Part>], item: Item<Part>) -> Bool {
+  any line in lines { line.id == item.id and has_free_set(line, item.part) }
+}
+
 fn Shelf.line_with_free_set<Part: Equal>(self, part: Part) -> Int {
   @lines.first_where(line => has_free_set(line, part))?.id else fail Refusal.too_few
 }
@@ -275,12 +279,8 @@ pub fn Stock.find_parts(edit self, number: Int) {
 
   claim if succeeds {
     terms = @book.jobs[number - 1].terms
-    (any line in @wheels.lines {
-      line.id == terms.wheel.id and has_free_set(line, terms.wheel.part)
-    })
-      and (any line in @tires.lines {
-        line.id == terms.tire.id and has_free_set(line, terms.tire.part)
-      })
+    is_free_on_its_line(@wheels.lines, terms.wheel)
+      and is_free_on_its_line(@tires.lines, terms.tire)
   }
 
   wheel_id = @wheels.line_with_free_set(@book.jobs[number - 1].terms.wheel.part)
