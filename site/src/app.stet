@@ -25,7 +25,8 @@ claim before toasts.show_with_button { shelves.has_room_for returned true }
 claim before shelves.put_back { toasts.show_with_button returned true }
 
 claim before shelves.put_back(job) {
-  shelves.take_held(job, _) returned _ or any shelves.take_out returned fitted { fitted == job }
+  (any shelves.take_held returned fitted { fitted == job })
+    or any shelves.take_out returned fitted { fitted == job }
 }
 
 // A set is sold or first held only by the limits that were read afresh for it.

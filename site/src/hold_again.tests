@@ -137,6 +137,21 @@ test "a job that a restore released is held again from the new lines, and its op
   expect shelved(tab, iwa_wheel) == ["5 with 4 held", "12 with 4 held"]
 }
 
+test "a tab that missed a job moving to new lines still fits it, and Undo holds it on those" {
+  tab = open_tab("/")
+  hold_for(tab, iwa_set, "AB 12")
+  open_in_book(tab, 1)
+  behind_its_back(tab, other => {
+    for button in ["Wheel stock", "Restore sample stock", "Restore"] { other.click(button) }
+    hold_again(other, 1)
+  })
+
+  for button in ["Fit this set", "Close"] { tab.click(button) }
+  expect shelved(tab, iwa_wheel) == ["1 with 0 held", "8 with 0 held"]
+  tab.click("Undo")
+  expect shelved(tab, iwa_wheel) == ["5 with 4 held", "12 with 4 held"]
+}
+
 test "a job isn't held again if that can't be saved" {
   tab = open_with_released_job()
   tab.set_storage_full(true)

@@ -171,20 +171,22 @@ fn still_held(seen: Job, stock: Stock) -> Job {
   job
 }
 
-pub fn fit_held(edit stock: Stock, seen: Job, limits: Limits, date: Date) {
+// Returns the job as it's now saved, since it may have been seen on lines that have been replaced.
+pub fn fit_held(edit stock: Stock, seen: Job, limits: Limits, date: Date) -> Job {
   // Nothing that has happened to the shelves can cost a customer the set that's held for them.
   claim succeeds == (is_still_held(seen, old stock) and suits_its_car(seen.terms, limits))
   claim if fails { identical(stock, old stock) }
   claim if succeeds {
     saved = (old stock).book.jobs[seen.number - 1]
-    fitted = Job { ..saved, state: :fitted(Fitting { limits, was_held: true }), date }
-    is_only_change(fitted, old stock, stock)
+    result == Job { ..saved, state: :fitted(Fitting { limits, was_held: true }), date }
+      and is_only_change(result, old stock, stock)
       and lines_gain(saved, old stock, stock, count: -4, held: -4)
   }
 
   job = still_held(seen, stock)
   if not job.terms.trial(limits).fits() { fail RuledOut {} }
   stock.move_job(job.number, :fitted(Fitting { limits, was_held: true }), date)
+  stock.book.jobs[job.number - 1]
 }
 
 pub fn release(edit stock: Stock, seen: Job, date: Date) {
@@ -228,23 +230,24 @@ pub fn hold_again(edit stock: Stock, seen: Job, date: Date) {
   stock.move_job(job.number, :held, date)
 }
 
+// The parts go back only to the lines that they were taken from, so those have to match too.
 pub fn undo(edit stock: Stock, seen: Job, date: Date) {
-  claim succeeds == (any job in old stock.book.jobs {
-    is_same_job(job, seen)
-      and job.state is :fitted(_)
-      and has_room(old stock.wheels.lines, job.terms.wheel)
-      and has_room(old stock.tires.lines, job.terms.tire)
-  })
+  claim succeeds
+    == (has_room(old stock.wheels.lines, seen.terms.wheel)
+      and has_room(old stock.tires.lines, seen.terms.tire)
+      and any job in old stock.book.jobs {
+        job.number == seen.number and job.terms == seen.terms and job.state is :fitted(_)
+      })
 
   claim if fails { identical(stock, old stock) }
   claim if succeeds {
-    saved = (old stock).book.jobs[seen.number - 1]
-    state = state_after_undo(saved, old stock)
-    is_only_change(Job { ..saved, state, date }, old stock, stock)
-      and lines_gain(saved, old stock, stock, count: 4, held: if state is :held { 4 } else { 0 })
+    state = state_after_undo((old stock).book.jobs[seen.number - 1], old stock)
+    is_only_change(Job { ..seen, state, date }, old stock, stock)
+      and lines_gain(seen, old stock, stock, count: 4, held: if state is :held { 4 } else { 0 })
   }
 
   job = stock.book.newest(seen) else fail MovedOn {}
+  if job.terms != seen.terms { fail MovedOn {} }
   :fitted(fitting) = job.state else fail MovedOn {}
   is_held_again = fitting.was_held and stock.book.hold_for(job.terms.plate) is none
   stock.move_job(job.number, if is_held_again { :held } else { :released }, date)

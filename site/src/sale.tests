@@ -70,7 +70,7 @@ test "Undo holds a set again, unless its plate has another hold by then" {
   (plate, state, held) = each<(Plate, State, Int)>(("CD 34", :held, 8), ("ａｂ１２", :released, 4))
   var stock = stock_of([plain_wheel], [plain_tire], count: 8)
   job = hold(edit stock, plain_order("AB 12"), Limits {}, friday)
-  fit_held(edit stock, job, Limits {}, friday)
+  _ = fit_held(edit stock, job, Limits {}, friday)
   _ = hold(edit stock, plain_order(plate), Limits {}, friday)
   undo(edit stock, job, friday)
   expect stock.book.jobs[0].state == state
@@ -121,10 +121,11 @@ test "a job is held again from a new line of the identical part, and from no oth
   expect stock.wheels.lines.map(line => (line.count, line.held)) == [(8, 0), (6, 4)]
   expect stock.book.jobs[0].terms.total() == 120_000
 
-  // It's still the job that was seen on the old line.
-  fit_held(edit stock, job, Limits {}, friday)
+  // It's still the job that was seen on the old line, but an Undo has to be for the new one.
+  fitted = fit_held(edit stock, job, Limits {}, friday)
   expect stock.wheels.lines.map(line => (line.count, line.held)) == [(8, 0), (2, 0)]
-  undo(edit stock, job, friday)
+  expect undo(edit stock, job, friday) fails MovedOn {}
+  undo(edit stock, fitted, friday)
   expect stock.wheels.lines.map(line => (line.count, line.held)) == [(8, 0), (6, 4)]
 }
 
@@ -200,7 +201,7 @@ fn take_step(edit stock: Stock, step: Step) {
   match step {
     :hold(customer) => _ = hold(edit stock, plain_order(customer.typed), Limits {}, friday)
     :sell(customer) => _ = sell(edit stock, plain_order(customer.typed), Limits {}, friday)
-    :fit(pick) => fit_held(edit stock, jobs[pick % jobs.size], Limits {}, friday)
+    :fit(pick) => _ = fit_held(edit stock, jobs[pick % jobs.size], Limits {}, friday)
     :release(pick) => release(edit stock, jobs[pick % jobs.size], friday)
     :hold_again(pick) => hold_again(edit stock, jobs[pick % jobs.size], friday)
     :undo(pick) => undo(edit stock, jobs[pick % jobs.size], friday)

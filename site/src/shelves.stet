@@ -94,7 +94,7 @@ fn set_aside(order: Order, limits: Limits) -> Job {
   change_stock(it => sale.hold(edit it, order, limits, date))
 }
 
-fn take_held(job: Job, limits: Limits) {
+fn take_held(job: Job, limits: Limits) -> Job {
   date = today()
   change_stock(it => sale.fit_held(edit it, job, limits, date))
 }
@@ -166,7 +166,7 @@ fn no_longer_held(job: Job) -> Text {
 }
 
 pub fn fit_job(job: Job, limits: Limits) {
-  take_held(job, limits) catch problem {
+  fitted = take_held(job, limits) catch problem {
     say_refused(match problem {
       sale.MovedOn(_) | Refusal(_) => no_longer_held(job)
       sale.RuledOut(_) =>
@@ -177,7 +177,7 @@ pub fn fit_job(job: Job, limits: Limits) {
     return
   }
 
-  offer_undo(job)
+  offer_undo(fitted)
 }
 
 // Returns whether the job was released.
