@@ -82,3 +82,61 @@ I couldn't provoke the failed save that README.md describes for a tab from befor
   paper, though the saved limit rules it out. Fitting by unsaved limits is refused, as it should be.
 - **Is it still all right for a crash to lose a hold?** I killed Chromium 2 s after "Job 1 is held",
   and the job was gone on restarting. README.md warns of this.
+
+## 2027-01-09, of f2a92fd, a second look
+
+The code is as it was for the review above, so I didn't try its bugs again. I drove the released
+site in headless Chromium. Japanese input was sent through DevTools, and not from a real keyboard.
+
+These showed no fault:
+
+- 180 random stocks and limits, over all six cars, with a hold and many tied prices. The counts of
+  what was ruled out matched separate arithmetic. So did the near misses in the 94 where nothing
+  fit, and the cheapest, closest to flush and largest finalists in the other 86.
+- A new release under an open tab. A stock saved by 2807541, from before the book, was read with its
+  changed price. After a hold in a new tab, the old tab's save was refused and the hold was kept.
+  That's the failed save which the review above couldn't provoke.
+- Back to an open sheet whose set has gone, storage that's blocked, Enter held down on "Fit this
+  set", and the mouse wheel over a number.
+- A limit or a count that's still being typed when a sheet or the other shelf is opened, and a count
+  that's stepped by key between another window's fittings.
+- Searches by size and bolt pattern, a rim filter whose sets are all ruled out, odd figures for a
+  new wheel, the Finder in forced colors, and a sheet on one page of Letter or B5.
+
+### Bugs
+
+**5. A limit loses a minus sign written as − or a point written as 。, and is saved looser.**
+
+- Input: the ticket's case 3, with its "−2" (U+2212) pasted. That is, hold the Iwa set and release
+  it, paste `−2` over "Past the fender", and press Enter. Hold job 1 again, and fit it.
+- Right: the limit is 2 mm inside and the fitting is refused, as it is with `-2`. Or else the entry
+  is turned down with a message. The page writes its own negative figures with −, and it reads `−10`
+  as a new wheel's offset correctly.
+- Seen: the field shows 2, and a limit of 2 mm outside is saved with no message. The sheet has no
+  warning, and "Job 1 is fitted". With `−5` the Nagare has 13 sets in place of 7, and one of them
+  stands 3.5 mm outside the bodywork.
+- Also seen: `０。５` as "Speedometer change", which is what the keys 0.5 give in Japanese input
+  before conversion. The field shows 05, and 5% is saved with no message. The Nagare has 12 sets in
+  place of 7, with changes of up to 0.9%. `0,5` does the same. `０．７`, `ー５` and `－６` are read
+  correctly, and a new wheel's width of `７。５` is refused.
+
+**More of bug 1: Hold again can pass to another customer's job in a sorted book.**
+
+- Input: hold the Iwa set for AB 12, and the steel set for CD 34 and EF 56, and release all three.
+  Under Jobs, click "State" twice. Click job 1's Hold again twice, 0.7 s apart, without moving.
+- Right: only job 1 is held, as it is when the clicks are 0.2 s apart.
+- Seen: jobs 1 and 2 are both held. It's milder than bug 1, since the second job can be released.
+
+### For the owner to decide
+
+- **Should a long plate be cut without a word?** Pasting `Narashino 500 sa 56-78` holds a set for
+  `Narashino 500 sa 56-`. Typing `Shinagawa 300 a 12-34` holds one for `Shinagawa 300 a 12-3`. A
+  search for the whole plate then finds nothing, and `Shinagawa 300 a 12-35` is refused because it
+  "already has a set held". The limit of 20 was asked for, but its message never came up.
+- **Should a message cover the next sheet's buttons?** Fit job 1, and open job 2 within 10 s. At
+  1280×900, 1366×768 and 1024×768, job 1's message covers the middle of "Fit this set". With the
+  mouse resting there, it hadn't gone after 15 s. At 390×844 that spot is Undo, so a tap undid job 1
+  and left job 2 Held. The ticket knew of the overlap, and asked only for the job's number.
+- **Should a count that's typed but not entered be lost?** Type 2 over the Iwa wheel's 5, and reload
+  or close the tab without leaving the field. Nothing asks, and the count stays 5. README.md
+  promises that question only for a new part.
