@@ -40,6 +40,7 @@ function connect(browser) {
 }
 
 // Calls `use` with a page, whose `run` calls a function inside it and whose `open` loads the site.
+// It's also given a function that makes another, in a window of its own.
 export async function withPage(site, use) {
   const server = await serve(site);
   const profile = await mkdtemp(join(tmpdir(), "arch-"));
@@ -51,8 +52,8 @@ export async function withPage(site, use) {
   });
   const [command, ended] = [connect(browser), once(browser, "exit")];
 
-  try {
-    const { targetId } = await command("Target.createTarget", { url: "about:blank" });
+  async function newWindow() {
+    const { targetId } = await command("Target.createTarget", { url: "about:blank", newWindow: true });
     const { sessionId } = await command("Target.attachToTarget", { targetId, flatten: true });
     const send = (method, params) => command(method, params, sessionId);
 
@@ -77,7 +78,11 @@ export async function withPage(site, use) {
       });
     };
 
-    await use({ send, run, open });
+    return { send, run, open };
+  }
+
+  try {
+    await use(await newWindow(), newWindow);
   } finally {
     command("Browser.close").catch(() => {});
     await ended;

@@ -1,0 +1,92 @@
+// Uses a page by its mouse and keyboard, so that a press lands on whatever is at that spot.
+import { setTimeout as sleep } from "node:timers/promises";
+
+export const iwaWheel = "Iwa Trail 16×7.0J +35";
+export const steelWheel = "Hagane Steel 16×6.5J +40";
+export const midoriTire = "Midori Eco 205/55R16 91";
+export const [iwaSet, steelSet] = [iwaWheel, steelWheel].map(wheel => `${wheel} with ${midoriTire}`);
+
+export function check(title, actual, expected) {
+  const [seen, wanted] = [actual, expected].map(it => JSON.stringify(it));
+  if (seen === wanted) return;
+  console.error(`${title}: it's ${seen}, and not ${wanted}`);
+  process.exitCode = 1;
+}
+
+export function personAt(page) {
+  // The middle of the control that has this label, once it's been scrolled to.
+  const find = label => page.run(label => {
+    const control = [...document.querySelectorAll("button, input")].findLast(it =>
+      it.checkVisibility() && (it.ariaLabel ?? (it.labels[0] ?? it).textContent).trim() === label);
+    if (!control) throw new Error(`there's no "${label}"`);
+    document.getAnimations().forEach(it => it.finish());
+    control.scrollIntoView({ block: "center" });
+    const { x, y, width, height } = control.getBoundingClientRect();
+    return { x: x + width / 2, y: y + height / 2, width, height };
+  }, label);
+
+  const drawn = () => page.run(() => {});
+
+  async function clickAt({ x, y }) {
+    await Promise.all(["mousePressed", "mouseReleased"].map(type =>
+      page.send("Input.dispatchMouseEvent", { type, x, y, button: "left", clickCount: 1 })));
+    await drawn();
+  }
+
+  // The page drops a press that comes within half a second of one at the same spot.
+  let last;
+  async function click(label) {
+    const spot = await find(label);
+    if (last && Math.hypot(spot.x - last.x, spot.y - last.y) < 60) await sleep(550);
+    await clickAt(last = spot);
+  }
+
+  async function press(key, details) {
+    for (const type of ["keyDown", "keyUp"]) await page.send("Input.dispatchKeyEvent", { type, key, ...details });
+  }
+
+  // Replaces what's in a field. The text is "pasted", "typed" key by key, or "composed" as it is in
+  // Japanese input.
+  async function write(label, text, how = "pasted") {
+    await clickAt(await find(label));
+    await page.run(() => document.activeElement.select());
+    if (how === "typed") {
+      for (const letter of text) await press(letter, { text: letter });
+    } else {
+      for (let size = 1; how === "composed" && size <= text.length; size++) {
+        await page.send("Input.imeSetComposition", { text: text.slice(0, size), selectionStart: size, selectionEnd: size });
+      }
+      await page.send("Input.insertText", { text });
+    }
+  }
+
+  async function enter(label, text, how) {
+    await write(label, text, how);
+    await press("Enter", { text: "\r", windowsVirtualKeyCode: 13 });
+    await drawn();
+  }
+
+  async function hold(set, plate) {
+    await click(`Job sheet for ${set}`);
+    await write("Plate", plate);
+    await click("Hold this set");
+  }
+
+  async function startAfresh(saved = {}) {
+    await page.run(saved => {
+      localStorage.clear();
+      sessionStorage.clear();
+      for (const key in saved) localStorage.setItem(key, JSON.stringify(saved[key]));
+    }, saved);
+    await page.open();
+  }
+
+  const resize = (width, height) =>
+    page.send("Emulation.setDeviceMetricsOverride", { width, height, deviceScaleFactor: 1, mobile: false });
+  const texts = selector =>
+    page.run(selector => [...document.querySelectorAll(selector)].map(it => it.textContent.trim()), selector);
+  const saved = key => page.run(key => JSON.parse(localStorage.getItem(key)), key);
+  const messages = () => texts(".toast, #notices, .field-error, .job-sheet .alert");
+
+  return { find, clickAt, click, write, enter, hold, startAfresh, resize, texts, saved, messages };
+}
