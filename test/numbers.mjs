@@ -4,9 +4,30 @@
 import { withPage } from "./support/chromium.mjs";
 import { check, iwaSet, iwaWheel, personAt } from "./support/person.mjs";
 
+// Each is an entry and the number that it means, if it means one. All but the first may be refused,
+// except that a field which goes below 0 has to read −.
+function entries() {
+  const wide = text => text.replace(/\d/g, digit => "０１２３４５６７８９"[digit]);
+  const signed = [..."-−－ーｰ‐–—"].map(minus => [`${minus}2`, -2]);
+  const pointed = [..."。．,，、・·٫"].flatMap(point => [[`0${point}5`, 0.5], [`1${point}0`, 1]]);
+  const spellings = [...signed, ...pointed].map(([text, meant], at) => [at % 3 ? text : wide(text), meant]);
+  const others = ["1 0", "1/0", "1-0", "1x0", "1〜2", "1万", "2k", "1O", "1²", "①0", "(2)", "▲2", "2 in"];
+  return [["7", 7], ...others.map(text => [text, undefined]), ...spellings];
+}
+
+// Gives the number that the field is left with, and whether there was a message, which it dismisses.
+async function leaveField() {
+  const field = document.activeElement;
+  field.blur();
+  await new Promise(requestAnimationFrame);
+  const buttons = document.querySelectorAll(".toast-dismiss, #notices button");
+  buttons.forEach(it => it.click());
+  return [Number(field.value), buttons.length > 0];
+}
+
 await withPage(process.env.SITE, async page => {
   const person = personAt(page);
-  await person.resize(1280, 900);
+  await person.resize(800, 500);
   await page.open();
   const setCount = async () => (await person.texts(".offers td > b")).length;
   const valueOf = label => page.run(label => document.querySelector(`[aria-label="${label}"]`).value, label);
@@ -43,5 +64,25 @@ await withPage(process.env.SITE, async page => {
     await person.enter(`Count of ${iwaWheel}`, text);
     check(`the count and the messages after ${text}`,
       [await valueOf(`Count of ${iwaWheel}`), (await person.messages()).length], [count, messages]);
+  }
+
+  // This covers every field among the limits, and every one in a row of the stock.
+  for (const screen of ["Finder", "Wheel stock"]) {
+    await person.startAfresh();
+    await person.click(screen);
+    const labels = await page.run(() =>
+      [...document.querySelectorAll("main :is(.limits, tbody tr:first-child) input")].map(it => it.ariaLabel));
+    check(`the fields under ${screen}`, labels.length >= 2, true);
+
+    for (const label of labels) {
+      let before;
+      for (const [at, [text, meant]] of entries().entries()) {
+        await person.enter(label, text, ["pasted", "typed", "composed"][at % 3]);
+        const [now, isRefused] = await page.run(leaveField);
+        const mustRead = at === 0 || label === "Past the fender" && text.startsWith("−");
+        check(`${label}, after ${text}`, now, isRefused && !mustRead ? before : meant);
+        before = now;
+      }
+    }
   }
 });

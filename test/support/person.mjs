@@ -14,13 +14,15 @@ export function check(title, actual, expected) {
 }
 
 export function personAt(page) {
-  // The middle of the control that has this label, once it's been scrolled to.
+  // The middle of the control that has this label, once it's been scrolled to. A field's text is
+  // selected, ready to be replaced.
   const find = label => page.run(label => {
     const control = [...document.querySelectorAll("button, input")].findLast(it =>
       it.checkVisibility() && (it.ariaLabel ?? (it.labels[0] ?? it).textContent).trim() === label);
     if (!control) throw new Error(`there's no "${label}"`);
     document.getAnimations().forEach(it => it.finish());
     control.scrollIntoView({ block: "center" });
+    control.select?.();
     const { x, y, width, height } = control.getBoundingClientRect();
     return { x: x + width / 2, y: y + height / 2, width, height };
   }, label);
@@ -48,8 +50,7 @@ export function personAt(page) {
   // Replaces what's in a field. The text is "pasted", "typed" key by key, or "composed" as it is in
   // Japanese input.
   async function write(label, text, how = "pasted") {
-    await clickAt(await find(label));
-    await page.run(() => document.activeElement.select());
+    await find(label);
     if (how === "typed") {
       for (const letter of text) await press(letter, { text: letter });
     } else {
@@ -63,7 +64,6 @@ export function personAt(page) {
   async function enter(label, text, how) {
     await write(label, text, how);
     await press("Enter", { text: "\r", windowsVirtualKeyCode: 13 });
-    await drawn();
   }
 
   async function hold(set, plate) {
