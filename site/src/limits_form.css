@@ -2,7 +2,10 @@
 .limits header { display: grid; justify-items: start; margin-inline-end: 0.75rem; font-size: 0.8rem }
 .limits h2 { font-size: 1rem }
 .limits label { gap: 0.2rem; font-size: 0.8rem }
-.limits input { min-width: 0; font-weight: 600; font-variant-numeric: tabular-nums }
+.limits :global(input) { min-width: 0; font-weight: 600; font-variant-numeric: tabular-nums }
+.input > :global(.number-field) { flex: 1; margin: 0 }
+.input :global(.number-field input) { width: 100%; min-height: calc(var(--control-height) - 8px); padding-inline-start: 0; border: 0; background: none; box-shadow: none }
+.input:has(:global(input:focus-visible)) { border-color: var(--ring); box-shadow: 0 0 0 1px var(--ring) }
 .limits small { grid-column: 2 / -1; margin-top: -0.35rem; font-size: 0.8rem }
 .input:has(:invalid) { outline: 2px solid var(--destructive) }
 

@@ -1,7 +1,9 @@
 // The garage's limits. A limit applies once its field is left or Enter is pressed, and an entry
-// that its type doesn't allow is turned down with that type's message.
+// that it doesn't allow is turned down with a message.
 import ./garage
 import ./limits { Limits }
+import ./number_field { NumberField }
+import ./parts { Tenths }
 
 pub view LimitsForm() {
   live limits = garage.limits
@@ -18,55 +20,44 @@ pub view LimitsForm() {
       </button>
     </header>
     <Limit label="Past the fender" bound="max" unit="mm">
-      <input
-        type="number"
-        aria-label="Past the fender"
+      <NumberField
+        label="Past the fender"
         aria-describedby="fender-hint"
-        min="-20"
-        max="10"
-        value={@limits.max_projection}
-        on.change={garage.change_limits(it => it.max_projection = value)}
+        scale={:projection}
+        steps={@limits.max_projection}
+        on.enter={garage.change_limits(it => it.max_projection = value)}
       />
     </Limit>
     <Limit label="Gap to the strut" bound="min" unit="mm">
-      <input
-        type="number"
-        aria-label="Gap to the strut"
-        min="0"
-        max="40"
-        value={@limits.min_inner_clearance}
-        on.change={garage.change_limits(it => it.min_inner_clearance = value)}
+      <NumberField
+        label="Gap to the strut"
+        scale={:clearance}
+        steps={@limits.min_inner_clearance}
+        on.enter={garage.change_limits(it => it.min_inner_clearance = value)}
       />
     </Limit>
     <Limit label="Gap to the arch" bound="min" unit="mm">
-      <input
-        type="number"
-        aria-label="Gap to the arch"
-        min="0"
-        max="40"
-        value={@limits.min_arch_clearance}
-        on.change={garage.change_limits(it => it.min_arch_clearance = value)}
+      <NumberField
+        label="Gap to the arch"
+        scale={:clearance}
+        steps={@limits.min_arch_clearance}
+        on.enter={garage.change_limits(it => it.min_arch_clearance = value)}
       />
     </Limit>
     <Limit label="Speedometer change" bound="max" unit="%">
-      <input
-        type="number"
-        aria-label="Speedometer change"
-        min="0"
-        max="10"
-        step="0.1"
-        value={@limits.max_speed_change}
-        on.change={garage.change_limits(it => it.max_speed_change = value)}
+      <NumberField
+        label="Speedometer change"
+        scale={:speed_change}
+        steps={@limits.max_speed_change.units}
+        on.enter={garage.change_limits(it => it.max_speed_change = Tenths.units(value))}
       />
     </Limit>
     <Limit label="Load reserve" bound="min" unit="%">
-      <input
-        type="number"
-        aria-label="Load reserve"
-        min="0"
-        max="50"
-        value={@limits.load_reserve}
-        on.change={garage.change_limits(it => it.load_reserve = value)}
+      <NumberField
+        label="Load reserve"
+        scale={:load_reserve}
+        steps={@limits.load_reserve}
+        on.enter={garage.change_limits(it => it.load_reserve = value)}
       />
     </Limit>
     <Limit label="Budget for the set" bound="max" unit="yen">

@@ -150,3 +150,33 @@ test "no set is held by limits that can't be read, or that couldn't be saved" {
   steps.hold_for(tab, steps.steel_set, "AB 12")
   expect tab.stored(:local, "stock") is none
 }
+
+test "a limit is stepped by its arrows or its keys, from what's typed, and stops at its ends" {
+  tab = open_tab("/")
+  for field in limit_fields[..5] {
+    tab.click("Step up: {field}")
+    for _ in 0..3 { tab.press_in(field, "down") }
+  }
+
+  expect limits_shown(tab) == ["-2", "3", "8", "2.8", "3", ""]
+  for (field, text) in [
+    ("Past the fender", "−9"), ("Gap to the strut", "2"), ("Load reserve", "50"),
+  ] {
+    tab.type(field, text)
+    tab.press("up")
+  }
+
+  expect limits_shown(tab) == ["-8", "3", "8", "2.8", "50", ""]
+  tab.type("Gap to the arch", "20")
+  tab.click("Step down: Gap to the arch")
+  tab.reload()
+  expect limits_shown(tab) == ["-8", "3", "19", "2.8", "50", ""]
+}
+
+test "a limit that's refused says what was entered, and what it takes" {
+  tab = open_tab("/")
+  enter(tab, "Past the fender", "2 mm inside")
+  expect toasts_in(tab)
+    == ["Past the fender wasn't changed to “2 mm inside”. Enter a whole number from −20 to 10. ×"]
+  expect tab.value("Past the fender") == "0" and tab.stored(:local, "limits") is none
+}

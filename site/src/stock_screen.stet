@@ -6,6 +6,7 @@ import ./figures { kilograms }
 import ./fitment { Trial }
 import ./garage
 import ./new_line { NewLineDialog }
+import ./number_field { NumberField }
 import ./parts { Tire, Wheel }
 import ./rejections
 import ./shelves
@@ -115,14 +116,13 @@ view Cell(kind: Kind, row: Row, field: Str) {
       {row.outcome.words}
     </span>
     "load" => "{kilograms(row.load)}"
-    "count" => <input
-      type="number"
-      min="0"
-      max={stock.max_count}
+    "count" => <NumberField
+      label="Count of {title}"
+      class="count"
       class.short={row.count < stock.set_size}
-      aria-label="Count of {title}"
-      value={row.count}
-      on.change={shelves.set_count(kind, row.id, value)}
+      scale={:count}
+      steps={row.count}
+      on.enter={shelves.set_count(kind, row.id, value)}
     />
     "held" => <span class="held" class.muted={row.held == 0}>"{row.held}"</span>
     "price" => <input

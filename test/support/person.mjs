@@ -43,16 +43,15 @@ export function personAt(page) {
     await clickAt(last = spot);
   }
 
-  async function press(key, details) {
-    for (const type of ["keyDown", "keyUp"]) await page.send("Input.dispatchKeyEvent", { type, key, ...details });
-  }
+  const press = (key, details) => Promise.all(["keyDown", "keyUp"].map(type =>
+    page.send("Input.dispatchKeyEvent", { type, key, ...details })));
 
   // Replaces what's in a field. The text is "pasted", "typed" key by key, or "composed" as it is in
   // Japanese input.
   async function write(label, text, how = "pasted") {
     await find(label);
     if (how === "typed") {
-      for (const letter of text) await press(letter, { text: letter });
+      await Promise.all([...text].map(letter => press(letter, { text: letter })));
     } else {
       for (let size = 1; how === "composed" && size <= text.length; size++) {
         await page.send("Input.imeSetComposition", { text: text.slice(0, size), selectionStart: size, selectionEnd: size });
