@@ -41,4 +41,24 @@ await withPage(process.env.SITE, async page => {
   await clickEach(["State", "State"]);
   await clickTwice("Hold again, job 1");
   check("the jobs", (await person.saved("stock")).book.jobs.map(job => job.state), ["held", "released", "released"]);
+
+  // A row's words and buttons change with it, and that mustn't push the others about.
+  const places = () => page.run(() => [...document.querySelectorAll("tbody tr")]
+    .map(it => Math.round(it.getBoundingClientRect().top + scrollY)));
+  const stock = await person.saved("stock");
+  for (const width of [360, 390, 800, 1024, 1280]) {
+    await person.resize(width, 900);
+    await person.startAfresh({ stock });
+    await person.click("Jobs");
+    const jobs = await places();
+    await person.click("Hold again, job 3");
+    check(`the jobs' places at ${width}`, await places(), jobs);
+
+    await person.click("Wheel stock");
+    const lines = await places();
+    for (const count of ["3", "4"]) {
+      await person.enter("Count of Sakura Ten 16×6.5J +48", count);
+      check(`the lines' places at ${width}, with ${count}`, await places(), lines);
+    }
+  }
 });
