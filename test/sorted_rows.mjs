@@ -43,8 +43,8 @@ await withPage(process.env.SITE, async page => {
   check("the jobs", (await person.saved("stock")).book.jobs.map(job => job.state), ["held", "released", "released"]);
 
   // A row's words and buttons change with it, and that mustn't push the others about.
-  const places = () => page.run(() => [...document.querySelectorAll("tbody tr")]
-    .map(it => Math.round(it.getBoundingClientRect().top + scrollY)));
+  const places = () => page.run(() => [...document.querySelectorAll("tbody :is(tr, .count)")]
+    .map(it => it.getBoundingClientRect()).map(({ x, y }) => `${Math.round(x)},${Math.round(y + scrollY)}`));
   const stock = await person.saved("stock");
   for (const width of [360, 390, 800, 1024, 1280]) {
     await person.resize(width, 900);
@@ -55,6 +55,7 @@ await withPage(process.env.SITE, async page => {
     check(`the jobs' places at ${width}`, await places(), jobs);
 
     await person.click("Wheel stock");
+    await person.write("Search", "sakura 114.3");
     const lines = await places();
     for (const count of ["3", "4"]) {
       await person.enter("Count of Sakura Ten 16×6.5J +48", count);

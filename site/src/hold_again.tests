@@ -207,7 +207,7 @@ test "holding a job again doesn't save over a stock that can no longer be read" 
   expect tab.stored(:local, "stock") == "not a stock"
 }
 
-test "a double click holds one job, though another moves under the pointer" {
+test "a double click holds one job, and moves none" {
   set_time_limit(120s)
   tab = open_with_released_job()
   fit_for(tab, steel_set, "CD 34")
@@ -217,8 +217,8 @@ test "a double click holds one job, though another moves under the pointer" {
   _ = tab.bounding_box("Hold again, job 2")
   expect tab.texts(css(".jobs td > b")) == ["1", "2"]
   tab.double_click("Hold again, job 2")
-  expect tab.texts(css(".jobs td > b")) == ["2", "1"]
-  expect tab.texts(css(".jobs .badge")) == ["Held", "Released"]
+  expect tab.texts(css(".jobs td > b")) == ["1", "2"]
+  expect tab.texts(css(".jobs .badge")) == ["Released", "Held"]
 }
 
 test "Hold again shows whole and can be pressed on a phone, a tablet and a desktop" {

@@ -8,6 +8,7 @@ import ./figures { yen }
 import ./job_sheet
 import ./parts { name_key }
 import ./shelves
+import ./steady_rows { steady_rows }
 
 data Row {
   number: Int,
@@ -62,8 +63,15 @@ pub view JobsScreen() {
   // The table's own search goes word by word and ignores accents, which isn't how plates compare.
   live wanted = name_key(@search)
   live rows = shelves.stock.book.jobs.map(row_for)
-  live found = @rows.filter(row => row.plate_key.contains(@wanted))
-  live table = data_table.table(@found, row => "{row.number}", columns(), default_sort: "-number")
+  live steady = steady_rows(@rows, row => row.number)
+  live found = @steady.for_table.filter(row => @steady.newest_of(row).plate_key.contains(@wanted))
+  live table = data_table.table(
+    @found,
+    row => "{row.number}",
+    columns(),
+    default_sort: "-number",
+    on.query: @steady.follow(value),
+  )
 
   live why_empty = if shelves.is_unreadable {
     "The jobs are saved with the stock, so they can't be listed."
@@ -86,7 +94,7 @@ pub view JobsScreen() {
       on.input={@table.show(@table.shown_query.with_page(1))}
     />
     <data_table.Table table={@table} label="List of jobs" empty={@why_empty}>
-      view cell(row, field) { <Cell row={row} field={field}/> }
+      view cell(row, field) { <Cell row={@steady.newest_of(row)} field={field}/> }
     </data_table.Table>
     <data_table.Footer table={@table}/>
   </section>

@@ -10,6 +10,7 @@ import ./number_field { NumberField }
 import ./parts { Tire, Wheel }
 import ./rejections
 import ./shelves
+import ./steady_rows { steady_rows }
 import ./stock { Count, Kind, Line, Price }
 
 data Row {
@@ -78,7 +79,20 @@ pub view StockScreen(kind: Kind) {
     column("price", "Yen each", searchable: false),
     data_table.actions_column("Actions"),
   ]
-  live table = data_table.table(@rows, row => "{row.id}", @columns, default_sort: "size")
+  live steady = steady_rows(@rows, row => row.id)
+  live table = data_table.table(
+    @steady.for_table,
+    row => "{row.id}",
+    @columns,
+    default_sort: "size",
+    on.query: @steady.follow(value),
+  )
+
+  task sort_for_car {
+    restart on garage.model
+
+    @steady.sort_afresh()
+  }
 
   <section class="panel stock" aria-label={kind.plural}>
     <hgroup>
@@ -88,7 +102,9 @@ pub view StockScreen(kind: Kind) {
       </p>
     </hgroup>
     <DataTable table={@table} label={kind.plural} empty="This shelf is empty.">
-      view cell(row, field) { <Cell kind={kind} row={row} field={field}/> }
+      view cell(row, field) {
+        <Cell kind={kind} row={@steady.newest_of(row)} field={field}/>
+      }
       view buttons() {
         <button class="ghost" on.click={shelves.restore_sample()}>"Restore sample stock"</button>
         <button class="primary" on.click={@is_adding = true}>
@@ -108,12 +124,10 @@ view Cell(kind: Kind, row: Row, field: Str) {
   match field {
     "size" => <span class="part"><b>{row.size}</b>" "<small>{row.name}</small></span>
     "mounting" => "{row.mounting}"
-    "outcome.sets" => <span
-      class="outcome"
-      class.badge={row.outcome.sets > 0}
-      class.success={row.outcome.sets > 0}
-    >
-      {row.outcome.words}
+    "outcome.sets" => <span class="outcome">
+      <span class.badge={row.outcome.sets > 0} class.success={row.outcome.sets > 0}>
+        {row.outcome.words}
+      </span>
     </span>
     "load" => "{kilograms(row.load)}"
     "count" => <NumberField
