@@ -73,7 +73,7 @@ await withPage(process.env.SITE, async page => {
   const press = label => page.run(label => [...document.querySelectorAll("button")]
     .find(it => (it.ariaLabel ?? it.textContent) === label).click(), label);
 
-  for (const [width, height] of [[320, 568], [390, 844], [740, 360], [800, 1100], [1024, 768], [1100, 700], [1366, 768]]) {
+  for (const [width, height] of [[320, 568], [390, 844], [740, 360], [800, 1100], [1024, 768], [1100, 700], [1248, 600], [1366, 768]]) {
     await person.resize(width, height);
     await person.startAfresh();
     const isClear = async title => check(`${title}, at ${width}`, await page.run(coveredControls), []);
@@ -84,10 +84,7 @@ await withPage(process.env.SITE, async page => {
       check(`each Undo after ${title}, at ${width}`, await page.run(undosBeside, spot), Array(undos).fill(true));
     }
 
-    await person.enter("Budget for the set", "lots");
     await press(`Job sheet for ${iwaSet}`);
-    await isClear("covered by a notice");
-    await press("Dismiss");
     await person.write("Plate", "AB 12");
     await press("Hold this set");
     for (const undos of [1, 2]) {
@@ -97,9 +94,11 @@ await withPage(process.env.SITE, async page => {
     }
 
     await person.enter("Past the fender", "-2");
+    await person.enter("Budget for the set", "lots");
     for (const label of ["Jobs", "Open job 1"]) await press(label);
+    check(`the notices at ${width}`, (await person.texts("#notices")).length, 1);
     await fit("a refusal", 2);
-    await isClear("covered after a refusal");
+    await isClear("covered after a notice and a refusal");
     check(`the buttons are still in sight at ${width}`, await page.run(() => {
       const button = document.querySelector(".controls .primary");
       const { x, y, width, height } = button.getBoundingClientRect();
