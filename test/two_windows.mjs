@@ -1,0 +1,62 @@
+#!/usr/bin/env node
+// Changes a long book from two windows at nearly the same moment. Each is its own process, and
+// hears of the other's save only some time after it's made.
+import { setTimeout as sleep } from "node:timers/promises";
+import { withPage } from "./support/chromium.mjs";
+import { check, iwaSet, iwaWheel, personAt } from "./support/person.mjs";
+
+await withPage(process.env.SITE, async (page, newWindow) => {
+  const otherPage = await newWindow();
+  const [first, second] = [page, otherPage].map(personAt);
+  for (const it of [first, second]) await it.resize(1280, 900);
+  for (const it of [page, otherPage]) await it.open();
+
+  await first.hold(iwaSet, "AB 12");
+  for (const label of ["Jobs", "Open job 1", "Release this set", "Release"]) await first.click(label);
+  const { wheels, tires, book: { jobs: [released] } } = await first.saved("stock");
+
+  // Each of these gets ready for a change in the first window, and says where to click to make it.
+  const changes = {
+    async hold() {
+      await first.click(`Job sheet for ${iwaSet}`);
+      await first.write("Plate", "EF 56");
+      return first.find("Hold this set");
+    },
+    async price() {
+      await first.click("Wheel stock");
+      await first.write(`Price of ${iwaWheel}`, "30000");
+      return { x: 4, y: 400 };
+    },
+  };
+
+  // The second window holds the last job again, `gap` milliseconds after the first one's change.
+  // For each window, this gives whether its change is saved, and whether it has said that it isn't.
+  async function race(change, size, gap) {
+    const jobs = Array.from({ length: size }, (_, at) => ({ ...released, number: at + 1 }));
+    await first.startAfresh({ stock: { wheels, tires, book: { jobs } } });
+    await otherPage.open();
+    await second.click("Jobs");
+    const spots = [await changes[change](), await second.find(`Hold again, job ${size}`)];
+    await Promise.all([first.clickAt(spots[0]), sleep(gap).then(() => second.clickAt(spots[1]))]);
+    await sleep(1500);
+
+    const said = await Promise.all([first, second].map(async it => (await it.texts("[data-kind=error]")).length > 0));
+    await page.open();
+    const saved = await page.run(size => {
+      const { wheels, book: { jobs } } = JSON.parse(localStorage.getItem("stock"));
+      return { hold: jobs[size]?.state === "held", price: wheels.lines[15].price === 30000, again: jobs[size - 1].state === "held" };
+    }, size);
+    return { kept: [saved[change], saved.again], said };
+  }
+
+  for (const [size, gap] of [[3500, 80], [2000, 50]]) {
+    for (const change of ["hold", "price"]) {
+      const { kept, said } = await race(change, size, gap);
+      const title = `${change}, ${size} jobs, ${gap} ms`;
+      check(`${title}: which windows said that their change isn't saved`, said, kept.map(it => !it));
+
+      // There are five wheels, so only one of two holds can be kept.
+      check(`${title}: whether enough was kept`, change === "hold" ? kept[0] !== kept[1] : kept.includes(true), true);
+    }
+  }
+});
