@@ -49,7 +49,7 @@ await withPage(process.env.SITE, async (page, newWindow) => {
     return { kept: [saved[change], saved.again], said };
   }
 
-  for (const [size, gap] of [[3500, 80], [2000, 50]]) {
+  for (const [size, gap] of [[3500, 80], [2000, 50], [3500, 0], [3500, 5], [3500, 30], [3500, 120], [1, 0]]) {
     for (const change of ["hold", "price"]) {
       const { kept, said } = await race(change, size, gap);
       const title = `${change}, ${size} jobs, ${gap} ms`;

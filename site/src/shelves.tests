@@ -363,3 +363,28 @@ test "restoring says if the book can't be read, and an old Undo doesn't pass to 
     == ["The set couldn't be put back, because its fitting is no longer in the book. ×"]
   expect jobs_in(tab) == ["1 — ¥86,400 Fitted"] and counts_of_steel_set(tab) == ("4", "8")
 }
+
+// Saves a change over the tab's stock, from a window that last saw this one.
+fn save_from(seen: Text?, tab: BrowserTab, is_heard: Bool = true) {
+  other = open_tab("/", browser: "other")
+  other.store(:local, "stock", seen)
+  other.click("Tire stock")
+  enter(other, "Price of Midori Eco 155/65R14 75", "1")
+  tab.store(:local, "stock", other.stored(:local, "stock"), is_heard: is_heard)
+  other.close()
+}
+
+fn losses_in(tab: BrowserTab) -> List<Text> {
+  toasts_in(tab).filter(it => it.contains("wasn't kept"))
+}
+
+test "whatever the change, a tab says so just when another window has saved over it" {
+  set_time_limit(120s)
+  (change, was_seen) = (each(Change.all), each(true, false))
+  tab = open_tab("/")
+  fit(tab, kaze)
+  before = tab.stored(:local, "stock")
+  make(change, tab)
+  save_from(if was_seen { tab.stored(:local, "stock") } else { before }, tab)
+  expect losses_in(tab).size == (if was_seen { 0 } else { 1 })
+}
