@@ -29,16 +29,24 @@ await withPage(process.env.SITE, async (page, newWindow) => {
     },
   };
 
-  // The second window holds the last job again, `gap` milliseconds after the first one's change.
+  // The second window holds the last job again, `gap` milliseconds after the first one's change,
+  // or else as soon as it hears that the first is saving.
   // For each window, this gives whether its change is saved, and whether it has said that it isn't.
   async function race(change, size, gap) {
     const jobs = Array.from({ length: size }, (_, at) => ({ ...released, number: at + 1 }));
     await first.startAfresh({ stock: { wheels, tires, book: { jobs } } });
     await otherPage.open();
     await second.click("Jobs");
-    const spots = [await changes[change](), await second.find(`Hold again, job ${size}`)];
-    await Promise.all([first.clickAt(spots[0]), sleep(gap).then(() => second.clickAt(spots[1]))]);
-    await sleep(1500);
+    const spot = await changes[change]();
+
+    // This goes by the button and not by its place, since the first window's new job pushes it down.
+    const holdAgain = () => otherPage.run(size => document.querySelector(`[aria-label="Hold again, job ${size}"]`).click(), size);
+    const heard = () => otherPage.run(() => window.heard);
+    await otherPage.run(() => { window.heard = new Promise(resolve => addEventListener("storage", () => resolve())); });
+    await Promise.all([first.clickAt(spot), (gap === undefined ? heard() : sleep(gap)).then(holdAgain)]);
+
+    // A window that had to wait saves in the first of these, and is heard in the second.
+    for (const _ of [1, 2]) await Promise.all([page, otherPage].map(it => it.run(() => new Promise(done => setTimeout(done, 600)))));
 
     const said = await Promise.all([first, second].map(async it => (await it.texts("[data-kind=error]")).length > 0));
     await page.open();
@@ -59,4 +67,8 @@ await withPage(process.env.SITE, async (page, newWindow) => {
       check(`${title}: whether enough was kept`, change === "hold" ? kept[0] !== kept[1] : kept.includes(true), true);
     }
   }
+
+  // How soon it hears depends on the machine, but from then on it waits, and nothing is saved over.
+  check("a price, in turn", await race("price", 3500), { kept: [true, true], said: [false, false] });
+  check("a hold, in turn", await race("hold", 3500), { kept: [true, false], said: [false, true] });
 });

@@ -16,6 +16,7 @@ import ./shelves
 import ./stock
 import ./stock_screen { StockScreen }
 import ./storage_warnings { StorageWarnings }
+import ./turns
 
 // These cover every handler on the page. Undo is offered only once a set has been taken, with room
 // to save that, and a set is put back only if that same set was taken, and Undo was pressed.
@@ -48,6 +49,9 @@ claim before shelves.release_job { dialog.confirm returned true }
 claim before shelves.replace_with_sample { dialog.confirm returned true }
 claim before garage.reset_limits { dialog.confirm returned true }
 
+// The stock is saved only in this window's turn.
+claim before shelves.save { turns.begin called }
+
 // There's no way around those, or around the functions that refuse to save over what can't be read.
 claim never uses sale.sell except [shelves.take_out]
 claim never uses sale.hold except [shelves.set_aside]
@@ -71,7 +75,7 @@ claim never uses shelves.save except [shelves.change_stock, shelves.replace_with
 
 claim never uses Storage.set except [
   shelves.save, garage.change_limits, garage.reset_limits,
-  garage.choose_model, garage.toggle_pin,
+  garage.choose_model, garage.toggle_pin, turns.begin, turns.end,
 ]
 
 table Screen | label: Str {

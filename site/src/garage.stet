@@ -10,6 +10,7 @@ import ./limits { Limits }
 import ./sale { Order }
 import ./search { Offer, OfferId, find_offers, pair_up }
 import ./shelves
+import ./turns { in_turn }
 
 // The car that's being worked on. Each tab has its own, so a garage can keep one open for each bay.
 data Bay { model: Model = :nagare, pins: List<OfferId> = [] }
@@ -78,15 +79,19 @@ fn limits_to_sell_by() -> Limits? {
 
 // These two fail if the plate is at fault.
 pub fn fit(offer: Offer, plate: Plate) {
-  if limits_to_sell_by() is some(newest) { shelves.fit_set(order_for(offer, plate), newest) }
+  order = order_for(offer, plate)
+  await in_turn(() => if limits_to_sell_by() is some(newest) { shelves.fit_set(order, newest) })
 }
 
 pub fn hold(offer: Offer, plate: Plate) {
-  if limits_to_sell_by() is some(newest) { shelves.hold_set(order_for(offer, plate), newest) }
+  order = order_for(offer, plate)
+  await in_turn(() => if limits_to_sell_by() is some(newest) { shelves.hold_set(order, newest) })
 }
 
-pub fn fit_job(job: Job) {
-  if limits_to_sell_by() is some(newest) { shelves.fit_job(job, newest) }
+pub action fit_job(job: Job) {
+  skip if running for job
+
+  await in_turn(() => if limits_to_sell_by() is some(newest) { shelves.fit_job(job, newest) })
 }
 
 // This edits the newest saved limits, so a tab that's behind doesn't write its old ones back.

@@ -195,7 +195,14 @@ test "a tab that missed a job being held again, or its book being lost, changes 
 
   before = tab.stored(:local, "stock")
   hold_again(tab, 1)
-  expect toasts_in(tab) == ["Nothing was changed, because job 1 is no longer released. ×"]
+  var said: List<Text> = ["Nothing was changed, because job 1 is no longer released. ×"]
+  if is_lost {
+    said.push(
+      "Another window saved at the same moment, so your change wasn't kept: releasing job 1. Check it, and try again. ×"
+    )
+  }
+
+  expect toasts_in(tab) == said
   expect tab.stored(:local, "stock") == before
 }
 

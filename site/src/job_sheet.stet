@@ -153,11 +153,22 @@ view Contents(trial: Trial, children: view()) {
   </footer>
 }
 
+type Choice = hold | fit
+
+fn place(choice: Choice, offer: Offer, plate: Plate) {
+  match choice {
+    :hold => await garage.hold(offer, plate)
+    :fit => await garage.fit(offer, plate)
+  }
+}
+
 view OfferControls(offer: Offer) {
   var typed = ""
   var problem: Text? = none
 
-  fn order(place: fn(Plate) fails PlateRefusal) {
+  action order(choice: Choice) {
+    skip if running
+
     // A second press finds the sheet closed, and takes nothing.
     if @opened is none { return }
     plate = Plate.of(unicode.trim(@typed)) else {
@@ -165,7 +176,7 @@ view OfferControls(offer: Offer) {
       return
     }
 
-    place(plate) catch refusal {
+    await place(choice, offer, plate) catch refusal {
       @problem = match refusal {
         :missing => "Enter the car's plate to hold this set."
         :has_hold(number) =>
@@ -192,10 +203,8 @@ view OfferControls(offer: Offer) {
       />
     </label>
     <PrintButton/>
-    <button on.click={order(plate => garage.hold(offer, plate))}>"Hold this set"</button>
-    <button class="primary" on.click={order(plate => garage.fit(offer, plate))}>
-      "Fit this set"
-    </button>
+    <button on.click={order(:hold)}>"Hold this set"</button>
+    <button class="primary" on.click={order(:fit)}>"Fit this set"</button>
   </div>
 }
 

@@ -32,7 +32,9 @@ pub view NewLineDialog(kind: Kind, on.close) {
   }
 
   fn add_wheel(wheel: Wheel, count: Count, price: Price) {
-    add(() => shelves.add_wheel(Wheel { ..wheel, name: unicode.trim(wheel.name) }, count, price))
+    await add(
+      () => await shelves.add_wheel(Wheel { ..wheel, name: unicode.trim(wheel.name) }, count, price)
+    )
   }
 
   fn add_tire(tire: Tire, count: Count, price: Price) {
@@ -41,11 +43,13 @@ pub view NewLineDialog(kind: Kind, on.close) {
       return
     }
 
-    add(() => shelves.add_tire(Tire { ..tire, name: unicode.trim(tire.name) }, count, price))
+    await add(
+      () => await shelves.add_tire(Tire { ..tire, name: unicode.trim(tire.name) }, count, price)
+    )
   }
 
   fn add(add_line: fn() fails Refusal | shelves.Unsaved) {
-    add_line() catch refusal {
+    await add_line() catch refusal {
       @problem = match refusal {
         Refusal(_) => "That {kind.name} is already listed. Change its count instead."
         shelves.Unsaved(why) => why.message()
@@ -55,7 +59,7 @@ pub view NewLineDialog(kind: Kind, on.close) {
     }
 
     toasts.show("The {kind.name} was added to the stock.", kind: :success)
-    on.close()
+    await on.close()
   }
 
   <dialog.AlertDialog aria-label="New {kind.name}" on.close={ask_to_close()}>
@@ -63,8 +67,8 @@ pub view NewLineDialog(kind: Kind, on.close) {
     <form
       on.input={(@problem, @has_entries) = (none, true)}
       on.submit={match kind {
-        :wheel => add_wheel(form)
-        :tire => add_tire(form)
+        :wheel => await add_wheel(form)
+        :tire => await add_tire(form)
       }}
     >
       <div class="whole"><Field label="Brand and model" name="name" maxlength="40" autofocus/></div>

@@ -12,11 +12,18 @@ import ./limits { Limits }
 import ./parts { Tire, Wheel }
 import ./sample { sample_stock }
 import ./sale { Order }
+import ./saves { Save, is_overwritten }
 import ./stock { Count, Kind, Price, Refusal, Stock, set_size }
+import ./turns { in_turn }
 
 const stock_key = "stock"
 
-live saved = storage.slot(stock_key, sample_stock())
+live saved = storage.slot(stock_key, sample_stock(), on.outside_change: report_lost_changes())
+
+// This tab's latest saves, and what each was for, in words for a message.
+data OwnSave { save: Save, what: Text }
+
+var own_saves: List<OwnSave> = []
 
 // A slot whose text can no longer be read keeps the last value that it had, which may be behind.
 pub live stock = if @is_unreadable { sample_stock() } else { @saved.value }
@@ -37,11 +44,12 @@ pub fn Unsaved.message(self) -> Str {
 // A shelf's count of ids is lost if the saved stock is, but other tabs and their pins still hold
 // the old ids. So new ones are taken from the clock.
 fn change_at<R: Owned, E>(
-  now: Moment,
+  this_save: Save,
   edit stock: Stock,
   make_change: pure fn(edit Stock) -> R fails E,
 ) -> R {
-  stock.skip_ids_below(now.ms())
+  stock.skip_ids_below(this_save.at.ms())
+  stock.record_save(this_save)
   make_change(edit stock)
 }
 
@@ -53,24 +61,40 @@ fn has_room_for(stock: Stock) -> Bool {
 // A slot that fails to save keeps the change and stops hearing the other tabs, so it would go on
 // selling sets that they have sold. That can't be undone, so the room is tried first. It can still
 // fail, as in a tab that's older than the page's latest release, and then takes no more changes.
-fn save<R: Owned, E>(make_change: pure fn(edit Stock) -> R fails E) -> R {
+fn save<R: Owned, E>(what: Str, make_change: pure fn(edit Stock) -> R fails E) -> R {
   if @saved.has_failed { fail Unsaved.failed }
   @saved.read_again()
-  now = Clock.now()
+  this_save = Save { at: Clock.now(), mark: Random.below(1 << 50) }
   var changed = copy @stock
-  _ = change_at(now, edit changed, make_change)
+  _ = change_at(this_save, edit changed, make_change)
   if not has_room_for(changed) { fail Unsaved.no_room }
-  outcome = @saved.change(it => change_at(now, edit it, make_change))
+  outcome = @saved.change(it => change_at(this_save, edit it, make_change))
   if @saved.has_failed { fail Unsaved.failed }
+  @own_saves.retain(own => own.save.is_near(this_save))
+  @own_saves.push(OwnSave { save: this_save, what })
   outcome
+}
+
+fn report_lost_changes() {
+  // A stock that's gone or damaged wasn't saved over by another window.
+  if @is_unreadable or @saved.found is none { @own_saves.clear() }
+  lost = @own_saves.filter(own => is_overwritten(own.save, @stock.saves))
+  if lost.is_empty() { return }
+  @own_saves.retain(own => not lost.has(own))
+  changes = Set.of(lost.map(own => own.what)).keys().join(", and ")
+  toasts.show(
+    "Another window saved at the same moment, so your change wasn't kept: {changes}. Check it, and try again.",
+    kind: :error,
+    duration: 0s,
+  )
 }
 
 // Every change goes through here, apart from restoring the sample. The page shows the sample in
 // place of a stock that it can't read, and mustn't save that unasked.
-fn change_stock<R: Owned, E>(make_change: pure fn(edit Stock) -> R fails E) -> R {
+fn change_stock<R: Owned, E>(what: Str, make_change: pure fn(edit Stock) -> R fails E) -> R {
   @saved.read_again()
   if @is_unreadable { fail Unsaved.unreadable }
-  save(make_change)
+  save(what, make_change)
 }
 
 fn say_refused(message: Str) { toasts.show(message, kind: :error) }
@@ -81,32 +105,32 @@ fn today() -> Date {
 
 fn take_out(order: Order, limits: Limits) -> Job {
   date = today()
-  change_stock(it => sale.sell(edit it, order, limits, date))
+  change_stock("fitting {order.offer.title()}", it => sale.sell(edit it, order, limits, date))
 }
 
 fn put_back(job: Job) {
   date = today()
-  change_stock(it => sale.undo(edit it, job, date))
+  change_stock("undoing job {job.number}", it => sale.undo(edit it, job, date))
 }
 
 fn set_aside(order: Order, limits: Limits) -> Job {
   date = today()
-  change_stock(it => sale.hold(edit it, order, limits, date))
+  change_stock("holding a set for {order.plate}", it => sale.hold(edit it, order, limits, date))
 }
 
 fn take_held(job: Job, limits: Limits) -> Job {
   date = today()
-  change_stock(it => sale.fit_held(edit it, job, limits, date))
+  change_stock("fitting job {job.number}", it => sale.fit_held(edit it, job, limits, date))
 }
 
 fn set_aside_again(job: Job) {
   date = today()
-  change_stock(it => sale.hold_again(edit it, job, date))
+  change_stock("holding job {job.number} again", it => sale.hold_again(edit it, job, date))
 }
 
 fn release_job(job: Job) {
   date = today()
-  change_stock(it => sale.release(edit it, job, date))
+  change_stock("releasing job {job.number}", it => sale.release(edit it, job, date))
 }
 
 // This fails if the plate is at fault, so that it can be corrected. It reports any other refusal.
@@ -138,9 +162,11 @@ pub fn hold_set(order: Order, limits: Limits) {
   say_held(job)
 }
 
-pub fn hold_again(job: Job) {
+pub action hold_again(job: Job) {
+  skip if running for job
+
   refused = "Job {job.number} can't be held again"
-  set_aside_again(job) catch problem {
+  await in_turn(() => set_aside_again(job)) catch problem {
     say_refused(match problem {
       PlateRefusal(:has_hold(number)) =>
         "{refused}, because its plate already has a set held, as job {number}."
@@ -191,7 +217,7 @@ pub fn ask_to_release(job: Job) -> Bool {
     return false
   }
 
-  release_job(job) catch problem {
+  await in_turn(() => release_job(job)) catch problem {
     say_refused(match problem {
       sale.MovedOn(_) | Refusal(_) => no_longer_held(job)
       Unsaved(why) => why.message()
@@ -214,7 +240,7 @@ action offer_undo(job: Job) {
     return
   }
 
-  put_back(job) catch problem {
+  await in_turn(() => put_back(job)) catch problem {
     say_refused(match problem {
       Refusal(_) => "The set couldn't be put back, because its stock lines have changed."
       sale.MovedOn(_) =>
@@ -228,8 +254,8 @@ fn why_held(plates: [Plate]) -> Text {
   "Nothing was changed, because {set_size * plates.size} of these are held for {plates.join(", ")}."
 }
 
-fn change_line(kind: Kind, id: Int, make_change: pure fn(edit Stock) fails Refusal) {
-  change_stock(make_change) catch problem {
+fn change_line(kind: Kind, id: Int, what: Str, make_change: pure fn(edit Stock) fails Refusal) {
+  await in_turn(() => change_stock(what, make_change)) catch problem {
     say_refused(match problem {
       Refusal(:held) => why_held(@stock.plates_holding(kind, id))
       Refusal(_) => "That line has been removed in another tab."
@@ -238,31 +264,39 @@ fn change_line(kind: Kind, id: Int, make_change: pure fn(edit Stock) fails Refus
   }
 }
 
-pub fn set_count(kind: Kind, id: Int, count: Count) {
-  change_line(kind, id, it => it.set_count(kind, id, count))
+pub action set_count(kind: Kind, id: Int, title: Text, count: Count) {
+  queue if running
+
+  await change_line(kind, id, "the count of {title}", it => it.set_count(kind, id, count))
 }
 
-pub fn set_price(kind: Kind, id: Int, price: Price) {
-  change_line(kind, id, it => it.set_price(kind, id, price))
+pub action set_price(kind: Kind, id: Int, title: Text, price: Price) {
+  queue if running
+
+  await change_line(kind, id, "the price of {title}", it => it.set_price(kind, id, price))
 }
 
 pub action remove(kind: Kind, id: Int, title: Text) {
   skip if running
 
   if await dialog.confirm("Remove {title}?", accept: "Remove", is_destructive: true) {
-    remove_line(kind, id)
+    await remove_line(kind, id, title)
   }
 }
 
-fn remove_line(kind: Kind, id: Int) { change_line(kind, id, it => it.remove(kind, id)) }
+fn remove_line(kind: Kind, id: Int, title: Str) {
+  await change_line(kind, id, "removing {title}", it => it.remove(kind, id))
+}
 
 // These two fail if the part is already listed, or the change can't be saved.
 pub fn add_wheel(wheel: Wheel, count: Count, price: Price) {
-  change_stock(it => it.add_wheel(wheel, count, price))
+  what = "adding {wheel.name} {wheel.marking()}"
+  await in_turn(() => change_stock(what, it => it.add_wheel(wheel, count, price)))
 }
 
 pub fn add_tire(tire: Tire, count: Count, price: Price) {
-  change_stock(it => it.add_tire(tire, count, price))
+  what = "adding {tire.name} {tire.marking()}"
+  await in_turn(() => change_stock(what, it => it.add_tire(tire, count, price)))
 }
 
 // The saved stock without its shelves.
@@ -303,14 +337,20 @@ pub action restore_sample() {
       return
     }
 
-    if readable_book()?.holds() == holds { return replace_with_sample() }
+    is_done = await in_turn(() => {
+      if readable_book()?.holds() != holds { return false }
+      replace_with_sample()
+      true
+    })
+
+    if is_done { return }
   }
 }
 
 fn replace_with_sample() {
   date = today()
   rescued = if @is_unreadable { some(readable_book() else Book()) } else { none }
-  save(it => {
+  save("restoring the sample stock", it => {
     it.clear(rescued, date)
     sample.fill(edit it)
   }) catch why {

@@ -388,3 +388,77 @@ test "whatever the change, a tab says so just when another window has saved over
   save_from(if was_seen { tab.stored(:local, "stock") } else { before }, tab)
   expect losses_in(tab).size == (if was_seen { 0 } else { 1 })
 }
+
+test "a change that was saved over is named once, even in a tab that heard late, and stays shown" {
+  tab = open_tab("/")
+  hold_for(tab, steel_set, "EF 56")
+  tab.click("Wheel stock")
+  for _ in 0..2 { tab.click("Step up: Count of {steps.iwa_wheel}") }
+  is_heard = each(true, false)
+  save_from(none, tab, is_heard: is_heard)
+  if not is_heard {
+    tab.hide()
+    tab.show()
+  }
+
+  save_from(tab.stored(:local, "stock"), tab)
+  wait(1h)
+  expect toasts_in(tab) == [
+    "Another window saved at the same moment, so your change wasn't kept: holding a set for EF 56, and the count of Iwa Trail 16×7.0J +35. Check it, and try again. ×",
+  ]
+  expect jobs_in(tab) == []
+}
+
+test "a change isn't called lost once its save has left the record, or the stock has gone" {
+  tab = open_tab("/")
+  fit(tab, steel)
+  if each(true, false) { wait(1m) } else { tab.store(:local, "stock", none) }
+  save_from(tab.stored(:local, "stock"), tab)
+  expect losses_in(tab) == []
+  expect json.decode<Stock>(tab.stored(:local, "stock") else panic("nothing was saved")).saves.size
+    == 1
+}
+
+test "whatever the change, it waits for another window's save, and both are kept" {
+  set_time_limit(120s)
+  change = each(Change.all)
+  tab = open_tab("/")
+  fit(tab, kaze)
+  (before, prices) = (tab.stored(:local, "stock"), listed_prices(tab))
+  tab.store(:local, "stock.saving", "{Clock.now().ms() + 2000}")
+  make(change, tab)
+  expect tab.stored(:local, "stock") == before
+
+  save_from(before, tab)
+  tab.store(:local, "stock.saving", none)
+  wait(20ms)
+  expect losses_in(tab) == [] and tab.stored_keys(:local) == ["stock"]
+  tab.click("Finder")
+  expect listed_prices(tab) != prices
+  tab.click("Tire stock")
+  expect tab.value("Price of Midori Eco 155/65R14 75")
+    == (if change is :restore { "5900" } else { "1" })
+}
+
+test "a set that had to wait is fitted only by the limits that are saved by then" {
+  (tab, other) = (open_tab("/"), open_tab("/"))
+  tab.store(:local, "stock.saving", "{Clock.now().ms()}")
+  fit(tab, steel)
+  enter(other, "Gap to the strut", "24")
+  wait(3s)
+  expect toasts_in(tab) == ["That set no longer meets the limits, so it wasn't taken from stock. ×"]
+  expect tab.stored_keys(:local) == ["limits"]
+}
+
+test "a window that crashed while saving holds up a change for three seconds at most" {
+  tab = open_tab("/")
+  now = Clock.now().ms()
+  tab.store(
+    :local,
+    "stock.saving",
+    each("{now}", "{now + 86_400_000}", "{Int.max_value()}", "soon"),
+  )
+  fit(tab, steel)
+  wait(3.1s)
+  expect counts_of_steel_set(tab) == ("4", "8")
+}

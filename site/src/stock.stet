@@ -3,6 +3,7 @@ import json { Json }
 import time { Date }
 import ./book { Book, Item, Job, Plate, State, Terms, has_hold, keeps_deals, keeps_terms }
 import ./parts { Keyed, Tire, Wheel }
+import ./saves { Save, with_save }
 
 pub const set_size = 4
 pub const max_count = 999
@@ -126,6 +127,7 @@ pub type Stock {
   pub readonly wheels: Shelf<Wheel>,
   pub readonly tires: Shelf<Tire>,
   pub readonly book: Book = Book(),
+  pub readonly saves: List<Save> = [],
 }
   // No part is promised twice. Each Held job's parts are listed, and have four held for it.
   // allow(slow-guard): It's some hundreds of lines at most, for each job that's held.
@@ -161,6 +163,8 @@ pub fn Stock.skip_ids_below(edit self, first: Int) {
   @wheels.skip_ids_below(first)
   @tires.skip_ids_below(first)
 }
+
+pub fn Stock.record_save(edit self, save: Save) { @saves = with_save(@saves, save) }
 
 pub fn Stock.set_count(edit self, kind: Kind, id: Int, count: Count) {
   match kind {

@@ -136,14 +136,14 @@ view Cell(kind: Kind, row: Row, field: Str) {
       class.short={row.count < stock.set_size}
       scale={:count}
       steps={row.count}
-      on.enter={shelves.set_count(kind, row.id, value)}
+      on.enter={shelves.set_count(kind, row.id, title, value)}
     />
     "held" => <span class="held" class.muted={row.held == 0}>"{row.held}"</span>
     "price" => <input
       inputmode="numeric"
       aria-label="Price of {title}"
       value={row.price}
-      on.change={shelves.set_price(kind, row.id, value)}
+      on.change={shelves.set_price(kind, row.id, title, value)}
     />
     else => <button
       class="ghost icon small"
