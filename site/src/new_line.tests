@@ -158,3 +158,12 @@ test "leaving the form by anything but its buttons asks first, just when there's
     expect tab.browser_messages().has("Leave site?") == has_entry
   }
 }
+
+test "a name of over 40 characters is refused, and no field cuts what's entered" {
+  tab = open_tab("/")
+  start_wheel(tab)
+  fill(tab, [("name", "品".repeat(41))])
+  tab.click("Add to stock")
+  expect tab.is_visible("A name has 40 characters at most.")
+  expect tab.value("Brand and model") == "品".repeat(41) and tab.count(css("[maxlength]")) == 0
+}
