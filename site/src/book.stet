@@ -1,6 +1,7 @@
 // The book of jobs, which has every set that's been held or fitted.
 import json { Json }
 import time { Date }
+import unicode
 import ./cars { Model, car_of }
 import ./fitment { Trial }
 import ./limits { Limits }
@@ -11,6 +12,27 @@ pub const longest_plate = 20
 
 // It's blank for a set that was fitted without one.
 pub type Plate = Text where it.char_count() <= longest_plate
+
+// Plates are compared and searched by this, which is empty if there's no plate. It's a name's key,
+// without dashes, middle dots or anything invisible.
+pub fn plate_key(plate: Str) -> Text {
+  var key = ""
+  for c in name_key(plate).chars {
+    if not is_filler(c) { key.push_char(c) }
+  }
+
+  // A kana and its voicing mark may have had one between them.
+  unicode.nfc(key)
+}
+
+fn is_filler(c: Char) -> Bool {
+  if c is '!'..='~' { return c == '-' }
+
+  // Unicode doesn't class these dashes as such. The last character is a blank in braille.
+  c is '−' | 'ー' | '⁃' | '⁓' | '˗' | '─' | '━' | '・' | '·' | '•' | '‧' | '∙' | '⋅' | '\u{2800}'
+    or unicode.category(c) is :dash_punctuation | :control | :format
+    or unicode.is_default_ignorable(c)
+}
 
 // Four of a part, from the stock line with this id, and the price of one when the job was made. The
 // id changes only if the job is held again from a line that has replaced that one.
@@ -91,9 +113,7 @@ pub type Book { pub readonly jobs: List<Job> = [] }
   // No job is ever removed, and none has its plate, its model, its parts or its prices changed.
   claim every method { keeps_deals(old @jobs, @jobs) }
   claim every method except [set_lines] { keeps_terms(old @jobs, @jobs) }
-  claim every method {
-    if has_one_hold_a_plate(old @jobs) { has_one_hold_a_plate(@jobs) }
-  }
+  claim every method { adds_no_second_hold(old @jobs, @jobs) }
 
 pub Book is Json
 
@@ -110,17 +130,23 @@ pub spec fn keeps_terms(before: [Job], after: [Job]) -> Bool {
   }
 }
 
-pub spec fn has_hold(jobs: [Job], plate: Str) -> Bool {
-  any job in jobs {
-    job.state is :held and name_key(job.terms.plate) == name_key(plate)
-  }
+// Two jobs that have no plate aren't for the same car.
+spec fn is_same_car(a: Str, b: Str) -> Bool {
+  plate_key(a) == plate_key(b) and not plate_key(b).is_empty()
 }
 
-spec fn has_one_hold_a_plate(jobs: [Job]) -> Bool {
-  every later in 0..jobs.size {
+pub spec fn has_hold(jobs: [Job], plate: Str) -> Bool {
+  any job in jobs { job.state is :held and is_same_car(job.terms.plate, plate) }
+}
+
+// A saved book may already have two holds for a car, but no change makes another such pair.
+spec fn adds_no_second_hold(before: [Job], after: [Job]) -> Bool {
+  every later in 0..after.size {
     every earlier in 0..later {
-      if jobs[earlier].state is :held and jobs[later].state is :held {
-        name_key(jobs[earlier].terms.plate) != name_key(jobs[later].terms.plate)
+      if after[earlier].state is :held
+          and after[later].state is :held
+          and is_same_car(after[earlier].terms.plate, after[later].terms.plate) {
+        later < before.size and before[earlier].state is :held and before[later].state is :held
       }
     }
   }
@@ -133,8 +159,9 @@ pub fn Book.holds(self) -> List<Job> { @jobs.filter(job => job.state is :held) }
 pub fn Book.hold_for(self, plate: Str) -> Job? {
   claim (result is not none) == has_hold(@jobs, plate)
 
-  key = name_key(plate)
-  @jobs.first_where(job => job.state is :held and name_key(job.terms.plate) == key)
+  key = plate_key(plate)
+  if key.is_empty() { return none }
+  @jobs.first_where(job => job.state is :held and plate_key(job.terms.plate) == key)
 }
 
 // How a job that was seen earlier stands now. It's none if that job was in another book.
@@ -147,13 +174,13 @@ pub fn Book.newest(self, seen: Job) -> Job? {
 
 // Fails unless a job for this plate may be held, or fitted without a hold.
 pub fn Book.check_plate(self, plate: Plate, state: State) {
-  if state is :held and name_key(plate).is_empty() { fail PlateRefusal.missing }
+  if state is :held and plate_key(plate).is_empty() { fail PlateRefusal.missing }
   if @hold_for(plate) is some(hold) { fail PlateRefusal.has_hold(hold.number) }
 }
 
 pub fn Book.add(edit self, terms: Terms, state: State, date: Date) -> Job {
   claim fails
-    == (has_hold(old @jobs, terms.plate) or (state is :held and name_key(terms.plate).is_empty()))
+    == (has_hold(old @jobs, terms.plate) or (state is :held and plate_key(terms.plate).is_empty()))
   claim if fails { identical(self, old self) }
   claim if succeeds {
     result == Job { number: @jobs.size, terms, state, date } and @jobs == old @jobs + [result]

@@ -166,25 +166,25 @@ view OfferControls(offer: Offer) {
   var typed = ""
   var problem: Text? = none
 
+  fn refuse(message: Str) {
+    @problem = message
+    Window.focus("plate")
+  }
+
   action order(choice: Choice) {
     skip if running
 
     // A second press finds the sheet closed, and takes nothing.
     if @opened is none { return }
-    plate = Plate.of(unicode.trim(@typed)) else {
-      @problem = "A plate has {longest_plate} characters at most."
-      return
-    }
+    plate = Plate.of(unicode.trim(@typed))
+      else return refuse("A plate has {longest_plate} characters at most.")
 
     await place(choice, offer, plate) catch refusal {
-      @problem = match refusal {
+      return refuse(match refusal {
         :missing => "Enter the car's plate to hold this set."
         :has_hold(number) =>
           "That plate already has a set held, as job {number}. Fit or release it under Jobs."
-      }
-
-      Window.focus("plate")
-      return
+      })
     }
 
     close()
@@ -194,13 +194,7 @@ view OfferControls(offer: Offer) {
     if @problem is some(message) { <p class="alert danger" role="alert">{message}</p> }
     <label>
       "Plate"
-      <input
-        id="plate"
-        maxlength={longest_plate}
-        autocomplete="off"
-        value={edit @typed}
-        on.input={@problem = none}
-      />
+      <input id="plate" autocomplete="off" value={edit @typed} on.input={@problem = none}/>
     </label>
     <PrintButton/>
     <button on.click={order(:hold)}>"Hold this set"</button>

@@ -187,8 +187,8 @@ test "with the longest name and figures, nothing on a sheet spills out of its pl
 test "the plate's field takes 20 characters, starts blank on each sheet, and isn't printed" {
   tab = open_tab("/")
   tab.click(kaze_sheet)
-  expect tab.attribute("Plate", "maxlength") == "20"
-  tab.type("Plate", "AB 12")
+  tab.type("Plate", "W".repeat(20))
+  expect tab.value("Plate") == "W".repeat(20)
   tab.press("escape")
   tab.click(kaze_sheet)
   expect tab.is_visible("Plate") and tab.value("Plate") == ""

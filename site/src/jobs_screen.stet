@@ -3,10 +3,9 @@ import fields
 import icons { Icon }
 import time { Date }
 import extra/data_table { column }
-import ./book { Job }
+import ./book { Job, plate_key }
 import ./figures { yen }
 import ./job_sheet
-import ./parts { name_key }
 import ./shelves
 import ./steady_rows { steady_rows }
 
@@ -33,7 +32,7 @@ fn row_for(job: Job) -> Row {
     number: job.number,
     date: job.date,
     plate: job.terms.plate,
-    plate_key: name_key(job.terms.plate),
+    plate_key: plate_key(job.terms.plate),
     model: job.terms.model.title,
     wheel: "{wheel.name} {wheel.marking()}",
     tire: "{tire.name} {tire.marking()}",
@@ -61,7 +60,7 @@ pub view JobsScreen() {
   var search = ""
 
   // The table's own search goes word by word and ignores accents, which isn't how plates compare.
-  live wanted = name_key(@search)
+  live wanted = plate_key(@search)
   live rows = shelves.stock.book.jobs.map(row_for)
   live steady = steady_rows(@rows, row => row.number)
   live found = @steady.for_table.filter(row => @steady.newest_of(row).plate_key.contains(@wanted))

@@ -42,7 +42,7 @@ test "a job is dated by the local day of its last change of state" {
   expect jobs_in(tab) == ["1 — ¥143,200 Released"]
 }
 
-test "the search finds any part of a plate, compared as names are, and nothing else" {
+test "the search finds any part of a plate, compared as plates are, and nothing else" {
   var stock = stock_of([plain_wheel], [plain_tire], count: 99)
   plates: List<book.Plate> = ["品川 300 さ 12-34", "AB 12", "品川 300 ざ 1"]
   for plate in plates { _ = stock.add_job(plain_terms(plate), :held, friday) }

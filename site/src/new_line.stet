@@ -3,9 +3,11 @@ import router
 import unicode
 import widgets/dialog
 import widgets/toasts
-import ./parts { BoltPattern, Tire, Wheel }
+import ./parts { BoltPattern, Name, Tire, Wheel }
 import ./shelves
 import ./stock { Count, Kind, Price, Refusal }
+
+const longest_name = 40
 
 pub view NewLineDialog(kind: Kind, on.close) {
   var problem: Text? = none
@@ -32,9 +34,7 @@ pub view NewLineDialog(kind: Kind, on.close) {
   }
 
   fn add_wheel(wheel: Wheel, count: Count, price: Price) {
-    await add(
-      () => await shelves.add_wheel(Wheel { ..wheel, name: unicode.trim(wheel.name) }, count, price)
-    )
+    await add(wheel.name, name => await shelves.add_wheel(Wheel { ..wheel, name }, count, price))
   }
 
   fn add_tire(tire: Tire, count: Count, price: Price) {
@@ -43,13 +43,17 @@ pub view NewLineDialog(kind: Kind, on.close) {
       return
     }
 
-    await add(
-      () => await shelves.add_tire(Tire { ..tire, name: unicode.trim(tire.name) }, count, price)
-    )
+    await add(tire.name, name => await shelves.add_tire(Tire { ..tire, name }, count, price))
   }
 
-  fn add(add_line: fn() fails Refusal | shelves.Unsaved) {
-    await add_line() catch refusal {
+  fn add(typed_name: Name, add_line: fn(Name) fails Refusal | shelves.Unsaved) {
+    name: Name = unicode.trim(typed_name)
+    if name.char_count() > longest_name {
+      @problem = "A name has {longest_name} characters at most."
+      return
+    }
+
+    await add_line(name) catch refusal {
       @problem = match refusal {
         Refusal(_) => "That {kind.name} is already listed. Change its count instead."
         shelves.Unsaved(why) => why.message()
@@ -71,7 +75,7 @@ pub view NewLineDialog(kind: Kind, on.close) {
         :tire => await add_tire(form)
       }}
     >
-      <div class="whole"><Field label="Brand and model" name="name" maxlength="40" autofocus/></div>
+      <div class="whole"><Field label="Brand and model" name="name" autofocus/></div>
       match kind {
         :wheel => <WheelFields/>
         :tire => <TireFields/>

@@ -1,11 +1,10 @@
 // Holding and selling a set. An offer or a job may be older than the saved stock and limits, as it
 // is in a tab that was frozen, so it's tried again against those.
 import time { Date }
-import ./book { Fitting, Item, Job, Plate, State, Terms, has_hold, is_same_deal }
+import ./book { Fitting, Item, Job, Plate, State, Terms, has_hold, is_same_deal, plate_key }
 import ./cars { Model, car_of }
 import ./fitment { Trial }
 import ./limits { Limits }
-import ./parts { name_key }
 import ./promises { is_acceptable, suits_the_car }
 import ./search { Offer }
 import ./stock { Line, Refusal, Stock }
@@ -155,7 +154,7 @@ pub fn sell(edit stock: Stock, order: Order, limits: Limits, date: Date) -> Job 
 }
 
 pub fn hold(edit stock: Stock, order: Order, limits: Limits, date: Date) -> Job {
-  claim succeeds == (can_be_met(order, limits, old stock) and not name_key(order.plate).is_empty())
+  claim succeeds == (can_be_met(order, limits, old stock) and not plate_key(order.plate).is_empty())
   claim if fails { identical(stock, old stock) }
   claim if succeeds { is_new_job(result, order, old stock, stock) }
   claim if succeeds { result.state is :held and result.date == date }
@@ -206,7 +205,7 @@ pub fn release(edit stock: Stock, seen: Job, date: Date) {
 pub fn hold_again(edit stock: Stock, seen: Job, date: Date) {
   claim succeeds
     == (is_still_released(seen, old stock)
-      and not name_key(seen.terms.plate).is_empty()
+      and not plate_key(seen.terms.plate).is_empty()
       and not has_hold(old stock.book.jobs, seen.terms.plate)
       and has_four_free(old stock.wheels.lines, seen.terms.wheel)
       and has_four_free(old stock.tires.lines, seen.terms.tire))
