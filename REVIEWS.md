@@ -1,5 +1,7 @@
 # Reviews
 
+Each describes the page as it then was. README.md says what holds today.
+
 ## 2027-01-09, of 09a095a
 
 I drove the built page in headless Chromium, by mouse, keyboard and touch, in one window and in two.
