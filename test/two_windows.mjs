@@ -15,17 +15,18 @@ await withPage(process.env.SITE, async (page, newWindow) => {
   for (const label of ["Jobs", "Open job 1", "Release this set", "Release"]) await first.click(label);
   const { wheels, tires, book: { jobs: [released] } } = await first.saved("stock");
 
-  // Each of these gets ready for a change in the first window, and says where to click to make it.
+  // Each of these gets ready for a change in the first window, and gives the step that makes it.
+  // That's run in the page, since on a busy machine a mouse's press could come after the other's save.
   const changes = {
     async hold() {
       await first.click(`Job sheet for ${iwaSet}`);
       await first.write("Plate", "EF 56");
-      return first.find("Hold this set");
+      return () => document.querySelector(".controls > :nth-last-child(2)").click();
     },
     async price() {
       await first.click("Wheel stock");
       await first.write(`Price of ${iwaWheel}`, "30000");
-      return { x: 4, y: 400 };
+      return () => document.activeElement.blur();
     },
   };
 
@@ -37,13 +38,13 @@ await withPage(process.env.SITE, async (page, newWindow) => {
     await first.startAfresh({ stock: { wheels, tires, book: { jobs } } });
     await otherPage.open();
     await second.click("Jobs");
-    const spot = await changes[change]();
+    const makeChange = await changes[change]();
 
     // This goes by the button and not by its place, since the first window's new job pushes it down.
     const holdAgain = () => otherPage.run(size => document.querySelector(`[aria-label="Hold again, job ${size}"]`).click(), size);
     const heard = () => otherPage.run(() => window.heard);
     await otherPage.run(() => { window.heard = new Promise(resolve => addEventListener("storage", () => resolve())); });
-    await Promise.all([first.clickAt(spot), (gap === undefined ? heard() : sleep(gap)).then(holdAgain)]);
+    await Promise.all([page.run(makeChange), (gap === undefined ? heard() : sleep(gap)).then(holdAgain)]);
 
     // A window that had to wait saves in the first of these, and is heard in the second.
     for (const _ of [1, 2]) await Promise.all([page, otherPage].map(it => it.run(() => new Promise(done => setTimeout(done, 600)))));
