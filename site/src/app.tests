@@ -125,3 +125,34 @@ test "a rim that sticks out isn't offered, though the fender limit would allow a
   expect not tab.texts(css(".offers .part")).has("17×8.0J +35 Raijin RS")
   expect tab.texts(css(".offers h2")) == ["12 sets fit the Hayate GT"]
 }
+
+// These were saved by an earlier release, from the sample stock with six of the Iwa wheel.
+const earlier_stock: Str = embed "earlier_stock.json"
+const earlier_limits = `{"max_projection":0,"min_inner_clearance":5,"min_arch_clearance":10,"max_speed_change":3.0,"load_reserve":5,"budget":900000}`
+const earlier_bay = `{"model":"kujira","pins":[{"wheel":30,"tire":27}]}`
+
+test "a tab that's reloaded from an earlier release keeps its stock, limits, car and pin" {
+  tab = open_tab("/")
+  tab.store(:local, "stock", earlier_stock)
+  tab.store(:local, "limits", earlier_limits)
+  tab.store(:session, "job", earlier_bay)
+  tab.reload()
+  expect tab.count(css(".alert")) == 0 and tab.value("Budget for the set") == "900000"
+  expect tab.texts(css(".offers h2")) == ["8 sets fit the Kujira"]
+  expect tab.texts(css(".price b")) == ["¥95,200", "¥196,000", "¥277,200"]
+  expect tab.texts(css("article h3")).last() == "Your pick"
+  tab.click("Wheel stock")
+  expect tab.value("Count of {steps.iwa_wheel}") == "6"
+}
+
+test "a set goes from the sample stock, through a hold, to a fitted job" {
+  tab = open_tab("/")
+  steps.enter(tab, "Budget for the set", "150000")
+  expect listed_prices(tab) == ["¥86,400", "¥128,000", "¥143,200"]
+  steps.hold_for(tab, steps.iwa_set, "品川 300 あ 12-34")
+  expect listed_prices(tab) == ["¥86,400", "¥128,000"]
+  steps.open_in_book(tab, 1)
+  for button in ["Fit this set", "Close"] { tab.click(button) }
+  expect steps.jobs_in(tab) == ["1 品川 300 あ 12-34 ¥143,200 Fitted"]
+  expect steps.shelved(tab, steps.iwa_wheel) == ["1 with 0 held", "8 with 0 held"]
+}

@@ -202,3 +202,23 @@ test "the book and a job's sheet fit a phone and a tablet, with the longest plat
     tab.click("Close")
   }
 }
+
+test "each heading sorts the jobs by what they show, and each state has its own color" {
+  set_time_limit(120s)
+  tab = open_tab("/")
+  hold_for(tab, steel_set, "CD 34")
+  fit_for(tab, iwa_set, "EF 56")
+  hold_for(tab, "Sakura Ten 16×6.5J +48 with {steps.midori_tire}", "AB 12")
+  open_in_book(tab, 3)
+  for button in ["Release this set", "Release"] { tab.click(button) }
+  for (heading, order) in [
+    ("State", "2 1 3"), ("Total", "1 3 2"), ("Plate", "3 1 2"), ("Set", "1 2 3"),
+  ] {
+    for label in ["Finder", "Jobs", heading] { tab.click(label) }
+    expect tab.texts(css(".jobs td > b")).join(" ") == order
+  }
+
+  expect tab.texts(css(".jobs .badge.warning")) == ["Held"]
+  expect tab.texts(css(".jobs .badge.success")) == ["Fitted"]
+  expect tab.texts(css(".jobs .badge:not(.warning, .success)")) == ["Released"]
+}

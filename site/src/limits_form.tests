@@ -180,3 +180,35 @@ test "a limit that's refused says what was entered, and what it takes" {
     == ["Past the fender wasn't changed to “2 mm inside”. Enter a whole number from −20 to 10. ×"]
   expect tab.value("Past the fender") == "0" and tab.stored(:local, "limits") is none
 }
+
+test "each way to take a set says why the limits can't be used, and a Finder's sheet closes" {
+  set_time_limit(120s)
+  tab = open_tab("/")
+  steps.hold_for(tab, steps.iwa_set, "AB 12")
+  test_tabs.wait(1m)
+  is_damaged = each(true, false)
+  if is_damaged {
+    tab.store(:local, "limits", damaged_limits, is_heard: false)
+  } else {
+    tab.set_storage_full(true)
+    enter(tab, "Budget for the set", "100000")
+    tab.set_storage_full(false)
+  }
+
+  before = tab.stored(:local, "stock")
+  way = each("hold", "fit", "fit the held job")
+  match way {
+    "hold" => steps.hold_for(tab, steps.steel_set, "CD 34")
+    "fit" => steps.fit_for(tab, steps.steel_set, "CD 34")
+    else => {
+      steps.open_in_book(tab, 1)
+      tab.click("Fit this set")
+    }
+  }
+
+  unsaved =
+    "No set was taken, because the limits couldn't be saved. Reload the page, and check them. ×"
+  expect toasts_in(tab) == [if is_damaged { reset_first } else { unsaved }]
+  expect tab.is_visible(css(".job-sheet")) == (way == "fit the held job")
+  expect tab.stored(:local, "stock") == before
+}

@@ -462,3 +462,71 @@ test "a window that crashed while saving holds up a change for three seconds at 
   wait(3.1s)
   expect counts_of_steel_set(tab) == ("4", "8")
 }
+
+test "Undo adds four to a recount, unless that would pass 999" {
+  (recount, said, state, left) = each<(Text, List<Text>, Text, (Text, Text))>(
+    (
+      "996",
+      ["The set couldn't be put back, because its stock lines have changed. ×"],
+      "Fitted",
+      ("996", "8"),
+    ),
+    ("995", [], "Released", ("999", "12")),
+  )
+  tab = open_tab("/")
+  fit(tab, steel)
+  tab.click("Wheel stock")
+  enter(tab, "Count of {steps.steel_wheel}", recount)
+  tab.click("Undo")
+  expect toasts_in(tab) == said
+  expect jobs_in(tab) == ["1 — ¥86,400 {state}"] and counts_of_steel_set(tab) == left
+}
+
+// Has another window save over the change, from the stock as it was just before.
+fn expect_named(tab: BrowserTab, name: Str, make_change: fn()) {
+  before = tab.stored(:local, "stock")
+  make_change()
+  save_from(before, tab)
+  expect losses_in(tab) == [
+    "Another window saved at the same moment, so your change wasn't kept: {name}. Check it, and try again. ×",
+  ]
+}
+
+test "a lost fitting or Undo is named" {
+  tab = open_tab("/")
+  if each(true, false) {
+    expect_named(tab, "fitting {steel_set}", () => fit(tab, steel))
+  } else {
+    fit(tab, steel)
+    expect_named(tab, "undoing job 1", () => tab.click("Undo"))
+  }
+}
+
+test "a lost change to a job that was held is named" {
+  tab = open_tab("/")
+  hold_for(tab, steel_set, "AB 12")
+  steps.open_in_book(tab, 1)
+  if each(true, false) {
+    expect_named(tab, "fitting job 1", () => tab.click("Fit this set"))
+  } else {
+    for button in ["Release this set", "Release"] { tab.click(button) }
+    expect_named(tab, "holding job 1 again", () => tab.click("Hold again, job 1"))
+  }
+}
+
+test "a lost change to the shelves is named" {
+  set_time_limit(120s)
+  tire = steps.midori_tire
+  tab = open_tab("/")
+  tab.click("Tire stock")
+  match each(Change.price, :remove, :add_wheel, :add_tire, :restore) {
+    :price => expect_named(tab, "the price of {tire}", () => enter(tab, "Price of {tire}", "1"))
+    :remove => {
+      tab.click("Remove {tire}")
+      expect_named(tab, "removing {tire}", () => tab.click("Remove"))
+    }
+    :add_wheel => expect_named(tab, "adding Hoshi Star 16×7.0J +44", () => make(:add_wheel, tab))
+    :add_tire => expect_named(tab, "adding Yuki 195/60R16 89", () => make(:add_tire, tab))
+    else => expect_named(tab, "restoring the sample stock", () => make(:restore, tab))
+  }
+}

@@ -194,3 +194,16 @@ test "a count below what's held and a removal are refused, each naming its own l
   ]
   expect shelved(tab, steel) == ["8 with 8 held", "12 with 12 held"]
 }
+
+test "a count's down arrow stops at what's held, and then names the plate" {
+  count = "Count of {steps.iwa_wheel}"
+  tab = open_tab("/")
+  hold_for(tab, iwa_set, "AB 12")
+  wait(1m)
+  tab.click("Wheel stock")
+  tab.click("Step down: {count}")
+  expect tab.value(count) == "4" and toasts_in(tab) == []
+  tab.click("Step down: {count}")
+  expect toasts_in(tab) == ["Nothing was changed, because 4 of these are held for AB 12. ×"]
+  expect tab.value(count) == "4"
+}
