@@ -4,12 +4,16 @@ import widgets/tabs
 import widgets/toasts
 import widgets/tooltips
 import ./bench { Bench }
+import ./book { Job }
 import ./car_picker { CarPicker }
 import ./garage
 import ./job_sheet { JobSheet }
+import ./jobs
 import ./jobs_screen { JobsScreen }
 import ./limits_form { LimitsForm }
+import ./lines
 import ./offer_table { OfferTable }
+import ./restore
 import ./ruled_out { RuledOut }
 import ./sale
 import ./shelves
@@ -18,47 +22,52 @@ import ./stock_screen { StockScreen }
 import ./storage_warnings { StorageWarnings }
 import ./turns
 
+// A change is first tried on a copy of the stock, so a fitting counts only if it was then saved.
+spec fn is_saved_fitting(job: Job) -> Bool {
+  ((any sale.sell returned fitted { fitted == job })
+      or any sale.fit_held returned fitted { fitted == job })
+    and any jobs.save_by_limits returned saved { saved == job }
+}
+
 // These cover every handler on the page. Undo is offered only once a set has been taken, with room
 // to save that, and a set is put back only if that same set was taken, and Undo was pressed.
-claim before toasts.show_with_button { shelves.take_out returned _ or shelves.take_held returned _ }
-claim before toasts.show_with_button { shelves.has_room_for returned true }
-
-claim before shelves.put_back { toasts.show_with_button returned true }
-
-claim before shelves.put_back(job) {
-  (any shelves.take_held returned fitted { fitted == job })
-    or any shelves.take_out returned fitted { fitted == job }
+claim before toasts.show_with_button {
+  any jobs.save_by_limits returned job { is_saved_fitting(job) }
 }
+
+claim before toasts.show_with_button { shelves.has_room_for returned true }
+claim before sale.undo { toasts.show_with_button returned true }
+claim before sale.undo(_, job) { is_saved_fitting(job) }
 
 // A set is sold or first held only by the limits that were read afresh for it.
-claim before shelves.take_out(_, limits) {
+claim before sale.sell(_, _, limits) {
   any garage.newest_limits() returned newest { newest == limits }
 }
 
-claim before shelves.set_aside(_, limits) {
+claim before sale.hold(_, _, limits) {
   any garage.newest_limits() returned newest { newest == limits }
 }
 
-claim before shelves.take_held(_, limits) {
+claim before sale.fit_held(_, _, limits) {
   any garage.newest_limits() returned newest { newest == limits }
 }
 
 // Lines are removed, holds released, and the stock or the limits replaced, only after a yes.
-claim before shelves.remove_line { dialog.confirm returned true }
-claim before shelves.release_job { dialog.confirm returned true }
-claim before shelves.replace_with_sample { dialog.confirm returned true }
+claim before stock.Stock.remove { dialog.confirm returned true }
+claim before sale.release { dialog.confirm returned true }
+claim before restore.replace_with_sample { dialog.confirm returned true }
 claim before garage.reset_limits { dialog.confirm returned true }
 
 // The stock is saved only in this window's turn.
 claim before shelves.save { turns.begin called }
 
 // There's no way around those, or around the functions that refuse to save over what can't be read.
-claim never uses sale.sell except [shelves.take_out]
-claim never uses sale.hold except [shelves.set_aside]
-claim never uses sale.hold_again except [shelves.set_aside_again]
-claim never uses sale.fit_held except [shelves.take_held]
-claim never uses sale.release except [shelves.release_job]
-claim never uses sale.undo except [shelves.put_back]
+claim never uses sale.sell except [jobs.sell]
+claim never uses sale.hold except [jobs.hold]
+claim never uses sale.hold_again except [jobs.hold_again]
+claim never uses sale.fit_held except [jobs.fit_held]
+claim never uses sale.release except [jobs.release]
+claim never uses sale.undo except [jobs.offer_undo]
 claim never uses stock.Stock.add_job except [sale.sell, sale.hold]
 
 claim never uses stock.Stock.move_job except [
@@ -69,9 +78,9 @@ claim never uses stock.Stock.move_job except [
 ]
 
 claim never uses stock.Stock.find_parts except [sale.hold_again]
-claim never uses stock.Stock.remove except [shelves.remove_line]
-claim never uses stock.Stock.clear except [shelves.replace_with_sample]
-claim never uses shelves.save except [shelves.change_stock, shelves.replace_with_sample]
+claim never uses stock.Stock.remove except [lines.remove]
+claim never uses stock.Stock.clear except [restore.replace_with_sample]
+claim never uses shelves.save except [shelves.change, restore.replace_with_sample]
 
 claim never uses Storage.set except [
   shelves.save, garage.change_limits, garage.reset_limits,

@@ -3,14 +3,11 @@ import json { Json }
 import storage
 import widgets/dialog
 import widgets/toasts
-import ./book { Job, Plate }
 import ./cars { Model, car_of }
 import ./finalists
 import ./limits { Limits }
-import ./sale { Order }
-import ./search { Offer, OfferId, find_offers, pair_up }
+import ./search { OfferId, find_offers, pair_up }
 import ./shelves
-import ./turns { in_turn }
 
 // The car that's being worked on. Each tab has its own, so a garage can keep one open for each bay.
 data Bay { model: Model = :nagare, pins: List<OfferId> = [] }
@@ -45,58 +42,34 @@ pub fn toggle_pin(id: OfferId) {
   @bay.set(Bay { model: @model, pins: finalists.toggle_pin(@pins, id, @offers) })
 }
 
-// A tab that was frozen may not have heard of a change. Limits that can't be read may be stricter
-// than the usual ones, so then this says so and gives none.
-fn newest_limits() -> Limits? {
-  @saved_limits.read_again()
-  if not @are_limits_unreadable { return @limits }
-  toasts.show(
-    "Nothing was changed, because the saved limits can't be read. Reset the limits to replace them.",
-    kind: :error,
-  )
+pub type UnusableLimits = unreadable | unsaved
 
-  none
-}
-
-fn order_for(offer: Offer, plate: Plate) -> Order {
-  Order { offer, model: @model, plate, placed_at: Clock.now() }
-}
-
-// The limits to hold or fit a set by. If there are none that can be trusted, this says why.
-fn limits_to_sell_by() -> Limits? {
-  // A slot that holds on to an unsaved value doesn't hear of stricter limits from another tab.
-  if @saved_limits.has_failed {
-    toasts.show(
-      "No set was taken, because the limits couldn't be saved. Reload the page, and check them.",
-      kind: :error,
-    )
-
-    return none
+pub fn UnusableLimits.message(self) -> Str {
+  match self {
+    :unreadable => "Nothing was changed, because the saved limits can't be read. Reset the limits to replace them."
+    :unsaved =>
+      "No set was taken, because the limits couldn't be saved. Reload the page, and check them."
   }
+}
 
+// A tab that was frozen may not have heard of a change. Limits that can't be read may be stricter
+// than the usual ones, so those can't stand in for them.
+fn newest_limits() -> Limits {
+  @saved_limits.read_again()
+  if @are_limits_unreadable { fail UnusableLimits.unreadable }
+  @limits
+}
+
+pub fn limits_to_sell_by() -> Limits {
+  // A slot that holds on to an unsaved value doesn't hear of stricter limits from another tab.
+  if @saved_limits.has_failed { fail UnusableLimits.unsaved }
   newest_limits()
-}
-
-// These two fail if the plate is at fault.
-pub fn fit(offer: Offer, plate: Plate) {
-  order = order_for(offer, plate)
-  await in_turn(() => if limits_to_sell_by() is some(newest) { shelves.fit_set(order, newest) })
-}
-
-pub fn hold(offer: Offer, plate: Plate) {
-  order = order_for(offer, plate)
-  await in_turn(() => if limits_to_sell_by() is some(newest) { shelves.hold_set(order, newest) })
-}
-
-pub action fit_job(job: Job) {
-  skip if running for job
-
-  await in_turn(() => if limits_to_sell_by() is some(newest) { shelves.fit_job(job, newest) })
 }
 
 // This edits the newest saved limits, so a tab that's behind doesn't write its old ones back.
 pub fn change_limits(make_change: pure fn(edit Limits)) {
-  if newest_limits() is not none { @saved_limits.change(make_change) }
+  _ = newest_limits() catch why { return toasts.show(why.message(), kind: :error) }
+  @saved_limits.change(make_change)
 }
 
 pub action ask_to_reset_limits() {

@@ -12,6 +12,7 @@ import ./figures { clearance, kilograms, yen }
 import ./fitment { Trial, required_load }
 import ./garage
 import ./geometry { mm, rolling_diameter }
+import ./jobs
 import ./measured { Measured }
 import ./rejections { reason }
 import ./search { Offer, OfferId }
@@ -34,7 +35,7 @@ fn close() { @opened = none }
 action release(job: Job) {
   skip if running
 
-  if await shelves.ask_to_release(job) { close() }
+  if await jobs.release(job) { close() }
 }
 
 pub view JobSheet() {
@@ -98,7 +99,7 @@ view ForHeldJob(job: Job) {
     <div class="controls for-job">
       <PrintButton/>
       <button on.click={release(job)}>"Release this set"</button>
-      <button class="primary" on.click={garage.fit_job(job)}>"Fit this set"</button>
+      <button class="primary" on.click={jobs.fit_held(job)}>"Fit this set"</button>
     </div>
   </Contents>
 }
@@ -157,8 +158,8 @@ type Choice = hold | fit
 
 fn place(choice: Choice, offer: Offer, plate: Plate) {
   match choice {
-    :hold => await garage.hold(offer, plate)
-    :fit => await garage.fit(offer, plate)
+    :hold => await jobs.hold(offer, plate)
+    :fit => await jobs.sell(offer, plate)
   }
 }
 

@@ -6,6 +6,7 @@ import extra/data_table { column }
 import ./book { Job, plate_key }
 import ./figures { yen }
 import ./job_sheet
+import ./jobs
 import ./shelves
 import ./steady_rows { steady_rows }
 
@@ -125,7 +126,7 @@ view Cell(row: Row, field: Str) {
       <button
         class="small"
         aria-label="Hold again, job {row.number}"
-        on.click={shelves.hold_again(job_in(row))}
+        on.click={jobs.hold_again(job_in(row))}
       >
         "Hold again"
       </button>

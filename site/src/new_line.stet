@@ -3,6 +3,7 @@ import router
 import unicode
 import widgets/dialog
 import widgets/toasts
+import ./lines
 import ./parts { BoltPattern, Name, Tire, Wheel }
 import ./shelves
 import ./stock { Count, Kind, Price, Refusal }
@@ -34,7 +35,7 @@ pub view NewLineDialog(kind: Kind, on.close) {
   }
 
   fn add_wheel(wheel: Wheel, count: Count, price: Price) {
-    await add(wheel.name, name => await shelves.add_wheel(Wheel { ..wheel, name }, count, price))
+    await add(wheel.name, name => await lines.add_wheel(Wheel { ..wheel, name }, count, price))
   }
 
   fn add_tire(tire: Tire, count: Count, price: Price) {
@@ -43,7 +44,7 @@ pub view NewLineDialog(kind: Kind, on.close) {
       return
     }
 
-    await add(tire.name, name => await shelves.add_tire(Tire { ..tire, name }, count, price))
+    await add(tire.name, name => await lines.add_tire(Tire { ..tire, name }, count, price))
   }
 
   fn add(typed_name: Name, add_line: fn(Name) fails Refusal | shelves.Unsaved) {

@@ -4,6 +4,8 @@ import ./steps {
   toasts_in,
 }
 
+import ./stock { Kind }
+
 with test_tabs
 
 // There are eight of these wheels and twelve of the tires.

@@ -5,10 +5,12 @@ import extra/data_table { DataTable, column }
 import ./figures { kilograms }
 import ./fitment { Trial }
 import ./garage
+import ./lines
 import ./new_line { NewLineDialog }
 import ./number_field { NumberField }
 import ./parts { Tire, Wheel }
 import ./rejections
+import ./restore
 import ./shelves
 import ./steady_rows { steady_rows }
 import ./stock { Count, Kind, Line, Price }
@@ -106,7 +108,7 @@ pub view StockScreen(kind: Kind) {
         <Cell kind={kind} row={@steady.newest_of(row)} field={field}/>
       }
       view buttons() {
-        <button class="ghost" on.click={shelves.restore_sample()}>"Restore sample stock"</button>
+        <button class="ghost" on.click={restore.ask_to_restore()}>"Restore sample stock"</button>
         <button class="primary" on.click={@is_adding = true}>
           <Icon name={icons.plus}/>"Add a {kind.name}"
         </button>
@@ -136,20 +138,20 @@ view Cell(kind: Kind, row: Row, field: Str) {
       class.short={row.count < stock.set_size}
       scale={:count}
       steps={row.count}
-      on.enter={shelves.set_count(kind, row.id, title, value)}
+      on.enter={lines.set_count(kind, row.id, title, value)}
     />
     "held" => <span class="held" class.muted={row.held == 0}>"{row.held}"</span>
     "price" => <input
       inputmode="numeric"
       aria-label="Price of {title}"
       value={row.price}
-      on.change={shelves.set_price(kind, row.id, title, value)}
+      on.change={lines.set_price(kind, row.id, title, value)}
     />
     else => <button
       class="ghost icon small"
       aria-label="Remove {title}"
       data-tip="Remove"
-      on.click={shelves.remove(kind, row.id, title)}
+      on.click={lines.remove(kind, row.id, title)}
     >
       <Icon name={icons.trash_2}/>
     </button>
