@@ -1,5 +1,8 @@
 import test_tabs { css, open_tab }
-import ./steps { listed_prices }
+import ./steps {
+  click_each, enter, hold_set, iwa_set, iwa_wheel, jobs_in, listed_prices, open_cheapest_finalist,
+  open_in_book, shelved,
+}
 
 with test_tabs
 
@@ -53,7 +56,7 @@ test "no screen is wider than a phone or a tablet" {
       expect not tab.overflows_horizontally(css("html"))
     }
 
-    tab.click(css("article:nth-of-type(2) footer button"))
+    open_cheapest_finalist(tab)
     expect not tab.overflows_horizontally(css(".job-sheet"))
     tab.press("escape")
   }
@@ -100,7 +103,7 @@ test "the load rating is the wheel's when that's the weaker part" {
   tab.click("Hayate GT")
   expect tab.texts(css(".offers td:nth-child(9)")).first() == "600 kg"
   expect tab.texts(css(".finalist-card dd"))[2] == "600 kg"
-  tab.click(css("article:nth-of-type(2) footer button"))
+  open_cheapest_finalist(tab)
   expect tab.is_visible("600 kg, and 473 kg is required")
 }
 
@@ -121,7 +124,7 @@ test "a rim that sticks out isn't offered, though the fender limit would allow a
   // This wheel's rim is 5.3 mm outside the front fender.
   tab = open_tab("/")
   tab.click("Hayate GT")
-  steps.enter(tab, "Past the fender", "10")
+  enter(tab, "Past the fender", "10")
   expect not tab.texts(css(".offers .part")).has("17×8.0J +35 Raijin RS")
   expect tab.texts(css(".offers h2")) == ["12 sets fit the Hayate GT"]
 }
@@ -142,17 +145,17 @@ test "a tab that's reloaded from an earlier release keeps its stock, limits, car
   expect tab.texts(css(".price b")) == ["¥95,200", "¥196,000", "¥277,200"]
   expect tab.texts(css("article h3")).last() == "Your pick"
   tab.click("Wheel stock")
-  expect tab.value("Count of {steps.iwa_wheel}") == "6"
+  expect tab.value("Count of {iwa_wheel}") == "6"
 }
 
 test "a set goes from the sample stock, through a hold, to a fitted job" {
   tab = open_tab("/")
-  steps.enter(tab, "Budget for the set", "150000")
+  enter(tab, "Budget for the set", "150000")
   expect listed_prices(tab) == ["¥86,400", "¥128,000", "¥143,200"]
-  steps.hold_for(tab, steps.iwa_set, "品川 300 あ 12-34")
+  hold_set(tab, iwa_set, "品川 300 あ 12-34")
   expect listed_prices(tab) == ["¥86,400", "¥128,000"]
-  steps.open_in_book(tab, 1)
-  for button in ["Fit this set", "Close"] { tab.click(button) }
-  expect steps.jobs_in(tab) == ["1 品川 300 あ 12-34 ¥143,200 Fitted"]
-  expect steps.shelved(tab, steps.iwa_wheel) == ["1 with 0 held", "8 with 0 held"]
+  open_in_book(tab, 1)
+  click_each(tab, ["Fit this set", "Close"])
+  expect jobs_in(tab) == ["1 品川 300 あ 12-34 ¥143,200 Fitted"]
+  expect shelved(tab, iwa_wheel) == ["1 with 0 held", "8 with 0 held"]
 }

@@ -1,5 +1,5 @@
 import test_tabs { BrowserTab, css, open_tab }
-import ./steps { enter, extent_of, reset_the_limits }
+import ./steps { enter, extent_of, listed_prices, reset_the_limits }
 
 with test_tabs
 
@@ -49,7 +49,7 @@ test "a fourth pin replaces the first" {
 }
 
 fn toggle(tab: BrowserTab, price: Str) {
-  row = steps.listed_prices(tab).find(price) else panic("no set costs {price}")
+  row = listed_prices(tab).find(price) else panic("no set costs {price}")
   tab.click(css(".offers tbody tr:nth-child({row + 1}) .pin"))
 }
 

@@ -1,5 +1,5 @@
 import test_tabs { BrowserTab, css, open_tab }
-import ./steps { extent_of, number_in }
+import ./steps { enter, extent_of, listed_prices, number_in, open_cheapest_finalist, open_sheet }
 
 with test_tabs
 
@@ -37,18 +37,18 @@ test "each gap is marked from the wheel to the car, at the axle that's chosen" {
 
 test "a gap is red only while it breaks its limit" {
   tab = open_tab("/")
-  steps.enter(tab, "Gap to the strut", "14")
+  enter(tab, "Gap to the strut", "14")
   expect tab.texts(css(".arrival .fails")) == ["28.0 mm outside"]
-  steps.enter(tab, "Gap to the strut", "15")
+  enter(tab, "Gap to the strut", "15")
   expect tab.texts(css(".arrival .fails")) == ["28.0 mm outside", "14.0 mm"]
-  steps.enter(tab, "Gap to the arch", "20")
+  enter(tab, "Gap to the arch", "20")
   expect tab.count(css(".arrival .fails")) == 3
 }
 
 test "a set that sticks out within the limit is drawn so, and isn't red" {
   tab = open_tab("/")
-  steps.enter(tab, "Past the fender", "4")
-  tab.click("Job sheet for Iwa Trail 17×7.5J +38 with Kamisori Sport 225/45R17 94")
+  enter(tab, "Past the fender", "4")
+  open_sheet(tab, "Iwa Trail 17×7.5J +38 with Kamisori Sport 225/45R17 94")
   expect tab.texts(css(".job-sheet .to-fender")) == ["0.5 mm outside", "3.5 mm outside"]
   expect tab.count(css(".job-sheet .overhang")) == 2 and tab.count(css(".job-sheet .fails")) == 0
 }
@@ -56,10 +56,10 @@ test "a set that sticks out within the limit is drawn so, and isn't red" {
 test "a set that's exactly at every limit is offered, and isn't red" {
   tab = open_tab("/")
   tab.click("Mame 660")
-  steps.enter(tab, "Past the fender", "-7")
-  steps.enter(tab, "Gap to the strut", "12")
-  steps.enter(tab, "Gap to the arch", "25")
-  expect steps.listed_prices(tab) == ["¥105,600"]
-  tab.click(css("article:nth-of-type(2) footer button"))
+  enter(tab, "Past the fender", "-7")
+  enter(tab, "Gap to the strut", "12")
+  enter(tab, "Gap to the arch", "25")
+  expect listed_prices(tab) == ["¥105,600"]
+  open_cheapest_finalist(tab)
   expect tab.count(css(".job-sheet .gap")) == 6 and tab.count(css(".job-sheet .fails")) == 0
 }

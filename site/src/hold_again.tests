@@ -1,29 +1,21 @@
 // Holding a released job again, from its row under Jobs.
 import test_tabs { BrowserTab, css, open_tab, wait }
 import ./steps {
-  behind_its_back, enter, fit_for, hold_for, iwa_set, iwa_wheel, jobs_in, listed_prices,
-  open_in_book, shelved, steel_set, steel_wheel, toasts_in,
+  behind_its_back, click_each, enter, fit_set, hold_again, hold_set, iwa_set, iwa_wheel, jobs_in,
+  listed_prices, open_in_book, open_in_zone, release_job, remove_line, restore_sample, shelved,
+  steel_set, steel_wheel, toasts_in,
 }
 
 with test_tabs
 
-fn release(tab: BrowserTab, number: Int) {
-  open_in_book(tab, number)
-  for button in ["Release this set", "Release", "Finder"] { tab.click(button) }
-}
-
 // Job 1 is the Iwa set for AB 12, and has been released.
 fn open_with_released_job() -> BrowserTab {
-  tab = steps.open_in_zone("UTC")
-  hold_for(tab, iwa_set, "AB 12")
+  tab = open_in_zone("UTC")
+  hold_set(tab, iwa_set, "AB 12")
   wait(1m)
-  release(tab, 1)
+  release_job(tab, 1)
+  tab.click("Finder")
   tab
-}
-
-fn hold_again(tab: BrowserTab, number: Int) {
-  tab.click("Jobs")
-  tab.click("Hold again, job {number}")
 }
 
 test "one press holds a job again, dated today, in every tab and after a reload" {
@@ -86,9 +78,9 @@ test "a job is held again even while the saved limits can't be read" {
 test "a job isn't held again while its plate has another hold, even one that the tab has missed" {
   tab = open_with_released_job()
   if each(false, true) {
-    behind_its_back(tab, other => hold_for(other, steel_set, "ａｂ１２"))
+    behind_its_back(tab, other => hold_set(other, steel_set, "ａｂ１２"))
   } else {
-    hold_for(tab, steel_set, "ａｂ１２")
+    hold_set(tab, steel_set, "ａｂ１２")
   }
 
   wait(1m)
@@ -96,7 +88,7 @@ test "a job isn't held again while its plate has another hold, even one that the
   expect toasts_in(tab)
     == ["Job 1 can't be held again, because its plate already has a set held, as job 2. ×"]
   expect shelved(tab, iwa_wheel) == ["5 with 0 held", "12 with 4 held"]
-  release(tab, 2)
+  release_job(tab, 2)
   hold_again(tab, 1)
   expect shelved(tab, iwa_wheel) == ["5 with 4 held", "12 with 4 held"]
   expect shelved(tab, steel_wheel) == ["8 with 0 held", "12 with 4 held"]
@@ -105,7 +97,7 @@ test "a job isn't held again while its plate has another hold, even one that the
 test "only a job with a plate can be held again, and then Undo holds it, however it began" {
   tab = open_tab("/")
   for plate in ["", "CD 34"] {
-    fit_for(tab, steel_set, plate)
+    fit_set(tab, steel_set, plate: plate)
     tab.click("Undo")
   }
 
@@ -114,7 +106,7 @@ test "only a job with a plate can be held again, and then Undo holds it, however
   expect tab.texts(css(".jobs td:last-child")) == ["Hold again", ""]
   hold_again(tab, 2)
   open_in_book(tab, 2)
-  for button in ["Fit this set", "Close", "Undo"] { tab.click(button) }
+  click_each(tab, ["Fit this set", "Close", "Undo"])
   expect jobs_in(tab) == ["2 CD 34 ¥86,400 Held", "1 — ¥86,400 Released"]
   expect shelved(tab, steel_wheel) == ["8 with 4 held", "12 with 4 held"]
 }
@@ -124,29 +116,29 @@ test "a job that a restore released is held again from the new lines, and its op
   tab.click("Wheel stock")
   enter(tab, "Price of {iwa_wheel}", "30000")
   tab.click("Finder")
-  hold_for(tab, iwa_set, "AB 12")
+  hold_set(tab, iwa_set, "AB 12")
   open_in_book(other, 1)
-  for button in ["Wheel stock", "Restore sample stock", "Restore"] { tab.click(button) }
+  restore_sample(tab)
   hold_again(tab, 1)
   expect jobs_in(tab) == ["1 AB 12 ¥170,800 Held"]
   expect shelved(tab, iwa_wheel) == ["5 with 4 held", "12 with 4 held"]
   other.click("Fit this set")
   expect shelved(tab, iwa_wheel) == ["1 with 0 held", "8 with 0 held"]
-  for button in ["Close", "Undo"] { other.click(button) }
+  click_each(other, ["Close", "Undo"])
   tab.reload()
   expect shelved(tab, iwa_wheel) == ["5 with 4 held", "12 with 4 held"]
 }
 
 test "a tab that missed a job moving to new lines still fits it, and Undo holds it on those" {
   tab = open_tab("/")
-  hold_for(tab, iwa_set, "AB 12")
+  hold_set(tab, iwa_set, "AB 12")
   open_in_book(tab, 1)
   behind_its_back(tab, other => {
-    for button in ["Wheel stock", "Restore sample stock", "Restore"] { other.click(button) }
+    restore_sample(other)
     hold_again(other, 1)
   })
 
-  for button in ["Fit this set", "Close"] { tab.click(button) }
+  click_each(tab, ["Fit this set", "Close"])
   expect shelved(tab, iwa_wheel) == ["1 with 0 held", "8 with 0 held"]
   tab.click("Undo")
   expect shelved(tab, iwa_wheel) == ["5 with 4 held", "12 with 4 held"]
@@ -168,9 +160,12 @@ test "a tab that's behind holds no job again whose wheels have been held, fitted
   tab = open_with_released_job()
   fate = each("held", "fitted", "removed")
   behind_its_back(tab, other => match fate {
-    "held" => hold_for(other, iwa_set, "CD 34")
-    "fitted" => fit_for(other, iwa_set, "CD 34")
-    else => for button in ["Wheel stock", "Remove {iwa_wheel}", "Remove"] { other.click(button) }
+    "held" => hold_set(other, iwa_set, "CD 34")
+    "fitted" => fit_set(other, iwa_set, plate: "CD 34")
+    else => {
+      other.click("Wheel stock")
+      remove_line(other, iwa_wheel)
+    }
   })
 
   before = tab.stored(:local, "stock")
@@ -187,8 +182,8 @@ test "a tab that missed a job being held again, or its book being lost, changes 
   behind_its_back(tab, other => if is_lost {
     other.store(:local, "stock", none)
     other.reload()
-    hold_for(other, iwa_set, "AB 12")
-    release(other, 1)
+    hold_set(other, iwa_set, "AB 12")
+    release_job(other, 1)
   } else {
     hold_again(other, 1)
   })
@@ -217,8 +212,8 @@ test "holding a job again doesn't save over a stock that can no longer be read" 
 test "a double click holds one job, and moves none" {
   set_time_limit(120s)
   tab = open_with_released_job()
-  fit_for(tab, steel_set, "CD 34")
-  for button in ["Undo", "Jobs", "State"] { tab.click(button) }
+  fit_set(tab, steel_set, plate: "CD 34")
+  click_each(tab, ["Undo", "Jobs", "State"])
 
   // Asking for a box moves this test to Chromium, where the second click goes by position.
   _ = tab.bounding_box("Hold again, job 2")

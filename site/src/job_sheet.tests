@@ -1,17 +1,18 @@
 import test_tabs { css, open_tab }
 import ./steps {
-  behind_its_back, enter, fill, hold_for, iwa_set, jobs_in, listed_prices, open_in_book,
-  start_wheel, steel_set,
+  behind_its_back, enter, fill, fit_set, hold_set, iwa_set, jobs_in, listed_prices,
+  open_cheapest_finalist, open_in_book, open_in_zone, open_sheet, remove_line, sakura_set,
+  sakura_wheel, start_wheel, steel_set,
 }
 
 with test_tabs
 
-const kaze_sheet = "Job sheet for Kaze Five 17×7.0J +40 with Shizuka Tour 205/50R17 93"
+const kaze_set = "Kaze Five 17×7.0J +40 with Shizuka Tour 205/50R17 93"
 
 test "the sheet has both axles, the measurements, and the bill" {
   tab = open_tab("/")
   enter(tab, "Past the fender", "-2")
-  tab.click(kaze_sheet)
+  open_sheet(tab, kaze_set)
   expect tab.texts(css(".job-sheet .gap"))
     == ["9.0 mm inside", "21.0 mm", "19.6 mm", "6.0 mm inside", "27.0 mm", "17.6 mm"]
   expect tab.texts(css(".job-sheet tbody td")) == [
@@ -41,7 +42,7 @@ test "the rim's limit is flush while the tire may stand out" {
   tab = open_tab("/")
   enter(tab, "Past the fender", "5")
   expect listed_prices(tab).size == 13
-  tab.click("Job sheet for Iwa Trail 17×7.5J +38 with Kamisori Sport 225/45R17 94")
+  open_sheet(tab, "Iwa Trail 17×7.5J +38 with Kamisori Sport 225/45R17 94")
   expect tab.texts(css(".job-sheet tbody td"))[..8] == [
     "Projection", "0.5 mm outside", "3.5 mm outside", "5.0 mm outside",
     "Rim", "4.0 mm inside", "1.0 mm inside", "flush",
@@ -52,7 +53,7 @@ test "a fender limit below 0 is the rim's limit too" {
   tab = open_tab("/")
   enter(tab, "Past the fender", "-2")
   expect listed_prices(tab).size == 7
-  tab.click("Job sheet for Hagane Steel 16×6.5J +40 with Midori Eco 205/55R16 91")
+  open_sheet(tab, steel_set)
   expect tab.texts(css(".job-sheet .total")) == ["Full set, including tax ¥86,400"]
   expect tab.texts(css(".job-sheet tbody td"))[4..8]
     == ["Rim", "18.7 mm inside", "15.7 mm inside", "2.0 mm inside"]
@@ -61,14 +62,14 @@ test "a fender limit below 0 is the rim's limit too" {
 test "a finalist opens its own sheet, and a bore that matches the hub needs no rings" {
   tab = open_tab("/")
   tab.click("Kujira")
-  tab.click(css("article:nth-of-type(2) footer button"))
+  open_cheapest_finalist(tab)
   expect tab.texts(css(".job-sheet .total")) == ["Full set, including tax ¥95,200"]
   expect tab.texts(css(".job-sheet dd"))[1] == "64.1 mm"
 }
 
 test "an open sheet is withdrawn when another tab's limits rule its set out" {
   (tab, other) = (open_tab("/"), open_tab("/"))
-  tab.click(kaze_sheet)
+  open_sheet(tab, kaze_set)
   enter(other, "Gap to the arch", "18")
   expect tab.has_text(css(".job-sheet"), "no longer on offer")
   expect tab.count(css(".bill")) == 0
@@ -76,7 +77,7 @@ test "an open sheet is withdrawn when another tab's limits rule its set out" {
 
 test "a printed sheet has the bill, without the buttons or the page behind it" {
   tab = open_tab("/")
-  tab.click(kaze_sheet)
+  open_sheet(tab, kaze_set)
   expect tab.is_visible("Fit this set") and tab.is_visible(css(".offers"))
   tab.set_printing(true)
   expect tab.is_visible(css(".bill"))
@@ -85,7 +86,7 @@ test "a printed sheet has the bill, without the buttons or the page behind it" {
 
 test "the screen and the paper each have their own caption, and the same gaps" {
   tab = open_tab("/")
-  tab.click(kaze_sheet)
+  open_sheet(tab, kaze_set)
   gaps = tab.texts(css(".job-sheet .gap text"))
   expect gaps.size == 6
   expect tab.texts(css(".job-sheet footer small"))
@@ -114,14 +115,14 @@ test "each set's sheet is its own, though other sets share its wheel or its tire
 test "the required load on the sheet includes the reserve that was entered" {
   tab = open_tab("/")
   enter(tab, "Load reserve", "20")
-  tab.click(kaze_sheet)
+  open_sheet(tab, kaze_set)
   expect tab.is_visible("650 kg, and 648 kg is required")
 }
 
 test "a sheet that's made from the sample stock says so on paper" {
   tab = open_tab("/")
   tab.store(:local, "stock", "not a stock")
-  tab.click(kaze_sheet)
+  open_sheet(tab, kaze_set)
   tab.set_printing(true)
   expect tab.is_visible("The saved stock couldn't be read, so this is the sample stock.")
 }
@@ -132,7 +133,7 @@ test "a sheet has every warning that the page has, on the screen and on paper" {
   for key in unreadable { tab.store(:local, key, "damaged") }
   warnings = tab.texts(css("main .alert"))
   expect warnings.size == unreadable.size
-  tab.click(kaze_sheet)
+  open_sheet(tab, kaze_set)
   for is_printing in [false, true] {
     tab.set_printing(is_printing)
     expect tab.texts(css(".job-sheet .alert")) == warnings
@@ -141,12 +142,8 @@ test "a sheet has every warning that the page has, on the screen and on paper" {
 
 test "a tab that missed the last set going doesn't print its sheet" {
   tab = open_tab("/")
-  tab.click(kaze_sheet)
-  behind_its_back(tab, other => {
-    other.click(kaze_sheet)
-    other.click("Fit this set")
-  })
-
+  open_sheet(tab, kaze_set)
+  behind_its_back(tab, other => fit_set(other, kaze_set))
   tab.set_printing(true)
   expect tab.count(css(".bill")) == 0 and tab.has_text(css(".job-sheet"), "no longer on offer")
 }
@@ -157,7 +154,7 @@ const a4_width = 718
 test "the printed clearances don't cover the measurements beside them" {
   tab = open_tab("/")
   enter(tab, "Past the fender", "-2")
-  tab.click(kaze_sheet)
+  open_sheet(tab, kaze_set)
   tab.resize(a4_width, 1000)
   tab.set_printing(true)
   expect not tab.bounding_box(css(".job-sheet table"))
@@ -172,7 +169,7 @@ test "with the longest name and figures, nothing on a sheet spills out of its pl
   fill(tab, [("name", "W".repeat(40))])
   tab.click("Add to stock")
   tab.click("Finder")
-  tab.click(css("article:nth-of-type(2) footer button"))
+  open_cheapest_finalist(tab)
   expect tab.has_text(css(".bill"), "WWW")
   for (width, is_printing) in [(360, false), (740, false), (1280, false), (a4_width, true)] {
     tab.resize(width, 1000)
@@ -186,11 +183,11 @@ test "with the longest name and figures, nothing on a sheet spills out of its pl
 
 test "the plate's field takes 20 characters, starts blank on each sheet, and isn't printed" {
   tab = open_tab("/")
-  tab.click(kaze_sheet)
+  open_sheet(tab, kaze_set)
   tab.type("Plate", "W".repeat(20))
   expect tab.value("Plate") == "W".repeat(20)
   tab.press("escape")
-  tab.click(kaze_sheet)
+  open_sheet(tab, kaze_set)
   expect tab.is_visible("Plate") and tab.value("Plate") == ""
   tab.set_printing(true)
   expect not tab.is_visible("Plate")
@@ -198,14 +195,14 @@ test "the plate's field takes 20 characters, starts blank on each sheet, and isn
 
 test "a hold needs a plate that has no other, and a second hold takes the last steel set" {
   tab = open_tab("/")
-  hold_for(tab, steel_set, "   ")
+  hold_set(tab, steel_set, "   ")
   expect tab.texts(css(".job-sheet .alert")) == ["Enter the car's plate to hold this set."]
   expect tab.is_focused("Plate")
   tab.type("Plate", "AB 12")
   tab.click("Hold this set")
   expect listed_prices(tab).size == 12 and tab.count(css(".job-sheet")) == 0
 
-  tab.click("Job sheet for {steel_set}")
+  open_sheet(tab, steel_set)
   for (plate, button) in [("ａｂ１２", "Hold this set"), ("ab12", "Fit this set")] {
     tab.type("Plate", plate)
     expect tab.count(css(".job-sheet .alert")) == 0
@@ -223,8 +220,8 @@ test "a hold needs a plate that has no other, and a second hold takes the last s
 }
 
 test "a Held job's sheet has the current limits, and names each check that fails, on paper too" {
-  (tab, other) = (steps.open_in_zone("Asia/Tokyo"), open_tab("/"))
-  hold_for(tab, iwa_set, "AB 12")
+  (tab, other) = (open_in_zone("Asia/Tokyo"), open_tab("/"))
+  hold_set(tab, iwa_set, "AB 12")
   open_in_book(tab, 1)
   enter(other, "Budget for the set", "1")
   expect tab.count(css(".job-sheet .alert")) == 0
@@ -246,13 +243,11 @@ test "a Held job's sheet has the current limits, and names each check that fails
 }
 
 test "a Fitted job's sheet stays as it was, whatever is changed or removed later" {
-  wheel = "Sakura Ten 16×6.5J +48"
-  tab = steps.open_in_zone("Asia/Tokyo")
-  steps.fit_for(tab, "{wheel} with {steps.midori_tire}", "")
+  tab = open_in_zone("Asia/Tokyo")
+  fit_set(tab, sakura_set)
   enter(tab, "Gap to the strut", "20")
   tab.click("Wheel stock")
-  tab.click("Remove {wheel}")
-  tab.click(css("dialog .danger"))
+  remove_line(tab, sakura_wheel)
   tab.click("Kujira")
   tab.reload()
   open_in_book(tab, 1)
@@ -270,10 +265,10 @@ test "a Fitted job's sheet stays as it was, whatever is changed or removed later
 
 test "a job's sheet is withdrawn if its book is lost, though a new one has the same job 1" {
   (tab, other) = (open_tab("/"), open_tab("/"))
-  hold_for(tab, iwa_set, "AB 12")
+  hold_set(tab, iwa_set, "AB 12")
   open_in_book(tab, 1)
   other.store(:local, "stock", none)
   test_tabs.wait(1s)
-  hold_for(other, iwa_set, "AB 12")
+  hold_set(other, iwa_set, "AB 12")
   expect tab.has_text(css(".job-sheet"), "its book has been lost") and tab.count(css(".bill")) == 0
 }

@@ -2,8 +2,9 @@ import json
 import test_tabs { css, open_tab, wait }
 import ./helpers { friday, plain_terms, plain_tire, plain_wheel, stock_of }
 import ./steps {
-  behind_its_back, enter, fit_for, hold_for, iwa_set, iwa_wheel, jobs_in, listed_prices,
-  open_in_book, shelved, steel_set, steel_wheel, toasts_in,
+  ask_to_restore, behind_its_back, click_each, enter, fit_set, hold_set, iwa_set, iwa_wheel,
+  jobs_in, listed_prices, open_in_book, open_in_zone, open_sheet, release_job, release_open_job,
+  sakura_set, shelved, steel_set, steel_wheel, toasts_in,
 }
 
 with test_tabs
@@ -15,11 +16,11 @@ test "the book starts empty, and says where jobs come from" {
 }
 
 test "every tab lists each fitting, highest number first, with or without a plate" {
-  (tab, other) = (steps.open_in_zone("UTC"), open_tab("/"))
+  (tab, other) = (open_in_zone("UTC"), open_tab("/"))
   other.click("Jobs")
-  fit_for(tab, steel_set, " AB 12 ")
+  fit_set(tab, steel_set, plate: " AB 12 ")
   tab.click("Mame 660")
-  fit_for(tab, "Hagane Steel 14×4.5J +45 with Shizuka Tour 165/60R14 75", "")
+  fit_set(tab, "Hagane Steel 14×4.5J +45 with Shizuka Tour 165/60R14 75")
   today = "{time.date(Clock.now())}"
   expect other.texts(css(".jobs td:nth-child(-n+7)")).chunks(7).map(row => row.join(" | ")) == [
     "2 | {today} | — | Mame 660 | Hagane Steel 14×4.5J +45 Shizuka Tour 165/60R14 75 | ¥54,800 | Fitted",
@@ -29,9 +30,9 @@ test "every tab lists each fitting, highest number first, with or without a plat
 
 test "a job is dated by the local day of its last change of state" {
   // A test's clock starts at 09:00 UTC on March 1, which is six hours before midnight in Japan.
-  tab = steps.open_in_zone("Asia/Tokyo")
+  tab = open_in_zone("Asia/Tokyo")
   wait(6h - 5s)
-  fit_for(tab, iwa_set, "")
+  fit_set(tab, iwa_set)
   wait(6s)
   tab.click("Jobs")
   expect tab.texts(css(".jobs td:nth-child(2)")) == ["2027-03-01"]
@@ -62,7 +63,7 @@ test "the search finds any part of a plate, compared as plates are, and nothing 
 
 test "a book that can't be read is neither called empty nor listed as it last was" {
   tab = open_tab("/")
-  fit_for(tab, steel_set, "")
+  fit_set(tab, steel_set)
   tab.store(:local, "stock", "not a stock")
   tab.click("Jobs")
   expect tab.has_text(css(".jobs"), "The jobs are saved with the stock, so they can't be listed.")
@@ -71,7 +72,7 @@ test "a book that can't be read is neither called empty nor listed as it last wa
 test "a job is released after a yes, restoring releases the rest, and the numbers go on" {
   set_time_limit(120s)
   tab = open_tab("/")
-  for plate in ["AB 12", "CD 34"] { hold_for(tab, steel_set, plate) }
+  for plate in ["AB 12", "CD 34"] { hold_set(tab, steel_set, plate) }
   open_in_book(tab, 1)
   for answer in ["Cancel", "Release"] {
     tab.click("Release this set")
@@ -85,19 +86,18 @@ test "a job is released after a yes, restoring releases the rest, and the number
   expect shelved(tab, steel_wheel) == ["7 with 4 held", "12 with 4 held"]
   expect listed_prices(tab).size == 11
 
-  tab.click("Wheel stock")
-  tab.click("Restore sample stock")
+  ask_to_restore(tab)
   expect tab.has_text(css("dialog"), "1 hold will be released")
   tab.click("Restore")
   expect jobs_in(tab) == ["2 CD 34 ¥86,400 Released", "1 AB 12 ¥86,400 Released"]
   expect listed_prices(tab).size == 12
-  hold_for(tab, steel_set, "CD 34")
+  hold_set(tab, steel_set, "CD 34")
   expect jobs_in(tab).first() == "3 CD 34 ¥86,400 Held"
 }
 
 test "a Held job is fitted to its own car at its own price, and Undo holds it again" {
   tab = open_tab("/")
-  hold_for(tab, iwa_set, "AB 12")
+  hold_set(tab, iwa_set, "AB 12")
   enter(tab, "Budget for the set", "100000")
   tab.click("Wheel stock")
   enter(tab, "Price of {iwa_wheel}", "30000")
@@ -117,7 +117,7 @@ test "a Held job is fitted to its own car at its own price, and Undo holds it ag
 
 test "a Held job is fitted only within the saved limits, even if the tab has missed them" {
   tab = open_tab("/")
-  hold_for(tab, iwa_set, "AB 12")
+  hold_set(tab, iwa_set, "AB 12")
   open_in_book(tab, 1)
   behind_its_back(tab, other => enter(other, "Past the fender", "-2"))
   tab.click("Fit this set")
@@ -136,8 +136,8 @@ test "a Held job is fitted only within the saved limits, even if the tab has mis
 
 test "a tab that missed a hold can neither fit that set nor hold it" {
   second = open_tab("/")
-  second.click("Job sheet for {iwa_set}")
-  behind_its_back(second, first => hold_for(first, iwa_set, "AB 12"))
+  open_sheet(second, iwa_set)
+  behind_its_back(second, first => hold_set(first, iwa_set, "AB 12"))
   second.type("Plate", "CD 34")
   second.click(each("Fit this set", "Hold this set"))
   expect toasts_in(second) == ["That set has just been held for another customer. ×"]
@@ -146,7 +146,7 @@ test "a tab that missed a hold can neither fit that set nor hold it" {
 
 test "a tab that missed a job's fitting can neither fit it nor release it" {
   second = open_tab("/")
-  hold_for(second, iwa_set, "AB 12")
+  hold_set(second, iwa_set, "AB 12")
   open_in_book(second, 1)
   behind_its_back(second, first => {
     open_in_book(first, 1)
@@ -154,10 +154,7 @@ test "a tab that missed a job's fitting can neither fit it nor release it" {
   })
 
   wait(1m)
-  for button in each<List<Text>>(["Fit this set"], ["Release this set", "Release"]) {
-    second.click(button)
-  }
-
+  if each(true, false) { second.click("Fit this set") } else { release_open_job(second) }
   expect toasts_in(second) == ["Nothing was changed, because job 1 is no longer held. ×"]
   second.click("Close")
   expect jobs_in(second) == ["1 AB 12 ¥143,200 Fitted"]
@@ -166,25 +163,22 @@ test "a tab that missed a job's fitting can neither fit it nor release it" {
 
 test "an open sheet is withdrawn when another tab releases its job" {
   (tab, other) = (open_tab("/"), open_tab("/"))
-  hold_for(tab, iwa_set, "AB 12")
+  hold_set(tab, iwa_set, "AB 12")
   for it in [tab, other] { open_in_book(it, 1) }
-  for button in ["Release this set", "Release"] { other.click(button) }
+  release_open_job(other)
   expect tab.is_visible("Job 1 has been released, so it has no sheet.")
     and tab.count(css(".bill")) == 0
 }
 
 test "an undone fitting frees its plate, and a job stays Held if its change can't be saved" {
   tab = open_tab("/")
-  fit_for(tab, steel_set, "AB 12")
+  fit_set(tab, steel_set, plate: "AB 12")
   tab.click("Undo")
   expect shelved(tab, steel_wheel) == ["8 with 0 held", "12 with 0 held"]
-  hold_for(tab, steel_set, "AB 12")
+  hold_set(tab, steel_set, "AB 12")
   open_in_book(tab, 2)
   tab.set_storage_full(true)
-  for button in each<List<Text>>(["Fit this set"], ["Release this set", "Release"]) {
-    tab.click(button)
-  }
-
+  if each(true, false) { tab.click("Fit this set") } else { release_open_job(tab) }
   expect tab.has_text(css("body"), "storage is full") and not tab.is_visible("Undo")
   tab.reload()
   expect jobs_in(tab) == ["2 AB 12 ¥86,400 Held", "1 AB 12 ¥86,400 Released"]
@@ -194,7 +188,7 @@ test "an undone fitting frees its plate, and a job stays Held if its change can'
 test "the book and a job's sheet fit a phone and a tablet, with the longest plate" {
   set_time_limit(120s)
   tab = open_tab("/")
-  hold_for(tab, iwa_set, "W".repeat(20))
+  hold_set(tab, iwa_set, "W".repeat(20))
   for width in [360, 800] {
     tab.resize(width, 800)
     open_in_book(tab, 1)
@@ -206,15 +200,14 @@ test "the book and a job's sheet fit a phone and a tablet, with the longest plat
 test "each heading sorts the jobs by what they show, and each state has its own color" {
   set_time_limit(120s)
   tab = open_tab("/")
-  hold_for(tab, steel_set, "CD 34")
-  fit_for(tab, iwa_set, "EF 56")
-  hold_for(tab, "Sakura Ten 16×6.5J +48 with {steps.midori_tire}", "AB 12")
-  open_in_book(tab, 3)
-  for button in ["Release this set", "Release"] { tab.click(button) }
+  hold_set(tab, steel_set, "CD 34")
+  fit_set(tab, iwa_set, plate: "EF 56")
+  hold_set(tab, sakura_set, "AB 12")
+  release_job(tab, 3)
   for (heading, order) in [
     ("State", "2 1 3"), ("Total", "1 3 2"), ("Plate", "3 1 2"), ("Set", "1 2 3"),
   ] {
-    for label in ["Finder", "Jobs", heading] { tab.click(label) }
+    click_each(tab, ["Finder", "Jobs", heading])
     expect tab.texts(css(".jobs td > b")).join(" ") == order
   }
 

@@ -1,5 +1,8 @@
 import test_tabs { BrowserTab, css, open_tab }
-import ./steps { behind_its_back, enter, listed_prices, reset_the_limits, toasts_in }
+import ./steps {
+  behind_its_back, enter, fit_set, hold_set, iwa_set, listed_prices, open_cheapest_finalist,
+  open_in_book, reset_the_limits, steel_set, toasts_in,
+}
 
 with test_tabs
 
@@ -89,15 +92,15 @@ const damaged_limits = `{"min_inner_clearance":30,"load_reserve":60}`
 const reset_first =
   "Nothing was changed, because the saved limits can't be read. Reset the limits to replace them. ×"
 
-fn fit_the_cheapest(tab: BrowserTab) {
-  tab.click(css("article:nth-of-type(2) footer button"))
-  tab.click("Fit this set")
-}
-
 test "while the saved limits can't be read, they're kept and no set is fitted" {
   tab = open_tab("/")
   tab.store(:local, "limits", damaged_limits, is_heard: each(true, false))
-  if each(true, false) { enter(tab, "Budget for the set", "200000") } else { fit_the_cheapest(tab) }
+  if each(true, false) {
+    enter(tab, "Budget for the set", "200000")
+  } else {
+    fit_set(tab, steel_set)
+  }
+
   expect toasts_in(tab) == [reset_first]
   expect tab.is_visible(limits_warning) and tab.value("Budget for the set") == ""
   expect tab.stored(:local, "limits") == damaged_limits and tab.stored(:local, "stock") is none
@@ -112,7 +115,8 @@ test "resetting replaces limits that can't be read, and work goes on" {
   expect tab.stored(:local, "limits.unread") == damaged_limits
   enter(tab, "Budget for the set", "100000")
   expect listed_prices(tab) == ["¥86,400"]
-  fit_the_cheapest(tab)
+  open_cheapest_finalist(tab)
+  tab.click("Fit this set")
   expect tab.is_visible("Undo")
 }
 
@@ -123,7 +127,7 @@ test "no set is fitted by limits that couldn't be saved, which may hide stricter
   tab.set_storage_full(false)
   enter(other, "Gap to the strut", "24")
   expect listed_prices(tab) == ["¥86,400"]
-  fit_the_cheapest(tab)
+  fit_set(tab, steel_set)
   expect tab.stored(:local, "stock") is none
 }
 
@@ -147,7 +151,7 @@ test "no set is held by limits that can't be read, or that couldn't be saved" {
     tab.set_storage_full(false)
   }
 
-  steps.hold_for(tab, steps.steel_set, "AB 12")
+  hold_set(tab, steel_set, "AB 12")
   expect tab.stored(:local, "stock") is none
 }
 
@@ -184,7 +188,7 @@ test "a limit that's refused says what was entered, and what it takes" {
 test "each way to take a set says why the limits can't be used, and a Finder's sheet closes" {
   set_time_limit(120s)
   tab = open_tab("/")
-  steps.hold_for(tab, steps.iwa_set, "AB 12")
+  hold_set(tab, iwa_set, "AB 12")
   test_tabs.wait(1m)
   is_damaged = each(true, false)
   if is_damaged {
@@ -198,10 +202,10 @@ test "each way to take a set says why the limits can't be used, and a Finder's s
   before = tab.stored(:local, "stock")
   way = each("hold", "fit", "fit the held job")
   match way {
-    "hold" => steps.hold_for(tab, steps.steel_set, "CD 34")
-    "fit" => steps.fit_for(tab, steps.steel_set, "CD 34")
+    "hold" => hold_set(tab, steel_set, "CD 34")
+    "fit" => fit_set(tab, steel_set, plate: "CD 34")
     else => {
-      steps.open_in_book(tab, 1)
+      open_in_book(tab, 1)
       tab.click("Fit this set")
     }
   }

@@ -1,5 +1,5 @@
 import test_tabs { css, open_tab }
-import ./steps { fill, listed_prices, start_tire, start_wheel }
+import ./steps { fill, listed_prices, restore_sample, start_tire, start_wheel }
 
 with test_tabs
 
@@ -72,8 +72,7 @@ test "restoring the sample drops what was added" {
   tab = open_tab("/")
   start_tire(tab)
   tab.click("Add to stock")
-  tab.click("Restore sample stock")
-  tab.click("Restore")
+  restore_sample(tab, screen: "Tire stock")
   tab.click("Finder")
   expect listed_prices(tab).size == 12
 }

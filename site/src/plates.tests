@@ -1,12 +1,13 @@
 // One car has one plate, however that's typed.
 import test_tabs { BrowserTab, css, open_tab }
 import ./steps {
-  fit_for, hold_for, iwa_set, jobs_in, open_in_book, shelved, steel_set, steel_wheel,
+  click_each, fit_set, hold_set, iwa_set, jobs_in, open_in_book, open_sheet, release_open_job,
+  saved_stock_text, shelved, steel_set, steel_wheel,
 }
 
 // Why the set can't be held for this plate.
 fn refusal_for(tab: BrowserTab, set: Str, plate: Str) -> Text {
-  hold_for(tab, set, plate)
+  hold_set(tab, set, plate)
   refusal = tab.texts(css(".job-sheet .alert")).join(" ")
   tab.press("escape")
   refusal
@@ -19,9 +20,9 @@ fn already_held(number: Int) -> Text {
 test "a plate gets one hold and is found, whichever hyphen it's typed with" with test_tabs {
   tab = open_tab("/")
   plates = ["12-34", "12ー34", "12−34", "1234"].map(number => "品川 300 あ {number}")
-  hold_for(tab, steel_set, plates[0])
+  hold_set(tab, steel_set, plates[0])
   for plate in plates[1..] { expect refusal_for(tab, iwa_set, plate) == already_held(1) }
-  hold_for(tab, iwa_set, "品川 300 あ ・・12")
+  hold_set(tab, iwa_set, "品川 300 あ ・・12")
   expect refusal_for(tab, steel_set, "品川 300 あ 12") == already_held(2)
 
   tab.click("Jobs")
@@ -40,7 +41,7 @@ test "dashes or a zero-width space are no plate" with test_tabs {
 test "a plate of over 20 characters is refused, and isn't cut" with test_tabs {
   tab = open_tab("/")
   plate = "Shinagawa 300 a 12-34"
-  tab.click("Job sheet for {steel_set}")
+  open_sheet(tab, steel_set)
   if each(true, false) { tab.type("Plate", plate) } else { tab.paste("Plate", plate) }
   tab.click(each("Hold this set", "Fit this set"))
   expect tab.texts(css(".job-sheet .alert")) == ["A plate has 20 characters at most."]
@@ -53,10 +54,10 @@ test "a plate of over 20 characters is refused, and isn't cut" with test_tabs {
 fn open_with_old_holds() -> BrowserTab {
   tab = open_tab("/")
   for (set, plate) in [(steel_set, "12-34"), (steel_set, "second"), (iwa_set, "third")] {
-    hold_for(tab, set, plate)
+    hold_set(tab, set, plate)
   }
 
-  saved = tab.stored(:local, "stock") else panic("nothing was saved")
+  saved = saved_stock_text(tab)
   without_saves = saved.cut_text(`,"saves":`).0
   tab.store(:local, "stock", "{without_saves.replace("second", "1234").replace("third", "-")}}")
   tab.reload()
@@ -67,8 +68,8 @@ test "an old book opens with every hold, though two share a plate and one has no
   tab = open_with_old_holds()
   expect jobs_in(tab) == ["3 - ¥143,200 Held", "2 1234 ¥86,400 Held", "1 12-34 ¥86,400 Held"]
   open_in_book(tab, 1)
-  for button in ["Fit this set", "Undo", "Close", "Finder"] { tab.click(button) }
-  fit_for(tab, steel_set, "")
+  click_each(tab, ["Fit this set", "Undo", "Close", "Finder"])
+  fit_set(tab, steel_set)
   expect jobs_in(tab) == [
     "4 — ¥86,400 Fitted",
     "3 - ¥143,200 Held",
@@ -82,6 +83,7 @@ test "an old hold with no plate is held after an Undo, but not again once it's r
     with test_tabs {
   tab = open_with_old_holds()
   open_in_book(tab, 3)
-  for button in ["Fit this set", "Undo", "Release this set", "Release"] { tab.click(button) }
+  click_each(tab, ["Fit this set", "Undo"])
+  release_open_job(tab)
   expect tab.texts(css(".jobs .badge"))[0] == "Released" and not tab.is_visible("Hold again, job 3")
 }

@@ -2,7 +2,7 @@ import json
 import test_tabs { css, open_tab }
 import ./helpers { plain_tire, plain_wheel, stock_of }
 import ./parts { Wheel }
-import ./steps { enter, listed_prices }
+import ./steps { enter, hold_set, iwa_set, jobs_in, listed_prices, toasts_in }
 
 with test_tabs
 
@@ -72,9 +72,9 @@ test "a held set is withdrawn for every car, and its pairings have their own cou
   tab.click("Kujira")
   expect listed_prices(tab).has("¥152,000")
   tab.click("Nagare")
-  steps.hold_for(tab, steps.iwa_set, "品川 300 さ 12-34")
-  expect steps.toasts_in(tab) == ["Job 1 is held for 品川 300 さ 12-34, at ¥143,200. ×"]
-  expect steps.jobs_in(tab) == ["1 品川 300 さ 12-34 ¥143,200 Held"]
+  hold_set(tab, iwa_set, "品川 300 さ 12-34")
+  expect toasts_in(tab) == ["Job 1 is held for 品川 300 さ 12-34, at ¥143,200. ×"]
+  expect jobs_in(tab) == ["1 品川 300 さ 12-34 ¥143,200 Held"]
   expect listed_prices(tab).size == 11
   expect tab.texts(css(".ruled-out li"))[2..6] == [
     "Fewer than four in stock 10",

@@ -139,7 +139,7 @@ test "a job isn't held again without a plate, or if its plate has a hold" {
   expect hold_again(edit stock, job, friday) fails PlateRefusal.has_hold(3)
 }
 
-// A plain model of one set's jobs, from the ticket's words.
+// A plain model of one set's jobs, written from the rules in README.md and not from sale.stet.
 table Customer | typed: Str | plate: Str {
   nobody       | " "        | ""
   first        | "AB 12"    | "ab12"

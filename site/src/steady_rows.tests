@@ -1,6 +1,6 @@
 // However a list is sorted or searched, changing a row moves none.
 import test_tabs { BrowserTab, css, open_tab, wait }
-import ./steps { enter, hold_for, iwa_set, start_wheel, steel_set }
+import ./steps { click_each, enter, hold_set, iwa_set, start_wheel, steel_set }
 
 with test_tabs
 
@@ -10,7 +10,7 @@ const jobs = ".jobs td > b"
 // The rows in a tab that has only just been opened.
 fn fresh_order(rows: Str, presses: [Str]) -> List<Text> {
   tab = open_tab("/")
-  for label in presses { tab.click(label) }
+  click_each(tab, presses)
   order = tab.texts(css(rows))
   tab.close()
   order
@@ -24,9 +24,9 @@ test "no change to a line moves a row, here or in another tab, until a heading i
   set_time_limit(120s)
   heading = each<Str>("For the Nagare", "In stock", "Held", "Yen each")
   (tab, other) = (open_tab("/"), open_tab("/"))
-  for label in ["Wheel stock", heading, heading] { tab.click(label) }
+  click_each(tab, ["Wheel stock", heading, heading])
   before = tab.texts(css(lines))
-  hold_for(other, iwa_set, "AB 12")
+  hold_set(other, iwa_set, "AB 12")
   enter_in_row(tab, 1, "Count", "0")
   enter_in_row(tab, 2, "Price", "1")
   expect tab.texts(css(lines)) == before
@@ -38,7 +38,7 @@ test "no change to a line moves a row, here or in another tab, until a heading i
 
 test "a new line takes its place in the order, and then stays there" {
   tab = open_tab("/")
-  for label in ["Wheel stock", "Yen each"] { tab.click(label) }
+  click_each(tab, ["Wheel stock", "Yen each"])
   start_wheel(tab)
   tab.click("Add to stock")
   expect tab.texts(css(lines))[0] == "16×7.0J +44 Hoshi Star"
@@ -58,7 +58,7 @@ test "a line that no longer matches the search stays, up to date, until the next
 
 test "the lines are sorted afresh for another car" {
   tab = open_tab("/")
-  for label in ["Wheel stock", "For the Nagare", "For the Nagare", "Mame 660"] { tab.click(label) }
+  click_each(tab, ["Wheel stock", "For the Nagare", "For the Nagare", "Mame 660"])
   expect tab.texts(css(lines))
     == fresh_order(lines, ["Mame 660", "Wheel stock", "For the Mame 660", "For the Mame 660"])
 }
@@ -67,8 +67,8 @@ test "no change of state moves a job, until a heading is pressed" {
   set_time_limit(120s)
   heading = each<Str>("Date", "State")
   tab = open_tab("/")
-  for plate in ["AB 12", "CD 34"] { hold_for(tab, steel_set, plate) }
-  for label in ["Jobs", heading] { tab.click(label) }
+  for plate in ["AB 12", "CD 34"] { hold_set(tab, steel_set, plate) }
+  click_each(tab, ["Jobs", heading])
   wait(24h)
   changes: List<(List<Text>, Text)> = [
     (["Open job 1", "Fit this set", "Close"], "Fitted Held"),

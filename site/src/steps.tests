@@ -1,6 +1,18 @@
 // Steps and questions that the page tests share.
 import test_tabs { BrowserTab, css, open_blank_tab, open_tab }
 
+// The sample has 5 of the Iwa wheel, 8 of the steel one, 4 of the Sakura and 12 of their tire.
+pub const iwa_wheel = "Iwa Trail 16×7.0J +35"
+pub const steel_wheel = "Hagane Steel 16×6.5J +40"
+pub const sakura_wheel = "Sakura Ten 16×6.5J +48"
+pub const midori_tire = "Midori Eco 205/55R16 91"
+pub const iwa_set = "{iwa_wheel} with {midori_tire}"
+pub const steel_set = "{steel_wheel} with {midori_tire}"
+pub const sakura_set = "{sakura_wheel} with {midori_tire}"
+
+// There are just four of this wheel and four of its tire, which is in three sets.
+pub const scarce_set = "Kaze Five 18×7.0J +42 with Kamisori Sport 215/40R18 89"
+
 pub fn open_in_zone(zone: Str) -> BrowserTab {
   tab = open_blank_tab()
   tab.set_time_zone(zone)
@@ -8,15 +20,16 @@ pub fn open_in_zone(zone: Str) -> BrowserTab {
   tab
 }
 
+pub fn click_each(tab: BrowserTab, labels: [Str]) {
+  for label in labels { tab.click(label) }
+}
+
 pub fn enter(tab: BrowserTab, field: Str, text: Str) {
   tab.type(field, text)
   tab.press("enter")
 }
 
-pub fn reset_the_limits(tab: BrowserTab) {
-  tab.click("Reset limits")
-  tab.click("Reset")
-}
+pub fn reset_the_limits(tab: BrowserTab) { click_each(tab, ["Reset limits", "Reset"]) }
 
 pub fn fill(tab: BrowserTab, entries: [(Str, Str)]) {
   for (name, text) in entries { tab.type(css("dialog [name={name}]"), text) }
@@ -51,29 +64,57 @@ pub fn behind_its_back(tab: BrowserTab, steps: fn(BrowserTab)) {
   other.close()
 }
 
-// There are 5 of the Iwa wheel, 8 of the steel one and 12 of their tire.
-pub const iwa_wheel = "Iwa Trail 16×7.0J +35"
-pub const steel_wheel = "Hagane Steel 16×6.5J +40"
-pub const midori_tire = "Midori Eco 205/55R16 91"
-pub const iwa_set = "{iwa_wheel} with {midori_tire}"
-pub const steel_set = "{steel_wheel} with {midori_tire}"
+pub fn open_sheet(tab: BrowserTab, set: Str) { tab.click(sheet_button(set)) }
 
-pub fn fit_for(tab: BrowserTab, set: Str, plate: Str) {
-  tab.click("Job sheet for {set}")
+// The first card has the wheels that the car arrived on, and the finalists follow by price.
+pub fn open_cheapest_finalist(tab: BrowserTab) {
+  tab.click(css("article:nth-of-type(2) footer button"))
+}
+
+pub fn fit_set(tab: BrowserTab, set: Str, plate: Str = "") {
+  open_sheet(tab, set)
   tab.type("Plate", plate)
   tab.click("Fit this set")
 }
 
-pub fn hold_for(tab: BrowserTab, set: Str, plate: Str) {
-  tab.click("Job sheet for {set}")
+pub fn hold_set(tab: BrowserTab, set: Str, plate: Str) {
+  open_sheet(tab, set)
   tab.type("Plate", plate)
   tab.click("Hold this set")
 }
 
-pub fn open_in_book(tab: BrowserTab, number: Int) {
-  tab.click("Jobs")
-  tab.click("Open job {number}")
+pub fn open_in_book(tab: BrowserTab, number: Int) { click_each(tab, ["Jobs", "Open job {number}"]) }
+
+// This is for the job whose sheet is open.
+pub fn release_open_job(tab: BrowserTab) { click_each(tab, ["Release this set", "Release"]) }
+
+pub fn release_job(tab: BrowserTab, number: Int) {
+  open_in_book(tab, number)
+  release_open_job(tab)
 }
+
+pub fn hold_again(tab: BrowserTab, number: Int) {
+  click_each(tab, ["Jobs", "Hold again, job {number}"])
+}
+
+// The line's shelf has to be showing.
+pub fn remove_line(tab: BrowserTab, part: Str) {
+  tab.click("Remove {part}")
+  tab.click(css("dialog .danger"))
+}
+
+pub fn ask_to_restore(tab: BrowserTab, screen: Str = "Wheel stock") {
+  click_each(tab, [screen, "Restore sample stock"])
+}
+
+pub fn restore_sample(tab: BrowserTab, screen: Str = "Wheel stock") {
+  ask_to_restore(tab, screen: screen)
+  tab.click("Restore")
+}
+
+fn sheet_button(set: Str) -> Text { "Job sheet for {set}" }
+
+pub fn is_on_offer(tab: BrowserTab, set: Str) -> Bool { tab.is_visible(sheet_button(set)) }
 
 // The count of this wheel and of the Midori tire, and how many of each are held. It leaves the tab
 // on the Finder.
@@ -97,6 +138,10 @@ pub fn jobs_in(tab: BrowserTab) -> List<Text> {
   )
   tab.click("Finder")
   cells.chunks(4).map(row => row.join(" "))
+}
+
+pub fn saved_stock_text(tab: BrowserTab) -> Text {
+  tab.stored(:local, "stock") else panic("nothing was saved")
 }
 
 pub fn toasts_in(tab: BrowserTab) -> List<Text> { tab.texts(css("[data-kind]")) }

@@ -1,11 +1,10 @@
 import test_tabs { BrowserTab, css, open_tab, wait }
 import ./steps {
-  enter, fill, hold_for, iwa_set, listed_prices, shelved, start_wheel, steel_set, toasts_in,
+  behind_its_back, enter, fill, hold_set, iwa_set, iwa_wheel, listed_prices, midori_tire,
+  remove_line, restore_sample, shelved, start_tire, start_wheel, steel_set, steel_wheel, toasts_in,
 }
 
 with test_tabs
-
-const steel = "Hagane Steel 16×6.5J +40"
 
 fn open_shelf(name: Str) -> BrowserTab {
   tab = open_tab("/")
@@ -51,7 +50,7 @@ test "a rim that's exactly flush passes, and one that's 1 mm outside at the fron
   tab.click("Kamoshika")
   enter(tab, "Past the fender", "10")
   enter(tab, "Gap to the strut", "0")
-  steps.start_tire(tab)
+  start_tire(tab)
   fill(tab, [("width", "235"), ("aspect", "55"), ("rim_diameter", "17"), ("load_index", "99")])
   fill(tab, [("narrowest_rim", "7.0"), ("widest_rim", "9.0"), ("count", "4")])
   tab.click("Add to stock")
@@ -71,43 +70,42 @@ test "a rim that's exactly flush passes, and one that's 1 mm outside at the fron
 
 test "a set comes and goes as its count passes four" {
   tab = open_shelf("Wheel stock")
-  enter(tab, "Count of {steel}", "3")
+  enter(tab, "Count of {steel_wheel}", "3")
   tab.click("Finder")
   expect listed_prices(tab).first() == "¥128,000"
   tab.click("Wheel stock")
-  enter(tab, "Count of {steel}", "4")
+  enter(tab, "Count of {steel_wheel}", "4")
   tab.click("Finder")
   expect listed_prices(tab).first() == "¥86,400"
 }
 
 test "a tire's new count and price reach a finder in another tab" {
   (shelf, finder) = (open_shelf("Tire stock"), open_tab("/"))
-  enter(shelf, "Price of Midori Eco 205/55R16 91", "10000")
+  enter(shelf, "Price of {midori_tire}", "10000")
   enter(shelf, "Count of Shizuka Tour 205/50R17 93", "0")
   expect listed_prices(finder)[..4] == ["¥75,600", "¥117,200", "¥132,400", "¥180,800"]
 }
 
 test "a count that makes no sense is turned down" {
   tab = open_shelf("Wheel stock")
-  enter(tab, "Count of {steel}", each("-4", "1000", ""))
+  enter(tab, "Count of {steel_wheel}", each("-4", "1000", ""))
   tab.focus("Search")
-  expect tab.value("Count of {steel}") == "8"
+  expect tab.value("Count of {steel_wheel}") == "8"
 }
 
 test "a line is removed only once that's confirmed" {
   tab = open_shelf("Wheel stock")
-  tab.click("Remove {steel}")
+  tab.click("Remove {steel_wheel}")
   tab.click("Cancel")
-  tab.click("Remove {steel}")
-  tab.click(css("dialog .danger"))
+  remove_line(tab, steel_wheel)
   tab.click("Finder")
   expect listed_prices(tab).first() == "¥128,000"
 }
 
 test "a line that another tab removes first takes no other line with it" {
   (first, second) = (open_shelf("Wheel stock"), open_shelf("Wheel stock"))
-  for tab in [first, second] { tab.click("Remove {steel}") }
-  for tab in [first, second] { tab.click(css("dialog .danger")) }
+  for tab in [first, second] { tab.click("Remove {steel_wheel}") }
+  for tab in [first, second] { tab.click("Remove") }
   expect second.is_visible("That line has been removed in another tab.")
   expect second.is_visible("1–25 of 31")
 }
@@ -116,8 +114,7 @@ test "a wheel's price and a tire's removal each change their own shelf" {
   tab = open_shelf("Wheel stock")
   enter(tab, "Price of Kaze Five 17×7.0J +40", "1000")
   tab.click("Tire stock")
-  tab.click("Remove Midori Eco 205/55R16 91")
-  tab.click(css("dialog .danger"))
+  remove_line(tab, midori_tire)
   tab.click("Finder")
   expect listed_prices(tab)[..3] == ["¥83,200", "¥98,800", "¥169,600"]
 }
@@ -159,46 +156,43 @@ test "a removal that's confirmed after the stock was lost and restored takes no 
   tab.click("Remove Hoshi Star 16×7.0J +44")
   wait(1m)
   tab.store(:local, "stock", "not a stock")
-  other = open_shelf("Wheel stock")
-  other.click("Restore sample stock")
-  other.click("Restore")
-  tab.click(css("dialog .danger"))
+  restore_sample(open_tab("/"))
+  tab.click("Remove")
   expect toasts_in(tab) == ["That line has been removed in another tab. ×"]
   expect tab.is_visible("1–25 of 32")
 }
 
 test "held parts stay in the count, and each line says how many are held" {
   tab = open_tab("/")
-  hold_for(tab, iwa_set, "品川 300 さ 12-34")
-  expect shelved(tab, steps.iwa_wheel) == ["5 with 4 held", "12 with 4 held"]
-  expect shelved(tab, steel)[0] == "8 with 0 held"
+  hold_set(tab, iwa_set, "品川 300 さ 12-34")
+  expect shelved(tab, iwa_wheel) == ["5 with 4 held", "12 with 4 held"]
+  expect shelved(tab, steel_wheel)[0] == "8 with 0 held"
   tab.click("Wheel stock")
   expect row_for(tab, "iwa 16×7.0J")[2] == "Held for another customer"
 }
 
 test "a count below what's held and a removal are refused, each naming its own line's plates" {
   tab = open_shelf("Wheel stock")
-  steps.behind_its_back(tab, other => {
-    for plate in ["AB 12", "CD 34"] { hold_for(other, steel_set, plate) }
-    hold_for(other, iwa_set, "EF 56")
+  behind_its_back(tab, other => {
+    for plate in ["AB 12", "CD 34"] { hold_set(other, steel_set, plate) }
+    hold_set(other, iwa_set, "EF 56")
   })
 
-  enter(tab, "Count of {steel}", "7")
-  expect tab.value("Count of {steel}") == "8"
+  enter(tab, "Count of {steel_wheel}", "7")
+  expect tab.value("Count of {steel_wheel}") == "8"
   tab.click("Tire stock")
-  tab.click("Remove Midori Eco 205/55R16 91")
-  tab.click(css("dialog .danger"))
+  remove_line(tab, midori_tire)
   expect toasts_in(tab) == [
     "Nothing was changed, because 12 of these are held for AB 12, CD 34, EF 56. ×",
     "Nothing was changed, because 8 of these are held for AB 12, CD 34. ×",
   ]
-  expect shelved(tab, steel) == ["8 with 8 held", "12 with 12 held"]
+  expect shelved(tab, steel_wheel) == ["8 with 8 held", "12 with 12 held"]
 }
 
 test "a count's down arrow stops at what's held, and then names the plate" {
-  count = "Count of {steps.iwa_wheel}"
+  count = "Count of {iwa_wheel}"
   tab = open_tab("/")
-  hold_for(tab, iwa_set, "AB 12")
+  hold_set(tab, iwa_set, "AB 12")
   wait(1m)
   tab.click("Wheel stock")
   tab.click("Step down: {count}")
