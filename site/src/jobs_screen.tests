@@ -2,9 +2,9 @@ import json
 import test_tabs { css, open_tab, wait }
 import ./helpers { friday, plain_terms, plain_tire, plain_wheel, stock_of }
 import ./steps {
-  ask_to_restore, behind_its_back, click_each, enter, fit_set, hold_set, iwa_set, iwa_wheel,
-  jobs_in, listed_prices, open_in_book, open_in_zone, open_sheet, release_job, release_open_job,
-  sakura_set, shelved, steel_set, steel_wheel, toasts_in,
+  start_restore, behind_its_back, click_each, enter, fit_set, hold_set, iwa_set, iwa_wheel, jobs_in,
+  listed_prices, open_in_book, open_in_zone, open_sheet, release_job, release_open_job, sakura_set,
+  shelved, steel_set, steel_wheel, toasts_in,
 }
 
 with test_tabs
@@ -86,7 +86,7 @@ test "a job is released after a yes, restoring releases the rest, and the number
   expect shelved(tab, steel_wheel) == ["7 with 4 held", "12 with 4 held"]
   expect listed_prices(tab).size == 11
 
-  ask_to_restore(tab)
+  start_restore(tab)
   expect tab.has_text(css("dialog"), "1 hold will be released")
   tab.click("Restore")
   expect jobs_in(tab) == ["2 CD 34 ¥86,400 Released", "1 AB 12 ¥86,400 Released"]

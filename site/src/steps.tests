@@ -103,12 +103,12 @@ pub fn remove_line(tab: BrowserTab, part: Str) {
   tab.click(css("dialog .danger"))
 }
 
-pub fn ask_to_restore(tab: BrowserTab, screen: Str = "Wheel stock") {
+pub fn start_restore(tab: BrowserTab, screen: Str = "Wheel stock") {
   click_each(tab, [screen, "Restore sample stock"])
 }
 
 pub fn restore_sample(tab: BrowserTab, screen: Str = "Wheel stock") {
-  ask_to_restore(tab, screen: screen)
+  start_restore(tab, screen: screen)
   tab.click("Restore")
 }
 
