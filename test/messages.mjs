@@ -1,8 +1,10 @@
 #!/usr/bin/env node
 // Checks that a press that's meant for a job sheet doesn't land on a message, or on its Undo.
 import { setTimeout as sleep } from "node:timers/promises";
+import { check } from "./support/check.mjs";
 import { withPage } from "./support/chromium.mjs";
-import { check, iwaSet, personAt, steelSet } from "./support/person.mjs";
+import { personAt } from "./support/person.mjs";
+import { iwaSet, iwaWheel, lineOf, midoriTire, steelSet, steelWheel } from "./support/sample.mjs";
 
 // The sheet's buttons and fields that a message covers any of, wherever the sheet is scrolled to.
 function coveredControls() {
@@ -37,13 +39,12 @@ function undosBeside(spot) {
 await withPage(process.env.SITE, async page => {
   const person = personAt(page);
   await page.open();
-  const clickEach = async labels => { for (const label of labels) await person.click(label); };
 
   // Each job's state, and the counts of the Iwa wheel, the steel one and their tire.
-  async function books() {
-    const { book, wheels, tires } = await person.saved("stock") ?? {};
-    const states = book?.jobs.map(job => job.state.fitted ? "fitted" : job.state);
-    return book && [...states, ...[wheels.lines[15], wheels.lines[13], tires.lines[12]].map(it => it.count)];
+  async function jobsAndCounts() {
+    const stock = await person.saved("stock");
+    const states = stock?.book.jobs.map(job => job.state.fitted ? "fitted" : job.state);
+    return stock && [...states, ...[iwaWheel, steelWheel, midoriTire].map(part => lineOf(stock, part).count)];
   }
 
   for (const [width, height] of [[390, 844], [360, 740], [1280, 900], [1366, 768]]) {
@@ -54,15 +55,15 @@ await withPage(process.env.SITE, async page => {
     await person.clickAt(spot);
     await sleep(550);
     await person.clickAt(spot);
-    check(`a second press at ${width}`, await books(), ["fitted", 5, 4, 8]);
+    check(`a second press at ${width}`, await jobsAndCounts(), ["fitted", 5, 4, 8]);
 
     await person.startAfresh();
     for (const [set, plate] of [[iwaSet, "AB 12"], [steelSet, "CD 34"]]) {
       await person.hold(set, plate);
       await page.open();
     }
-    await clickEach(["Jobs", "Open job 1", "Fit this set", "Close", "Open job 2", "Fit this set"]);
-    check(`two fittings at ${width}`, await books(), ["fitted", "fitted", 1, 4, 4]);
+    await person.clickEach(["Jobs", "Open job 1", "Fit this set", "Close", "Open job 2", "Fit this set"]);
+    check(`two fittings at ${width}`, await jobsAndCounts(), ["fitted", "fitted", 1, 4, 4]);
   }
 
   // Messages of each kind pile up here. Their timers are stopped, so that a slow machine sees them all.
@@ -70,8 +71,6 @@ await withPage(process.env.SITE, async page => {
   await page.send("Page.addScriptToEvaluateOnNewDocument", {
     source: `{ const set = setTimeout; window.setTimeout = (run, ms, ...rest) => set(run, ms > 2000 ? 1e9 : ms, ...rest); }`,
   });
-  const press = label => page.run(label => [...document.querySelectorAll("button")]
-    .find(it => (it.ariaLabel ?? it.textContent) === label).click(), label);
 
   for (const [width, height] of [[320, 568], [390, 844], [740, 360], [800, 1100], [1024, 768], [1100, 700], [1248, 600], [1366, 768]]) {
     await person.resize(width, height);
@@ -80,22 +79,22 @@ await withPage(process.env.SITE, async page => {
 
     async function fit(title, undos) {
       const spot = await person.find("Fit this set");
-      await press("Fit this set");
+      await person.pressInPage("Fit this set");
       check(`each Undo after ${title}, at ${width}`, await page.run(undosBeside, spot), Array(undos).fill(true));
     }
 
-    await press(`Job sheet for ${iwaSet}`);
+    await person.pressInPage(`Job sheet for ${iwaSet}`);
     await person.write("Plate", "AB 12");
-    await press("Hold this set");
+    await person.pressInPage("Hold this set");
     for (const undos of [1, 2]) {
-      await press(`Job sheet for ${steelSet}`);
+      await person.pressInPage(`Job sheet for ${steelSet}`);
       await isClear(`covered by ${undos} messages`);
       await fit(`fitting ${undos}`, undos);
     }
 
     await person.enter("Past the fender", "-2");
     await person.enter("Budget for the set", "lots");
-    for (const label of ["Jobs", "Open job 1"]) await press(label);
+    for (const label of ["Jobs", "Open job 1"]) await person.pressInPage(label);
     check(`the notices at ${width}`, (await person.texts("#notices")).length, 1);
     await fit("a refusal", 2);
     await isClear("covered after a notice and a refusal");

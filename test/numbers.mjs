@@ -1,8 +1,10 @@
 #!/usr/bin/env node
 // Enters numbers as they're pasted or typed in Japan, and reads back what was saved. A browser can
 // change an entry before the page sees it, which a simulated one doesn't.
+import { check } from "./support/check.mjs";
 import { withPage } from "./support/chromium.mjs";
-import { check, iwaSet, iwaWheel, personAt } from "./support/person.mjs";
+import { personAt } from "./support/person.mjs";
+import { iwaSet, iwaWheel } from "./support/sample.mjs";
 
 // Each is an entry and the number that it means, if it means one. All but the first may be refused,
 // except that a field which goes below 0 has to read −.
@@ -36,7 +38,7 @@ await withPage(process.env.SITE, async page => {
   await person.enter("Past the fender", "−2");
   check("the limit after −2", (await person.saved("limits")).max_projection, -2);
   check("the sets after −2", await setCount(), 7);
-  for (const label of ["Jobs", "Open job 1", "Fit this set"]) await person.click(label);
+  await person.clickEach(["Jobs", "Open job 1", "Fit this set"]);
   check("job 1's sheet", await person.texts(".failures"),
     ["This set can't be fitted within the current limits. Too far out at the fender."]);
   check("job 1", (await person.saved("stock")).book.jobs[0].state, "held");
@@ -70,8 +72,7 @@ await withPage(process.env.SITE, async page => {
   for (const screen of ["Finder", "Wheel stock"]) {
     await person.startAfresh();
     await person.click(screen);
-    const labels = await page.run(() =>
-      [...document.querySelectorAll("main :is(.limits, tbody tr:first-child) input")].map(it => it.ariaLabel));
+    const labels = await person.labels("main :is(.limits, tbody tr:first-child) input");
     check(`the fields under ${screen}`, labels.length >= 2, true);
 
     for (const label of labels) {

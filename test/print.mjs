@@ -1,7 +1,10 @@
 #!/usr/bin/env node
 // Lays job sheets out for A4, and checks that they can be read and don't waste ink.
+import { fail } from "./support/check.mjs";
 import { withPage } from "./support/chromium.mjs";
 import { fitted, stockWithJobs } from "./support/jobs.mjs";
+import { personAt } from "./support/person.mjs";
+import { colorsIn } from "./support/pictures.mjs";
 
 // A4 inside Chromium's usual margins, in pixels.
 const a4 = { width: 718, height: 1046 };
@@ -70,28 +73,18 @@ function unclearLines() {
   return faults;
 }
 
-// The share of a picture that's white, and the ink that it takes as a share of solid black.
-async function inkIn(png) {
-  const bitmap = await createImageBitmap(new Blob([Uint8Array.from(atob(png), c => c.charCodeAt(0))]));
-  const context = new OffscreenCanvas(bitmap.width, bitmap.height).getContext("2d");
-  context.drawImage(bitmap, 0, 0);
-  const { data } = context.getImageData(0, 0, bitmap.width, bitmap.height);
-  let white = 0, ink = 0;
-  for (let at = 0; at < data.length; at += 4) {
-    const darkness = 1 - (data[at] + data[at + 1] + data[at + 2]) / 765;
-    ink += darkness;
-    if (darkness === 0) white++;
-  }
-  return { white: white / (data.length / 4), ink: ink / (data.length / 4) };
-}
-
 async function wastedInk(page) {
   const boxes = await page.run(() =>
     [...document.querySelectorAll(".job-sheet .section")].map(it => it.getBoundingClientRect().toJSON()));
   const faults = boxes.length === 2 ? [] : [`there are ${boxes.length} drawings`];
-  for (const { x, y, width, height } of boxes) {
-    const { data } = await page.send("Page.captureScreenshot", { clip: { x, y, width, height, scale: 1 } });
-    const { white, ink } = await page.run(inkIn, data);
+  for (const box of boxes) {
+    // The ink is a share of what solid black would take.
+    let white = 0, ink = 0;
+    for (const { rgb: [red, green, blue], share } of await colorsIn(page, box)) {
+      const darkness = 1 - (red + green + blue) / 765;
+      ink += darkness * share;
+      if (darkness === 0) white += share;
+    }
     if (white < 0.7 || ink > 0.12) {
       faults.push(`a drawing is ${Math.round(white * 100)}% white, and ${Math.round(ink * 100)}% ink`);
     }
@@ -133,58 +126,40 @@ const cases = [
 ];
 
 await withPage(process.env.SITE, async page => {
-  await page.send("Emulation.setDeviceMetricsOverride", { ...a4, deviceScaleFactor: 1, mobile: false });
+  const person = personAt(page);
+  await person.resize(a4.width, a4.height);
   await page.open();
-  const click = (selector, at = 0) =>
-    page.run((selector, at) => document.querySelectorAll(selector)[at].click(), selector, at);
 
-  for (const { title, cars, limits, stock, scheme = "light", isZoomed } of cases) {
-    const showOn = media => page.send("Emulation.setEmulatedMedia", {
-      media,
-      features: [{ name: "prefers-color-scheme", value: scheme }],
-    });
-    await page.run(saved => {
-      localStorage.clear();
-      for (const key in saved) localStorage.setItem(key, JSON.stringify(saved[key]));
-    }, { limits, stock });
-    await page.open();
+  // The ink and the pages are slower to check, and hardly differ from one set to the next.
+  async function checkSheet(title, isThorough) {
+    const faults = [...await page.run(misplacedText), ...await page.run(unclearLines)];
+    if (isThorough) faults.push(...await wastedInk(page), ...await extraPages(page));
+    for (const fault of new Set(faults)) fail(title, fault);
+  }
 
+  for (const { title, cars, limits, stock, scheme, isZoomed } of cases) {
+    await person.startAfresh({ limits, stock });
     for (const car of cars) {
-      await click(`[aria-label="${car}"]`);
-      const prices = await page.run(() => [...document.querySelectorAll(".offers td > b")].map(it => it.textContent));
-      if (prices.length === 0) throw new Error(`${car}, ${title}: there's no set to print`);
-      for (const [row, price] of prices.entries()) {
-        await showOn("screen");
-        await click(".offers .actions > :last-child", row);
-        if (isZoomed) await click(`.job-sheet [aria-label="Zoom in"]`);
-        await showOn("print");
-        const faults = [...await page.run(misplacedText), ...await page.run(unclearLines)];
-
-        // These are slower, and hardly differ from one set to the next.
-        if (row === 0) faults.push(...await wastedInk(page), ...await extraPages(page));
-        for (const fault of new Set(faults)) {
-          console.error(`${car} at ${price}, ${title}: ${fault}`);
-          process.exitCode = 1;
-        }
-        await click(`.job-sheet [aria-label="Close"]`);
+      await person.pressInPage(car);
+      const sheets = await person.labels(".offers .actions > :last-child");
+      if (sheets.length === 0) fail(`${car}, ${title}`, "there's no set to print");
+      for (const [row, sheet] of sheets.entries()) {
+        await person.showOn("screen", scheme);
+        await person.pressInPage(sheet);
+        if (isZoomed) await person.pressInPage("Zoom in");
+        await person.showOn("print", scheme);
+        await checkSheet(`${sheet}, on the ${car}, ${title}`, row === 0);
+        await person.pressInPage("Close");
       }
     }
   }
 
   // A job's own sheet is longer. The Held one fails every limit that it can, and names them all.
-  await page.run(saved => {
-    for (const key in saved) localStorage.setItem(key, JSON.stringify(saved[key]));
-  }, { stock: stockWithJobs(["held", fitted]), limits: strictestLimits });
   for (const number of [1, 2]) {
-    await page.send("Emulation.setEmulatedMedia", { media: "screen" });
-    await page.open();
-    await click(`[role="tab"]`, 3);
-    await click(`[aria-label="Open job ${number}"]`);
-    await page.send("Emulation.setEmulatedMedia", { media: "print" });
-    const faults = [...await page.run(misplacedText), ...await page.run(unclearLines)];
-    for (const fault of new Set([...faults, ...await wastedInk(page), ...await extraPages(page)])) {
-      console.error(`job ${number}: ${fault}`);
-      process.exitCode = 1;
-    }
+    await person.showOn("screen");
+    await person.startAfresh({ stock: stockWithJobs(["held", fitted]), limits: strictestLimits });
+    await person.clickEach(["Jobs", `Open job ${number}`]);
+    await person.showOn("print");
+    await checkSheet(`job ${number}`, true);
   }
 });

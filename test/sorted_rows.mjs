@@ -1,14 +1,15 @@
 #!/usr/bin/env node
 // Clicks twice without moving in a sorted list, and checks that both clicks went to one row.
 import { setTimeout as sleep } from "node:timers/promises";
+import { check } from "./support/check.mjs";
 import { withPage } from "./support/chromium.mjs";
-import { check, iwaSet, personAt, steelSet } from "./support/person.mjs";
+import { personAt } from "./support/person.mjs";
+import { iwaSet, steelSet } from "./support/sample.mjs";
 
 await withPage(process.env.SITE, async page => {
   const person = personAt(page);
   await person.resize(1280, 900);
   await page.open();
-  const clickEach = async labels => { for (const label of labels) await person.click(label); };
   const counts = () => page.run(() =>
     [...document.querySelectorAll("input.count")].slice(0, 2).map(it => `${it.ariaLabel}: ${it.value}`));
 
@@ -20,11 +21,11 @@ await withPage(process.env.SITE, async page => {
   }
 
   const [first, second] = ["Count of Takumi Mesh 17×7.0J +45", "Count of Takumi Mesh 16×5.0J +45"];
-  await clickEach(["Mame 660", "Wheel stock", "In stock"]);
+  await person.clickEach(["Mame 660", "Wheel stock", "In stock"]);
   check("the first rows", await counts(), [`${first}: 2`, `${second}: 3`]);
   await clickTwice(`Step up: ${first}`);
   check("the first rows after two steps", await counts(), [`${first}: 4`, `${second}: 3`]);
-  await clickEach(["In stock", "In stock", "In stock"]);
+  await person.clickEach(["In stock", "In stock", "In stock"]);
   check("the first row, sorted afresh", (await counts())[0], `${second}: 3`);
   await person.click("Finder");
   check("the Mame's sets", await person.texts(".offers h2"), ["11 sets fit the Mame 660"]);
@@ -37,8 +38,8 @@ await withPage(process.env.SITE, async page => {
     await page.open();
   }
   await person.click("Jobs");
-  for (const number of [1, 2, 3]) await clickEach([`Open job ${number}`, "Release this set", "Release"]);
-  await clickEach(["State", "State"]);
+  for (const number of [1, 2, 3]) await person.release(number);
+  await person.clickEach(["State", "State"]);
   await clickTwice("Hold again, job 1");
   check("the jobs", (await person.saved("stock")).book.jobs.map(job => job.state), ["held", "released", "released"]);
 

@@ -2,8 +2,10 @@
 // Changes a long book from two windows at nearly the same moment. Each is its own process, and
 // hears of the other's save only some time after it's made.
 import { setTimeout as sleep } from "node:timers/promises";
+import { check } from "./support/check.mjs";
 import { withPage } from "./support/chromium.mjs";
-import { check, iwaSet, iwaWheel, personAt } from "./support/person.mjs";
+import { personAt } from "./support/person.mjs";
+import { iwaSet, iwaWheel, lineOf } from "./support/sample.mjs";
 
 await withPage(process.env.SITE, async (page, newWindow) => {
   const otherPage = await newWindow();
@@ -12,7 +14,8 @@ await withPage(process.env.SITE, async (page, newWindow) => {
   for (const it of [page, otherPage]) await it.open();
 
   await first.hold(iwaSet, "AB 12");
-  for (const label of ["Jobs", "Open job 1", "Release this set", "Release"]) await first.click(label);
+  await first.click("Jobs");
+  await first.release(1);
   const { wheels, tires, book: { jobs: [released] } } = await first.saved("stock");
 
   // Each of these gets ready for a change in the first window, and gives the step that makes it.
@@ -21,12 +24,12 @@ await withPage(process.env.SITE, async (page, newWindow) => {
     async hold() {
       await first.click(`Job sheet for ${iwaSet}`);
       await first.write("Plate", "EF 56");
-      return () => document.querySelector(".controls > :nth-last-child(2)").click();
+      return () => first.pressInPage("Hold this set");
     },
     async price() {
       await first.click("Wheel stock");
       await first.write(`Price of ${iwaWheel}`, "30000");
-      return () => document.activeElement.blur();
+      return () => page.run(() => document.activeElement.blur());
     },
   };
 
@@ -41,21 +44,20 @@ await withPage(process.env.SITE, async (page, newWindow) => {
     const makeChange = await changes[change]();
 
     // This goes by the button and not by its place, since the first window's new job pushes it down.
-    const holdAgain = () => otherPage.run(size => document.querySelector(`[aria-label="Hold again, job ${size}"]`).click(), size);
+    const holdAgain = () => second.pressInPage(`Hold again, job ${size}`);
     const heard = () => otherPage.run(() => window.heard);
     await otherPage.run(() => { window.heard = new Promise(resolve => addEventListener("storage", () => resolve())); });
-    await Promise.all([page.run(makeChange), (gap === undefined ? heard() : sleep(gap)).then(holdAgain)]);
+    await Promise.all([makeChange(), (gap === undefined ? heard() : sleep(gap)).then(holdAgain)]);
 
     // A window that had to wait saves in the first of these, and is heard in the second.
     for (const _ of [1, 2]) await Promise.all([page, otherPage].map(it => it.run(() => new Promise(done => setTimeout(done, 600)))));
 
     const said = await Promise.all([first, second].map(async it => (await it.texts("[data-kind=error]")).length > 0));
     await page.open();
-    const saved = await page.run(size => {
-      const { wheels, book: { jobs } } = JSON.parse(localStorage.getItem("stock"));
-      return { hold: jobs[size]?.state === "held", price: wheels.lines[15].price === 30000, again: jobs[size - 1].state === "held" };
-    }, size);
-    return { kept: [saved[change], saved.again], said };
+    const stock = await first.saved("stock");
+    const isHeld = number => stock.book.jobs[number - 1]?.state === "held";
+    const isFirstKept = change === "hold" ? isHeld(size + 1) : lineOf(stock, iwaWheel).price === 30000;
+    return { kept: [isFirstKept, isHeld(size)], said };
   }
 
   for (const [size, gap] of [[3500, 80], [2000, 50], [3500, 0], [3500, 5], [3500, 30], [3500, 120], [1, 0]]) {

@@ -1,17 +1,6 @@
-// Uses a page by its mouse and keyboard, so that a press lands on whatever is at that spot.
+// Uses a page by its mouse and keyboard, so that a press lands on whatever is at that spot. It also
+// sets up the window and the storage, and reads back what the page shows and has saved.
 import { setTimeout as sleep } from "node:timers/promises";
-
-export const iwaWheel = "Iwa Trail 16×7.0J +35";
-export const steelWheel = "Hagane Steel 16×6.5J +40";
-export const midoriTire = "Midori Eco 205/55R16 91";
-export const [iwaSet, steelSet] = [iwaWheel, steelWheel].map(wheel => `${wheel} with ${midoriTire}`);
-
-export function check(title, actual, expected) {
-  const [seen, wanted] = [actual, expected].map(it => JSON.stringify(it));
-  if (seen === wanted) return;
-  console.error(`${title}: it's ${seen}, and not ${wanted}`);
-  process.exitCode = 1;
-}
 
 export function personAt(page) {
   // The middle of the control that has this label, once it's been scrolled to. A field's text is
@@ -43,7 +32,21 @@ export function personAt(page) {
     await clickAt(last = spot);
   }
 
-  const press = (key, details) => Promise.all(["keyDown", "keyUp"].map(type =>
+  async function clickEach(buttons) {
+    for (const label of buttons) await click(label);
+  }
+
+  // A click has to find its spot, and may wait before it's made, so it reaches the page late and
+  // lands on whatever is there by then. This presses the button itself, at once, even if it's
+  // covered, hidden or has moved. It's for steps that are timed or raced, for a page that's laid
+  // out for paper, and for setting a scene in which a click could land on a message.
+  const pressInPage = label => page.run(label => {
+    const button = [...document.querySelectorAll("button")].find(it => (it.ariaLabel ?? it.textContent).trim() === label);
+    if (!button) throw new Error(`there's no "${label}"`);
+    button.click();
+  }, label);
+
+  const pressKey = (key, details) => Promise.all(["keyDown", "keyUp"].map(type =>
     page.send("Input.dispatchKeyEvent", { type, key, ...details })));
 
   // Replaces what's in a field. The text is "pasted", "typed" key by key, or "composed" as it is in
@@ -51,7 +54,7 @@ export function personAt(page) {
   async function write(label, text, how = "pasted") {
     await find(label);
     if (how === "typed") {
-      await Promise.all([...text].map(letter => press(letter, { text: letter })));
+      await Promise.all([...text].map(letter => pressKey(letter, { text: letter })));
     } else {
       for (let size = 1; how === "composed" && size <= text.length; size++) {
         await page.send("Input.imeSetComposition", { text: text.slice(0, size), selectionStart: size, selectionEnd: size });
@@ -62,7 +65,7 @@ export function personAt(page) {
 
   async function enter(label, text, how) {
     await write(label, text, how);
-    await press("Enter", { text: "\r", windowsVirtualKeyCode: 13 });
+    await pressKey("Enter", { text: "\r", windowsVirtualKeyCode: 13 });
   }
 
   async function hold(set, plate) {
@@ -70,6 +73,8 @@ export function personAt(page) {
     await write("Plate", plate);
     await click("Hold this set");
   }
+
+  const release = number => clickEach([`Open job ${number}`, "Release this set", "Release"]);
 
   async function startAfresh(saved = {}) {
     await page.run(saved => {
@@ -82,10 +87,17 @@ export function personAt(page) {
 
   const resize = (width, height) =>
     page.send("Emulation.setDeviceMetricsOverride", { width, height, deviceScaleFactor: 1, mobile: false });
+  const showOn = (media, scheme = "light") =>
+    page.send("Emulation.setEmulatedMedia", { media, features: [{ name: "prefers-color-scheme", value: scheme }] });
+  const labels = selector =>
+    page.run(selector => [...document.querySelectorAll(selector)].map(it => it.ariaLabel), selector);
   const texts = selector =>
     page.run(selector => [...document.querySelectorAll(selector)].map(it => it.textContent.trim()), selector);
   const saved = key => page.run(key => JSON.parse(localStorage.getItem(key)), key);
   const messages = () => texts(".toast, #notices, .field-error, .job-sheet .alert");
 
-  return { find, clickAt, click, write, enter, hold, startAfresh, resize, texts, saved, messages };
+  return {
+    find, clickAt, click, clickEach, pressInPage, write, enter, hold, release,
+    startAfresh, resize, showOn, labels, texts, saved, messages,
+  };
 }
