@@ -1,12 +1,12 @@
 // The row of drawings: the wheels that the car arrived on, and then the finalists.
 import ./cars { Position }
 import ./cross_section { CrossSection }
+import ./current_sheet
 import ./figures
 import ./finalists
 import ./fitment { tightest_room }
 import ./garage
 import ./geometry { Assembly, rolling_diameter }
-import ./job_sheet
 import ./pin_button { PinButton }
 import ./ruled_out { NothingFits }
 import ./search { Offer }
@@ -99,7 +99,7 @@ view FinalistCard(offer: Offer) {
         </p>
         <button
           aria-label="Job sheet for finalist {offer.title()}"
-          on.click={job_sheet.open(offer.id())}
+          on.click={current_sheet.open_offer(offer.id())}
         >
           "Job sheet"
         </button>

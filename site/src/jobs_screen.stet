@@ -4,8 +4,8 @@ import icons { Icon }
 import time { Date }
 import extra/data_table { column }
 import ./book { Job, plate_key }
+import ./current_sheet
 import ./figures { yen }
-import ./job_sheet
 import ./jobs
 import ./shelves
 import ./steady_rows { steady_rows }
@@ -118,7 +118,7 @@ view Cell(row: Row, field: Str) {
         class="ghost icon small"
         aria-label="Open job {row.number}"
         data-tip="Job sheet"
-        on.click={job_sheet.open_job(job_in(row))}
+        on.click={current_sheet.open_job(job_in(row))}
       >
         <Icon name={icons.file_text}/>
       </button>

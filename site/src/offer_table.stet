@@ -2,10 +2,10 @@
 import fields
 import icons { Icon }
 import extra/data_table { DataTable, column }
+import ./current_sheet
 import ./figures
 import ./garage
 import ./geometry { Length, rolling_diameter }
-import ./job_sheet
 import ./pin_button { PinButton }
 import ./search { Offer, OfferId }
 
@@ -112,7 +112,7 @@ view Actions(row: Row) {
       class="ghost icon small"
       aria-label="Job sheet for {row.title}"
       data-tip="Job sheet"
-      on.click={job_sheet.open(row.id)}
+      on.click={current_sheet.open_offer(row.id)}
     >
       <Icon name={icons.file_text}/>
     </button>

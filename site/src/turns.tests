@@ -1,7 +1,8 @@
 import test_tabs { open_tab, wait }
 import ./changes { Change, losses_in, make_change, save_from }
 import ./steps {
-  enter, fit_set, listed_prices, scarce_set, shelved, steel_set, steel_wheel, toasts_in,
+  enter, fit_set, hold_set, jobs_in, listed_prices, scarce_set, shelved, steel_set, steel_wheel,
+  toasts_in,
 }
 
 with test_tabs
@@ -48,4 +49,14 @@ test "a window that crashed while saving holds up a change for three seconds at 
   fit_set(tab, steel_set)
   wait(3.1s)
   expect shelved(tab, steel_wheel) == ["4 with 0 held", "8 with 0 held"]
+}
+
+test "while one of a sheet's buttons waits for its turn, the other does nothing" {
+  tab = open_tab("/")
+  tab.store(:local, "stock.saving", "{Clock.now().ms()}")
+  hold_set(tab, steel_set, "AB 12")
+  tab.type("Plate", "CD 34")
+  tab.click("Fit this set")
+  wait(3.1s)
+  expect jobs_in(tab) == ["1 AB 12 ¥86,400 Held"]
 }
