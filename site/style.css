@@ -67,17 +67,10 @@ hgroup p { margin: 0.1rem 0 0; color: var(--muted-foreground); font-size: 0.875r
 
 .pin[aria-pressed="true"] { background: var(--brass); color: var(--blueprint) }
 
-/* Once a sheet has closed, messages can stack up to where its Fit this set was. So Undo is never in
-   line with that. In a wide window it's beyond the sheet's edge, and otherwise it starts its message. */
-@media (max-width: 70rem) {
-  .toast > button:not(.toast-dismiss) { order: -1 }
-}
-
 @media not print {
   .on-paper { display: none }
 }
 
 @media print {
   .on-screen { display: none }
-  body:has(.job-sheet) :is(.masthead, main) { display: none }
 }
