@@ -4,6 +4,7 @@ import ./garage
 import ./limits { Limits }
 import ./number_field { NumberField }
 import ./parts { Tenths }
+import ./scales { Scale }
 
 pub view LimitsForm() {
   live limits = garage.limits
@@ -19,55 +20,57 @@ pub view LimitsForm() {
         "Reset limits"
       </button>
     </header>
-    <Limit label="Past the fender" bound="max" unit="mm">
-      <NumberField
-        label="Past the fender"
-        aria-describedby="fender-hint"
-        scale={:projection}
-        steps={@limits.max_projection}
-        on.enter={garage.change_limits(it => it.max_projection = value)}
-      />
-    </Limit>
-    <Limit label="Gap to the strut" bound="min" unit="mm">
-      <NumberField
-        label="Gap to the strut"
-        scale={:clearance}
-        steps={@limits.min_inner_clearance}
-        on.enter={garage.change_limits(it => it.min_inner_clearance = value)}
-      />
-    </Limit>
-    <Limit label="Gap to the arch" bound="min" unit="mm">
-      <NumberField
-        label="Gap to the arch"
-        scale={:clearance}
-        steps={@limits.min_arch_clearance}
-        on.enter={garage.change_limits(it => it.min_arch_clearance = value)}
-      />
-    </Limit>
-    <Limit label="Speedometer change" bound="max" unit="%">
-      <NumberField
-        label="Speedometer change"
-        scale={:speed_change}
-        steps={@limits.max_speed_change.units}
-        on.enter={garage.change_limits(it => it.max_speed_change = Tenths.units(value))}
-      />
-    </Limit>
-    <Limit label="Load reserve" bound="min" unit="%">
-      <NumberField
-        label="Load reserve"
-        scale={:load_reserve}
-        steps={@limits.load_reserve}
-        on.enter={garage.change_limits(it => it.load_reserve = value)}
-      />
-    </Limit>
+    <SteppedLimit
+      label="Past the fender"
+      bound="max"
+      unit="mm"
+      aria-describedby="fender-hint"
+      scale={:projection}
+      steps={@limits.max_projection}
+      on.enter={garage.change_limits(it => it.max_projection = value)}
+    />
+    <SteppedLimit
+      label="Gap to the strut"
+      bound="min"
+      unit="mm"
+      scale={:clearance}
+      steps={@limits.min_inner_clearance}
+      on.enter={garage.change_limits(it => it.min_inner_clearance = value)}
+    />
+    <SteppedLimit
+      label="Gap to the arch"
+      bound="min"
+      unit="mm"
+      scale={:clearance}
+      steps={@limits.min_arch_clearance}
+      on.enter={garage.change_limits(it => it.min_arch_clearance = value)}
+    />
+    <SteppedLimit
+      label="Speedometer change"
+      bound="max"
+      unit="%"
+      scale={:speed_change}
+      steps={@limits.max_speed_change.units}
+      on.enter={garage.change_limits(it => it.max_speed_change = Tenths.units(value))}
+    />
+    <SteppedLimit
+      label="Load reserve"
+      bound="min"
+      unit="%"
+      scale={:load_reserve}
+      steps={@limits.load_reserve}
+      on.enter={garage.change_limits(it => it.load_reserve = value)}
+    />
     <Limit label="Budget for the set" bound="max" unit="yen">
-      <input
-        inputmode="numeric"
-        aria-label="Budget for the set"
-        placeholder="any"
-        value={@limits.budget}
-        on.change={garage.change_limits(it => it.budget = value)}
-      />
+      view field(label) {
+        <input
+          inputmode="numeric"
+          aria-label={label}
+          placeholder="any"
+          value={@limits.budget}
+          on.change={garage.change_limits(it => it.budget = value)}
+        />
+      }
     </Limit>
     <small id="fender-hint" class="muted">
       "A fender limit above 0 lets only the tire stand out. The rim must always be flush or inside."
@@ -75,9 +78,26 @@ pub view LimitsForm() {
   </section>
 }
 
-view Limit(label: Str, bound: Str, unit: Str, children: view()) {
+view SteppedLimit(
+  label: Str,
+  bound: Str,
+  unit: Str,
+  scale: Scale,
+  steps: Int,
+  on.enter: Int,
+  ...input,
+) {
+  <Limit label={label} bound={bound} unit={unit}>
+    view field(name) {
+      <NumberField label={name} scale={scale} steps={steps} on.enter={on.enter(value)} .../>
+    }
+  </Limit>
+}
+
+// The field is given the label for its name, which would otherwise take in the bound and the unit.
+view Limit(label: Str, bound: Str, unit: Str, field: view(Str)) {
   <label>
     {label}
-    <span class="input"><span>{bound}</span>children()<span>{unit}</span></span>
+    <span class="input"><span>{bound}</span>field(label)<span>{unit}</span></span>
   </label>
 }

@@ -18,7 +18,7 @@ pub view NumberField(label: Str, scale: Scale, steps: Int, on.enter: Int, ...inp
       return
     }
 
-    on.enter((entered + plus).clamp(scale.low, scale.high))
+    on.enter((entered + plus).clamp(scale.low(), scale.high()))
   }
 
   <span class="number-field">
@@ -26,8 +26,8 @@ pub view NumberField(label: Str, scale: Scale, steps: Int, on.enter: Int, ...inp
       role="spinbutton"
       aria-label={label}
       aria-valuenow={@saved}
-      aria-valuemin={scale.text(scale.low)}
-      aria-valuemax={scale.text(scale.high)}
+      aria-valuemin={scale.text(scale.low())}
+      aria-valuemax={scale.text(scale.high())}
       inputmode={keypad_for(scale)}
       autocomplete="off"
       value={@typed else @saved}
@@ -57,5 +57,5 @@ pub view NumberField(label: Str, scale: Scale, steps: Int, on.enter: Int, ...inp
 
 // A phone's keypads for numbers may have no minus.
 fn keypad_for(scale: Scale) -> Literal {
-  if scale.low < 0 { "text" } else if scale.has_tenths { "decimal" } else { "numeric" }
+  if scale.low() < 0 { "text" } else if scale.has_tenths { "decimal" } else { "numeric" }
 }

@@ -1,23 +1,50 @@
 // The numbers that a stepped field takes, and how an entry is read as one of them.
 import unicode
+import ./limits { Clearance, LoadReserve, Projection, SpeedChange }
 import ./parts { Tenths }
+import ./stock { Count }
 
 // A value is a number of steps, which are tenths or else whole numbers. An entry may end in one of
 // the units.
-pub table Scale | low: Int | high: Int | has_tenths: Bool | units: Str {
-  projection    | -20      | 10        | false            | "mm ㎜ ミリ"
-  clearance     | 0        | 40        | false            | "mm ㎜ ミリ"
-  speed_change  | 0        | 100       | true             | "%"
-  load_reserve  | 0        | 50        | false            | "%"
-  count         | 0        | 999       | false            | "pcs 個 本"
+pub table Scale | has_tenths: Bool | units: Str {
+  projection    | false            | "mm ㎜ ミリ"
+  clearance     | false            | "mm ㎜ ミリ"
+  speed_change  | true             | "%"
+  load_reserve  | false            | "%"
+  count         | false            | "pcs 個 本"
 }
+
+// A scale's range is that of the type that its value is saved as.
+fn Scale.allows(self, steps: Int) -> Bool {
+  match self {
+    :projection => Projection.of(steps) is not none
+    :clearance => Clearance.of(steps) is not none
+    :speed_change => SpeedChange.of(Tenths.units(steps)) is not none
+    :load_reserve => LoadReserve.of(steps) is not none
+    :count => Count.of(steps) is not none
+  }
+}
+
+// A type can't be asked for its ends, so they're found by stepping out from 0 as the page is built.
+fn Scale.end(self, step: Int) -> Int {
+  var steps = 0
+  while @allows(steps + step) { steps += step }
+  steps
+}
+
+const lows = Scale.all.map(scale => scale.end(-1))
+const highs = Scale.all.map(scale => scale.end(1))
+
+pub fn Scale.low(self) -> Int { lows[Int(self)] }
+
+pub fn Scale.high(self) -> Int { highs[Int(self)] }
 
 pub fn Scale.text(self, steps: Int) -> Text {
   if @has_tenths { "{Tenths.units(steps)}" } else { "{steps}" }
 }
 
 pub fn Scale.advice(self) -> Text {
-  range = "from {@text(@low)} to {@text(@high)}".replace("-", "−")
+  range = "from {@text(@low())} to {@text(@high())}".replace("-", "−")
   if @has_tenths { "Enter a number {range}, in tenths." } else { "Enter a whole number {range}." }
 }
 
@@ -53,7 +80,7 @@ fn Scale.numeral(self, entry: Str) -> Text {
 
 // Gives none unless the entry can only mean one number, and that's on the scale.
 pub fn Scale.read(self, entry: Str) -> Int? {
-  claim if result is some(steps) { @low <= steps <= @high }
+  claim if result is some(steps) { @allows(steps) }
 
   numeral = @numeral(entry)
 
@@ -66,5 +93,5 @@ pub fn Scale.read(self, entry: Str) -> Int? {
   tenths = (try Tenths.read(numeral.replace(",", "."))).units
   if not @has_tenths and tenths % 10 != 0 { return none }
   steps = if @has_tenths { tenths } else { tenths / 10 }
-  if @low <= steps <= @high { steps } else { none }
+  if @allows(steps) { steps } else { none }
 }

@@ -1,6 +1,3 @@
-import ./limits { Clearance, LoadReserve, Projection, SpeedChange }
-import ./stock { Count }
-
 test "an entry is read with any minus, point or unit that it's usually written with" {
   (scale, entries, steps) = each<(Scale, List<Text>, Int)>(
     (
@@ -36,16 +33,16 @@ test "an entry that's in doubt, or isn't on its scale, is refused" {
 }
 
 test "a scale reads back just the values that its type allows" {
+  (scale, low, high) = each<(Scale, Int, Int)>(
+    (:projection, -20, 10),
+    (:clearance, 0, 40),
+    (:speed_change, 0, 100),
+    (:load_reserve, 0, 50),
+    (:count, 0, 999),
+  )
+  expect (scale.low(), scale.high()) == (low, high)
   for steps in -30..=1010 {
-    for (scale, is_allowed) in [
-      (Scale.projection, Projection.of(steps) is not none),
-      (Scale.clearance, Clearance.of(steps) is not none),
-      (Scale.speed_change, SpeedChange.of(Tenths.units(steps)) is not none),
-      (Scale.load_reserve, LoadReserve.of(steps) is not none),
-      (Scale.count, Count.of(steps) is not none),
-    ] {
-      expect scale.read(scale.text(steps)) == (if is_allowed { some(steps) } else { none })
-    }
+    expect scale.read(scale.text(steps)) == (if low <= steps <= high { some(steps) } else { none })
   }
 }
 
