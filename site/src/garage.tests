@@ -70,12 +70,10 @@ fn saved_in(tab: BrowserTab) -> Expected {
   }
 
   entered = json.decode<Limits>(tab.stored(:local, "limits") else "\{}")
-  wheels = stock.wheels.lines.first_where(
-    line => "{line.part.name} {line.part.marking()}" == steel_wheel
-  ) else panic("the steel wheel has gone")
-  tires = stock.tires.lines.first_where(
-    line => "{line.part.name} {line.part.marking()}" == midori_tire
-  ) else panic("its tire has gone")
+  wheels = stock.wheels.lines.first_where(line => line.part.title() == steel_wheel)
+    else panic("the steel wheel has gone")
+  tires = stock.tires.lines.first_where(line => line.part.title() == midori_tire)
+    else panic("its tire has gone")
 
   Expected {
     wheels: wheels.count,

@@ -10,6 +10,7 @@ import ./jobs
 import ./shelves
 import ./steady_rows { steady_rows }
 
+// What the table sorts and searches by. The state is in words, since it's sorted as it reads.
 data Row {
   number: Int,
   date: Date,
@@ -20,27 +21,21 @@ data Row {
   tire: Text,
   total: Int,
   state: Text,
-  is_held: Bool,
-  is_fitted: Bool,
 }
 
 Row is fields.Fields
 
 fn row_for(job: Job) -> Row {
-  (wheel, tire) = (job.terms.wheel.part, job.terms.tire.part)
-
   Row {
     number: job.number,
     date: job.date,
     plate: job.terms.plate,
     plate_key: plate_key(job.terms.plate),
     model: job.terms.model.title,
-    wheel: "{wheel.name} {wheel.marking()}",
-    tire: "{tire.name} {tire.marking()}",
+    wheel: job.terms.wheel.part.title(),
+    tire: job.terms.tire.part.title(),
     total: job.terms.total(),
     state: job.state.label(),
-    is_held: job.state is :held,
-    is_fitted: job.state is :fitted(_),
   }
 }
 
@@ -101,6 +96,8 @@ pub view JobsScreen() {
 }
 
 view Cell(row: Row, field: Str) {
+  job = shelves.stock.book.jobs.get(row.number - 1) else return
+
   match field {
     "number" => <b>"{row.number}"</b>
     "date" => "{row.date}"
@@ -110,15 +107,19 @@ view Cell(row: Row, field: Str) {
     "model" => "{row.model}"
     "wheel" => <span class="part"><span>{row.wheel}</span>" "<small>{row.tire}</small></span>
     "total" => "{yen(row.total)}"
-    "state" => <span class="badge" class.warning={row.is_held} class.success={row.is_fitted}>
+    "state" => <span
+      class="badge"
+      class.warning={job.state is :held}
+      class.success={job.state is :fitted(_)}
+    >
       {row.state}
     </span>
-    else => if row.is_held or row.is_fitted {
+    else => if job.state is not :released {
       <button
         class="ghost icon small"
         aria-label="Open job {row.number}"
         data-tip="Job sheet"
-        on.click={current_sheet.open_job(job_in(row))}
+        on.click={current_sheet.open_job(job)}
       >
         <Icon name={icons.file_text}/>
       </button>
@@ -126,12 +127,10 @@ view Cell(row: Row, field: Str) {
       <button
         class="small"
         aria-label="Hold again, job {row.number}"
-        on.click={jobs.hold_again(job_in(row))}
+        on.click={jobs.hold_again(job)}
       >
         "Hold again"
       </button>
     }
   }
 }
-
-fn job_in(row: Row) -> Job { shelves.stock.book.jobs[row.number - 1] }

@@ -49,9 +49,9 @@ pub action remove(kind: Kind, id: Int, title: Text) {
 
 // These two fail if the part is already listed, or the change can't be saved.
 pub fn add_wheel(wheel: Wheel, count: Count, price: Price) {
-  await save("adding {wheel.name} {wheel.marking()}", it => it.add_wheel(wheel, count, price))
+  await save("adding {wheel.title()}", it => it.add_wheel(wheel, count, price))
 }
 
 pub fn add_tire(tire: Tire, count: Count, price: Price) {
-  await save("adding {tire.name} {tire.marking()}", it => it.add_tire(tire, count, price))
+  await save("adding {tire.title()}", it => it.add_tire(tire, count, price))
 }

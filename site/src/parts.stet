@@ -85,6 +85,8 @@ pub fn Wheel.marking(self) -> Text {
   "{@diameter}×{@width}J {sign}{@offset.abs()}"
 }
 
+pub fn Wheel.title(self) -> Text { "{@name} {@marking()}" }
+
 // The other ways that people write the size, for a search to match. A keyboard has no × or −.
 pub fn Wheel.spellings(self) -> Text {
   short_width = "{@width}".replace(".0", "")
@@ -93,3 +95,5 @@ pub fn Wheel.spellings(self) -> Text {
 
 // The size and load index as they're molded on a tire, such as "215/45R17 91".
 pub fn Tire.marking(self) -> Text { "{@width}/{@aspect}R{@rim_diameter} {@load_index}" }
+
+pub fn Tire.title(self) -> Text { "{@name} {@marking()}" }

@@ -13,10 +13,7 @@ pub data OfferId { wheel: Int, tire: Int }
 
 pub fn Offer.id(self) -> OfferId { OfferId { wheel: @trial.wheel.id, tire: @trial.tire.id } }
 
-pub fn Offer.title(self) -> Text {
-  (wheel, tire) = (@trial.wheel.part, @trial.tire.part)
-  "{wheel.name} {wheel.marking()} with {tire.name} {tire.marking()}"
-}
+pub fn Offer.title(self) -> Text { "{@trial.wheel.part.title()} with {@trial.tire.part.title()}" }
 
 pub spec fn lists_each_once(offers: [Offer]) -> Bool { offers.all_distinct(offer => offer.id()) }
 

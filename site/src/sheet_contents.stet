@@ -145,8 +145,8 @@ view Bill(trial: Trial) {
   (wheel, tire) = (trial.wheel, trial.tire)
 
   <ul class="bill">
-    <BillLine item="{wheel.part.name} {wheel.part.marking()}" price={wheel.price}/>
-    <BillLine item="{tire.part.name} {tire.part.marking()}" price={tire.price}/>
+    <BillLine item={wheel.part.title()} price={wheel.price}/>
+    <BillLine item={tire.part.title()} price={tire.price}/>
     <li class="total"><span>"Full set, including tax"</span>" "<b>{yen(trial.set_price())}</b></li>
   </ul>
 }

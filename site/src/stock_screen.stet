@@ -17,6 +17,7 @@ import ./stock { Count, Kind, Line, Price }
 
 data Row {
   id: Int,
+  title: Text,
   size: Text,
   name: Text,
   mounting: Text,
@@ -36,6 +37,7 @@ fn wheel_row(line: Line<Wheel>, trials: [Trial]) -> Row {
 
   Row {
     id: line.id,
+    title: wheel.title(),
     size: wheel.marking(),
     name: wheel.name,
     mounting: "{wheel.bolts.label}, {wheel.bore} mm bore",
@@ -53,6 +55,7 @@ fn tire_row(line: Line<Tire>, trials: [Trial]) -> Row {
 
   Row {
     id: line.id,
+    title: tire.title(),
     size: tire.marking(),
     name: tire.name,
     mounting: "{tire.narrowest_rim}J to {tire.widest_rim}J rims",
@@ -121,8 +124,6 @@ pub view StockScreen(kind: Kind) {
 }
 
 view Cell(kind: Kind, row: Row, field: Str) {
-  title = "{row.name} {row.size}"
-
   match field {
     "size" => <span class="part"><b>{row.size}</b>" "<small>{row.name}</small></span>
     "mounting" => "{row.mounting}"
@@ -133,25 +134,25 @@ view Cell(kind: Kind, row: Row, field: Str) {
     </span>
     "load" => "{kilograms(row.load)}"
     "count" => <NumberField
-      label="Count of {title}"
+      label="Count of {row.title}"
       class="count"
       class.short={row.count < stock.set_size}
       scale={:count}
       steps={row.count}
-      on.enter={lines.set_count(kind, row.id, title, value)}
+      on.enter={lines.set_count(kind, row.id, row.title, value)}
     />
     "held" => <span class="held" class.muted={row.held == 0}>"{row.held}"</span>
     "price" => <input
       inputmode="numeric"
-      aria-label="Price of {title}"
+      aria-label="Price of {row.title}"
       value={row.price}
-      on.change={lines.set_price(kind, row.id, title, value)}
+      on.change={lines.set_price(kind, row.id, row.title, value)}
     />
     else => <button
       class="ghost icon small"
-      aria-label="Remove {title}"
+      aria-label="Remove {row.title}"
       data-tip="Remove"
-      on.click={lines.remove(kind, row.id, title)}
+      on.click={lines.remove(kind, row.id, row.title)}
     >
       <Icon name={icons.trash_2}/>
     </button>
