@@ -77,9 +77,9 @@ claim never uses stock.Stock.move_job except [
   sale.undo,
 ]
 
-claim never uses stock.Stock.find_parts except [sale.hold_again]
+claim never uses stock.Stock.point_job_at_free_lines except [sale.hold_again]
 claim never uses stock.Stock.remove except [lines.remove]
-claim never uses stock.Stock.clear except [restore.replace_with_sample]
+claim never uses stock.Stock.start_over except [restore.replace_with_sample]
 claim never uses shelves.save except [shelves.change, restore.replace_with_sample]
 
 claim never uses Storage.set except [

@@ -108,10 +108,6 @@ pub fn toggle_pin(pins: [OfferId], id: OfferId, offers: [Offer]) -> List<OfferId
   claim if pins.size <= 3 { result.size <= 3 }
 
   // Unpinning leaves every other pin, even one that isn't on offer just now, and keeps their order.
-  claim if pins.has(id) {
-    every pin in pins { pin == id or result.has(pin) }
-  }
-
   claim if pins.has(id) { result == pins.filter(pin => pin != id) }
 
   // Pinning loses no pin that's on offer, unless three are, and then only the oldest.

@@ -13,7 +13,11 @@ import ./shelves
 data Bay { model: Model = :nagare, pins: List<OfferId> = [] }
 Bay is Json
 
-live bay = storage.slot("job", Bay {}, area: :session)
+// This key has nothing to do with the book of jobs, and is older than it. It has to stay, or a tab
+// that's reloaded into a new release would lose its car and its pins.
+const bay_key = "job"
+
+live bay = storage.slot(bay_key, Bay {}, area: :session)
 live saved_limits = storage.slot("limits", Limits {})
 
 pub live model = @bay.value.model

@@ -49,7 +49,7 @@ fn replace_with_sample(take book: Book?) {
   date = jobs.today()
   rescued = if shelves.is_unreadable { some(book else Book()) } else { none }
   shelves.overwrite("restoring the sample stock", it => {
-    it.clear(rescued, date)
+    it.start_over(rescued, date)
     sample.fill(edit it)
   }) catch why {
     toasts.show(why.message(), kind: :error)

@@ -225,7 +225,7 @@ pub fn hold_again(edit stock: Stock, seen: Job, date: Date) {
   job = stock.book.newest(seen) else fail MovedOn {}
   if job.state is not :released { fail MovedOn {} }
   stock.book.check_plate(job.terms.plate, :held)
-  stock.find_parts(job.number)
+  stock.point_job_at_free_lines(job.number)
   stock.move_job(job.number, :held, date)
 }
 

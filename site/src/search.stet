@@ -13,7 +13,9 @@ pub data OfferId { wheel: Int, tire: Int }
 
 pub fn Offer.id(self) -> OfferId { OfferId { wheel: @trial.wheel.id, tire: @trial.tire.id } }
 
-pub fn Offer.title(self) -> Text { "{@trial.wheel.part.title()} with {@trial.tire.part.title()}" }
+pub fn Offer.title(self) -> Text {
+  "{@trial.wheel.part.title()} with {@trial.tire.part.title()}"
+}
 
 pub spec fn lists_each_once(offers: [Offer]) -> Bool { offers.all_distinct(offer => offer.id()) }
 

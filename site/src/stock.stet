@@ -144,8 +144,10 @@ pub type Stock {
   claim every line in @tires.lines {
     line.held == 4 * @book.jobs.count(job => job.state is :held and job.terms.tire.id == line.id)
   }
-  claim every method except [clear] { keeps_deals(old @book.jobs, @book.jobs) }
-  claim every method except [clear, find_parts] { keeps_terms(old @book.jobs, @book.jobs) }
+  claim every method except [start_over] { keeps_deals(old @book.jobs, @book.jobs) }
+  claim every method except [start_over, point_job_at_free_lines] {
+    keeps_terms(old @book.jobs, @book.jobs)
+  }
 
 pub Stock is Json
 
@@ -199,7 +201,7 @@ pub fn Stock.plates_holding(self, kind: Kind, id: Int) -> List<Plate> {
 
 // Releases every hold, and empties the shelves. If this stock is standing in for one that can't be
 // read, its book is first replaced by what was rescued from that.
-pub fn Stock.clear(edit self, rescued: Book?, date: Date) {
+pub fn Stock.start_over(edit self, rescued: Book?, date: Date) {
   spec kept = if rescued is some(it) { it.jobs } else { old @book.jobs }
   claim @wheels.lines.is_empty() and @tires.lines.is_empty()
   claim @book.jobs.size == kept.size and every at, job in kept {
@@ -268,7 +270,7 @@ fn Shelf.line_with_free_set<Part: Equal>(self, part: Part) -> Int {
 
 // Points a Released job at lines that have four of its parts free, or else changes nothing. Its own
 // may have been replaced since, as they all are by a restore.
-pub fn Stock.find_parts(edit self, number: Int) {
+pub fn Stock.point_job_at_free_lines(edit self, number: Int) {
   proved require 1 <= number <= @book.jobs.size
   proved require @book.jobs[number - 1].state is :released
   spec was = old @book.jobs[number - 1]
