@@ -3,7 +3,7 @@ import fields
 import icons { Icon }
 import time { Date }
 import extra/data_table { column }
-import ./book { Job, plate_key }
+import ./book { Job, State, plate_key }
 import ./current_sheet
 import ./figures { yen }
 import ./jobs
@@ -96,8 +96,6 @@ pub view JobsScreen() {
 }
 
 view Cell(row: Row, field: Str) {
-  job = shelves.stock.book.jobs.get(row.number - 1) else return
-
   match field {
     "number" => <b>"{row.number}"</b>
     "date" => "{row.date}"
@@ -107,30 +105,32 @@ view Cell(row: Row, field: Str) {
     "model" => "{row.model}"
     "wheel" => <span class="part"><span>{row.wheel}</span>" "<small>{row.tire}</small></span>
     "total" => "{yen(row.total)}"
-    "state" => <span
-      class="badge"
-      class.warning={job.state is :held}
-      class.success={job.state is :fitted(_)}
+    "state" => if job_in(row) is some(job) { <Badge state={job.state}/> }
+    else => if job_in(row) is some(job) { <Actions job={job}/> }
+  }
+}
+
+fn job_in(row: Row) -> Job? { shelves.stock.book.jobs.get(row.number - 1) }
+
+view Badge(state: State) {
+  <span class="badge" class.warning={state is :held} class.success={state is :fitted(_)}>
+    {state.label()}
+  </span>
+}
+
+view Actions(job: Job) {
+  if job.state is not :released {
+    <button
+      class="ghost icon small"
+      aria-label="Open job {job.number}"
+      data-tip="Job sheet"
+      on.click={current_sheet.open_job(job)}
     >
-      {row.state}
-    </span>
-    else => if job.state is not :released {
-      <button
-        class="ghost icon small"
-        aria-label="Open job {row.number}"
-        data-tip="Job sheet"
-        on.click={current_sheet.open_job(job)}
-      >
-        <Icon name={icons.file_text}/>
-      </button>
-    } else if not row.plate_key.is_empty() {
-      <button
-        class="small"
-        aria-label="Hold again, job {row.number}"
-        on.click={jobs.hold_again(job)}
-      >
-        "Hold again"
-      </button>
-    }
+      <Icon name={icons.file_text}/>
+    </button>
+  } else if not plate_key(job.terms.plate).is_empty() {
+    <button class="small" aria-label="Hold again, job {job.number}" on.click={jobs.hold_again(job)}>
+      "Hold again"
+    </button>
   }
 }
