@@ -1,7 +1,6 @@
 import test_tabs { css, open_tab }
 import ./steps {
-  click_each, enter, hold_set, iwa_set, iwa_wheel, jobs_in, listed_prices, open_cheapest_finalist,
-  open_in_book, shelved,
+  enter, iwa_set, iwa_wheel, jobs_in, listed_prices, open_cheapest_finalist, open_in_book, shelved,
 }
 
 with test_tabs
@@ -148,14 +147,23 @@ test "a tab that's reloaded from an earlier release keeps its stock, limits, car
   expect tab.value("Count of {iwa_wheel}") == "6"
 }
 
+// This is the example in README.md.
 test "a set goes from the sample stock, through a hold, to a fitted job" {
   tab = open_tab("/")
   enter(tab, "Budget for the set", "150000")
   expect listed_prices(tab) == ["¥86,400", "¥128,000", "¥143,200"]
-  hold_set(tab, iwa_set, "品川 300 あ 12-34")
+  expect tab.texts(css(".price b")) == listed_prices(tab)
+  tab.click("Job sheet for finalist {iwa_set}")
+  expect tab.texts(css(".job-sheet td"))[..3] == ["Projection", "4.0 mm inside", "1.0 mm inside"]
+  tab.type("Plate", "品川 300 あ 12-34")
+  tab.click("Hold this set")
+  expect tab.is_visible("Job 1 is held for 品川 300 あ 12-34, at ¥143,200.")
   expect listed_prices(tab) == ["¥86,400", "¥128,000"]
   open_in_book(tab, 1)
-  click_each(tab, ["Fit this set", "Close"])
+  tab.click("Fit this set")
+  expect tab.is_visible("Job 1 is fitted. Four wheels and four tires were taken from stock.")
+  expect tab.is_visible("Undo")
+  tab.click("Close")
   expect jobs_in(tab) == ["1 品川 300 あ 12-34 ¥143,200 Fitted"]
   expect shelved(tab, iwa_wheel) == ["1 with 0 held", "8 with 0 held"]
 }
